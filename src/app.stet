@@ -1,0 +1,3 @@
+// The state of the interface.
+
+pub data App {}

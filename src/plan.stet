@@ -1,0 +1,70 @@
+// Draws the floor plan.
+import extra/tui { Frame, Run }
+import ./house { Room }
+import ./paint
+
+// Fills the frame with the plan. `contents` gives the lines to write in a room, from the width and
+// the number of lines that there's space for.
+pub fn draw(edit frame: Frame, contents: fn(Room, Int, Int) -> List<List<Run>>) {
+  // Each room's size includes one of its walls.
+  width = (frame.columns - 1) / 3
+  height = (frame.rows - 1) / 3
+  if width < 4 or height < 2 { return }
+
+  draw_walls(edit frame, width, height)
+  for (first, second) in house.doors {
+    (left, top) = corner(second, width, height)
+    if Int(second) - Int(first) == 1 {
+      frame.put(left, top + height / 2 + height % 2, " ", paint.wall)
+    } else {
+      frame.put(left + width / 2 - 1, top, "╸ ╺", paint.wall)
+    }
+  }
+
+  for room in Room.all {
+    (left, top) = corner(room, width, height)
+    for row, runs in contents(room, width - 1, height - 1).first_items(height - 1) {
+      frame.put_row(left + 1, top + 1 + row, runs)
+    }
+  }
+}
+
+fn corner(room: Room, width: Int, height: Int) -> (Int, Int) {
+  (Int(room) % 3 * width, Int(room) / 3 * height)
+}
+
+fn draw_walls(edit frame: Frame, width: Size, height: Size) {
+  require width >= 1, height >= 1
+
+  for row in 0..=3 * height {
+    (left, along, joint, right) = if row == 0 {
+      ("┏", "━", "┳", "┓")
+    } else if row == 3 * height {
+      ("┗", "━", "┻", "┛")
+    } else if row % height == 0 {
+      ("┣", "━", "╋", "┫")
+    } else {
+      ("┃", " ", "┃", "┃")
+    }
+
+    side = along.repeat(width - 1)
+    frame.put(0, row, "{left}{side}{joint}{side}{joint}{side}{right}", paint.wall)
+  }
+}
+
+test "the plan has a gap for each door" {
+  var frame = Frame.new((37, 10))
+  draw(edit frame, (room, _, _) => [[Run { text: "{room.number()} {room.label}" }]])
+  expect frame.text().trim_end() == """
+    ┏━━━━━━━━━━━┳━━━━━━━━━━━┳━━━━━━━━━━━┓
+    ┃1 Library  ┃2 Study    ┃3 Billiard ┃
+    ┃                                   ┃
+    ┣━━━━╸ ╺━━━━╋━━━━╸ ╺━━━━╋━━━━╸ ╺━━━━┫
+    ┃4 Drawing  ┃5 Hall     ┃6 Dining   ┃
+    ┃                                   ┃
+    ┣━━━━╸ ╺━━━━╋━━━━╸ ╺━━━━╋━━━━╸ ╺━━━━┫
+    ┃7 Music    ┃8 Orangery ┃9 Kitchen  ┃
+    ┃                       ┃           ┃
+    ┗━━━━━━━━━━━┻━━━━━━━━━━━┻━━━━━━━━━━━┛
+    """
+}
