@@ -1,0 +1,148 @@
+// What can be said about an evening, what it means, and when two such things can't both be true.
+import arrays
+import ./cast { Guest, Person, person_count, victim }
+import ./house { Room, Slot, slot_count }
+
+// One way that the evening could have gone. After his death, the victim's room is his body's.
+pub data Evening { rooms: [[Room; person_count]; slot_count], death: Slot }
+
+pub fn Evening.room_of(self, person: Person, slot: Slot) -> Room { @rooms[slot][Int(person)] }
+
+pub fn Evening.occupants(self, slot: Slot, room: Room) -> List<Person> {
+  claim every person: Person { result.has(person) == (@room_of(person, slot) == room) }
+
+  Person.all.filter(person => @room_of(person, slot) == room)
+}
+
+// A guest in the room `from` hears something in the room `source`.
+pub data Earshot { slot: Slot, listener: Guest, from: Room, source: Room }
+
+pub type Fact =
+  | company(Slot, Room, List<Person>)  // These people were in the room, and nobody else.
+  | trace(Slot, Room, Guest)           // This guest was in the room, perhaps with others.
+  | voices(Earshot, List<Person>)      // These people were heard talking.
+  | cry(Earshot)                       // The victim was heard to die.
+  | body(Room, Slot, Slot)             // He died here, in one of the slots from first to last.
+
+// The meaning of a fact. Whoever is seen or heard is alive.
+pub spec fn holds(fact: Fact, evening: Evening) -> Bool {
+  match fact {
+    :company(slot, room, people) => (every person: Person {
+      people.has(person) == (evening.room_of(person, slot) == room)
+    }) and (not people.has(victim) or slot <= evening.death)
+    :trace(slot, room, guest) => evening.room_of(guest, slot) == room
+    :voices(heard, people) => evening.room_of(heard.listener, heard.slot) == heard.from
+      and (every person in people { evening.room_of(person, heard.slot) == heard.source })
+      and (not people.has(victim) or heard.slot <= evening.death)
+    :cry(heard) => evening.room_of(heard.listener, heard.slot) == heard.from
+      and evening.death == heard.slot
+      and died_in(heard.source, evening)
+    :body(room, first, last) => first <= evening.death <= last and died_in(room, evening)
+  }
+}
+
+// The body is never moved.
+pub spec fn died_in(room: Room, evening: Evening) -> Bool {
+  every slot: Slot {
+    slot < evening.death or evening.room_of(victim, slot) == room
+  }
+}
+
+// The slot that a fact is about. For the body, it's the first in which he could have died.
+pub fn Fact.slot(self) -> Slot {
+  match self {
+    :company(slot, _, _) | :trace(slot, _, _) | :body(_, slot, _) => slot
+    :voices(heard, _) | :cry(heard) => heard.slot
+  }
+}
+
+// Whether the fact leaves it open that this person was in this room at this time.
+pub fn Fact.allows(self, person: Person, slot: Slot, room: Room) -> Bool {
+  match self {
+    :company(at, place, people) => at != slot or people.has(person) == (room == place)
+    :trace(at, place, guest) => at != slot or person != guest or room == place
+    :voices(heard, people) => heard.allows(person, slot, room)
+      and (slot != heard.slot or not people.has(person) or room == heard.source)
+    :cry(heard) => heard.allows(person, slot, room)
+      and (person != victim or slot < heard.slot or room == heard.source)
+    :body(place, _, last) => person != victim or slot < last or room == place
+  }
+}
+
+fn Earshot.allows(self, person: Person, slot: Slot, room: Room) -> Bool {
+  slot != @slot or person != @listener or room == @from
+}
+
+fn Fact.earliest_death(self) -> Slot {
+  match self {
+    :company(_, _, people) | :voices(_, people) => if people.has(victim) { @slot() } else { 0 }
+    :trace(_, _, _) => 0
+    :cry(_) | :body(_, _, _) => @slot()
+  }
+}
+
+fn Fact.latest_death(self) -> Slot {
+  match self {
+    :company(_, _, _) | :trace(_, _, _) | :voices(_, _) => slot_count - 1
+    :cry(heard) => heard.slot
+    :body(_, _, last) => last
+  }
+}
+
+// Whether two facts can't both be true: they leave no time for the death, or no room for someone.
+pub fn clash(a: Fact, b: Fact) -> Bool {
+  claim result == not any evening: Evening { holds(a, evening) and holds(b, evening) }
+
+  if max(a.earliest_death(), b.earliest_death()) > min(a.latest_death(), b.latest_death()) {
+    return true
+  }
+
+  for slot in 0..slot_count {
+    if Person.all.any(person => room_for(a, b, person, slot) is none) { return true }
+  }
+
+  proof both_hold(a, b)
+  false
+}
+
+fn room_for(a: Fact, b: Fact, person: Person, slot: Slot) -> Room? {
+  claim if result is some(room) {
+    a.allows(person, slot, room) and b.allows(person, slot, room)
+  }
+
+  claim if result is none {
+    every room: Room {
+      not (a.allows(person, slot, room) and b.allows(person, slot, room))
+    }
+  }
+
+  Room.all.first_where(room => a.allows(person, slot, room) and b.allows(person, slot, room))
+}
+
+// An evening in which two facts that don't clash are both true: everyone is in a room that both
+// allow, and the victim lives as long as he can.
+spec fn reconciled(a: Fact, b: Fact) -> Evening {
+  claim result.death == min(a.latest_death(), b.latest_death())
+  claim every person: Person {
+    every slot: Slot {
+      result.room_of(person, slot) == (room_for(a, b, person, slot) else :hall)
+    }
+  }
+
+  Evening {
+    rooms: arrays.map(
+      [0, 1, 2, 3, 4, 5, 6, 7],
+      slot => arrays.map(Person.all, person => room_for(a, b, person, slot) else :hall),
+    ),
+    death: min(a.latest_death(), b.latest_death()),
+  }
+}
+
+proof fn both_hold(a: Fact, b: Fact) {
+  require max(a.earliest_death(), b.earliest_death()) <= min(a.latest_death(), b.latest_death())
+  require every slot: Slot {
+    every person: Person { room_for(a, b, person, slot) is not none }
+  }
+
+  claim holds(a, reconciled(a, b)) and holds(b, reconciled(a, b))
+}
