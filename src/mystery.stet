@@ -1,0 +1,74 @@
+// The truth about one case, which the player has to find out.
+import ./cast { Guest, victim }
+import ./facts { Evening }
+import ./house { Room, Slot, slot_count }
+
+// What an innocent guest was doing. A shared secret takes two, who can vouch for each other.
+pub table Secret | is_shared: Bool {
+  affair         | true
+  card_debt      | true
+  moneylender    | false
+  theft          | false
+  drink          | false
+}
+
+// Every guest has a reason to want the victim dead.
+pub type Grudge = will | swindle | letters | brother | eviction | scandal
+
+// A guest says that they were alone in `cover`. The killer's `secret` is only a second story.
+pub data Lie { guest: Guest, slot: Slot, cover: Room, secret: Secret }
+
+// Whoever is in the room `from` can hear what goes on in the room `source`.
+pub data OpenDoor { slot: Slot, from: Room, source: Room }
+
+pub data Mystery {
+  evening: Evening,
+  killer: Guest,
+  // The surgeon's first and last slots for the death.
+  earliest: Slot,
+  latest: Slot,
+  // Each guest has at most one.
+  lies: List<Lie>,
+  // Where the killer claims to have been, once the first lie is caught.
+  second_cover: Room,
+  open_doors: List<OpenDoor>,
+  // Times at which a guest left something behind.
+  traces: List<(Guest, Slot)>,
+  // The servants' visits to rooms, which they note down if nobody is there.
+  rounds: List<(Slot, Room)>,
+  grudges: [Grudge; 6],
+}
+  where earliest <= evening.death <= latest
+    and 0 < evening.death < slot_count - 1
+    and is_murderer(killer, evening)
+    and is_scene_locked(evening)
+
+// The killer was alone with the victim when he died.
+pub fn is_murderer(guest: Guest, evening: Evening) -> Bool {
+  scene = evening.room_of(victim, evening.death)
+  cast.guests.all(other => (evening.room_of(other, evening.death) == scene) == (other == guest))
+}
+
+// The body lay behind a locked door until midnight.
+fn is_scene_locked(evening: Evening) -> Bool {
+  scene = evening.room_of(victim, evening.death)
+  for slot in evening.death + 1..slot_count {
+    if evening.room_of(victim, slot) != scene { return false }
+    if cast.guests.any(guest => evening.room_of(guest, slot) == scene) { return false }
+  }
+
+  true
+}
+
+pub fn Mystery.scene(self) -> Room { @evening.room_of(victim, @evening.death) }
+
+// The killer picked the weapon up on the way to the scene, and hid it in the next room visited.
+pub fn Mystery.weapon_home(self) -> Room { @evening.room_of(@killer, @evening.death - 1) }
+
+pub fn Mystery.weapon_cache(self) -> Room { @evening.room_of(@killer, @evening.death + 1) }
+
+pub fn Mystery.grudge(self, guest: Guest) -> Grudge { @grudges[Int(guest)] }
+
+pub fn Mystery.lie_at(self, guest: Guest, slot: Slot) -> Lie? {
+  @lies.first_where(lie => lie.guest == guest and lie.slot == slot)
+}
