@@ -19,7 +19,7 @@ pub type Grudge = will | swindle | letters | brother | eviction | scandal
 pub data Lie { guest: Guest, slot: Slot, cover: Room, secret: Secret }
 
 // Whoever is in the room `from` can hear what goes on in the room `source`.
-pub data OpenDoor { slot: Slot, from: Room, source: Room }
+pub data OpenDoor { slot: Slot, from: Room, source: Room } where from.adjoins(source)
 
 pub data Mystery {
   evening: Evening,

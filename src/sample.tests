@@ -1,0 +1,40 @@
+// A case that's small enough to follow by hand.
+//
+// Frost kills Lord Vane in the Study at 9:30, which Dacre hears from the Hall. Meanwhile Ashby and
+// Blythe are together in the Orangery, and Ellis is at the bottle in the Kitchen. Crane is with
+// Dacre.
+import ./facts { Evening }
+import ./house { Room }
+import ./mystery { Lie, Mystery, OpenDoor }
+
+pub fn sample_case() -> Mystery {
+  // The columns are Ashby, Blythe, Crane, Dacre, Ellis, Frost and Vane.
+  before: [Room; 7] = [:billiard, :drawing, :library, :drawing, :drawing, :billiard, :library]
+  during: [Room; 7] = [:orangery, :orangery, :hall, :hall, :kitchen, :study, :study]
+  after: [Room; 7] = [:billiard, :music, :library, :music, :library, :dining, :study]
+  Mystery {
+    evening: Evening {
+      rooms: [before, before, before, during, after, after, after, after],
+      death: 3,
+    },
+    killer: :frost,
+    earliest: 2,
+    latest: 4,
+    lies: [
+      Lie { guest: :ashby, slot: 3, cover: :hall, secret: :affair },
+      Lie { guest: :blythe, slot: 3, cover: :music, secret: :affair },
+      Lie { guest: :ellis, slot: 3, cover: :library, secret: :drink },
+      Lie { guest: :frost, slot: 3, cover: :library, secret: :moneylender },
+    ],
+    second_cover: :billiard,
+    open_doors: [
+      OpenDoor { slot: 1, from: :drawing, source: :library },
+      OpenDoor { slot: 3, from: :hall, source: :study },
+      OpenDoor { slot: 3, from: :orangery, source: :hall },
+      OpenDoor { slot: 4, from: :library, source: :study },
+    ],
+    traces: [(:ashby, 5)],
+    rounds: [(3, :library), (4, :library)],
+    grudges: [:will, :swindle, :letters, :brother, :eviction, :scandal],
+  }
+}
