@@ -56,8 +56,27 @@ pub fn Fact.slot(self) -> Slot {
   }
 }
 
+// The room that the fact puts this person in at this time, if it does.
+pub fn Fact.room_of(self, person: Person, slot: Slot) -> Room? {
+  claim if result is some(room) {
+    every evening: Evening {
+      if holds(self, evening) { evening.room_of(person, slot) == room }
+    }
+  }
+
+  match self {
+    :company(at, room, people) if at == slot and people.has(person) => room
+    :trace(at, room, guest) if at == slot and guest == person => room
+    :voices(heard, _) | :cry(heard) if heard.slot == slot and heard.listener == person => heard.from
+    :voices(heard, people) if heard.slot == slot and people.has(person) => heard.source
+    :cry(heard) if heard.slot <= slot and person == victim => heard.source
+    :body(room, _, last) if last <= slot and person == victim => room
+    else => none
+  }
+}
+
 // Whether the fact leaves it open that this person was in this room at this time.
-pub fn Fact.allows(self, person: Person, slot: Slot, room: Room) -> Bool {
+fn Fact.allows(self, person: Person, slot: Slot, room: Room) -> Bool {
   match self {
     :company(at, place, people) => at != slot or people.has(person) == (room == place)
     :trace(at, place, guest) => at != slot or person != guest or room == place

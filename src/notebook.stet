@@ -1,0 +1,99 @@
+// What the player has been told, and what follows from it. Nothing here knows the truth.
+import ./cast { Guest, Person, guests, victim }
+import ./facts { Evening, Fact, clash, died_in, holds }
+import ./house { Room, Slot, slot_count }
+import ./mystery { is_murderer }
+import ./testimony
+
+// A note with no speaker is physical evidence. A withdrawn note is a lie that has been caught.
+pub data Note { speaker: Guest?, fact: Fact, is_withdrawn: Bool = false }
+
+// A liar always claims to have been alone, so anything else can be believed.
+pub fn Note.is_trusted(self) -> Bool {
+  not (@speaker is some(guest) and testimony.is_claim_of_solitude(@fact, guest))
+}
+
+// A note is known by its position, so notes are never removed or reordered.
+pub data Notebook { scene: Room, notes: List<Note> }
+
+// Whether the evening could have gone this way, for all that the notebook can be trusted to say.
+pub spec fn Notebook.fits(self, evening: Evening) -> Bool {
+  died_in(@scene, evening)
+    and every note in @notes { not note.is_trusted() or holds(note.fact, evening) }
+}
+
+// Returns the note's position. Hearing the same thing again adds nothing.
+pub fn Notebook.write(edit self, speaker: Guest?, fact: Fact) -> Size {
+  note = Note { speaker, fact }
+  if @notes.find(note) is some(position) { return position }
+  @notes.push(note)
+  @notes.size - 1
+}
+
+fn Notebook.rules_out(self, fact: Fact) -> Bool {
+  claim every evening: Evening {
+    if @fits(evening) and holds(fact, evening) { not result }
+  }
+
+  @notes.any(note => note.is_trusted() and clash(note.fact, fact))
+}
+
+pub fn Notebook.could_have_died_at(self, slot: Slot) -> Bool {
+  not @rules_out(:body(@scene, slot, slot))
+}
+
+pub fn Notebook.is_suspect(self, guest: Guest) -> Bool {
+  // Nobody is cleared while there's any way that they could have done it.
+  claim every evening: Evening {
+    if @fits(evening) and is_murderer(guest, evening) { result }
+  }
+
+  for slot in 0..slot_count {
+    if @could_have_died_at(slot) and not @rules_out(:company(slot, @scene, [guest, victim])) {
+      return true
+    }
+  }
+
+  false
+}
+
+pub fn Notebook.suspects(self) -> List<Guest> {
+  claim every guest: Guest { result.has(guest) == @is_suspect(guest) }
+
+  guests.filter(guest => @is_suspect(guest))
+}
+
+// The positions of the standing notes that clash with this one.
+pub fn Notebook.clashes_with(self, note: Note) -> List<Size> {
+  @positions(
+    other => not note.is_withdrawn and not other.is_withdrawn and clash(note.fact, other.fact)
+  )
+}
+
+pub fn Notebook.positions(self, is_wanted: fn(Note) -> Bool) -> List<Size> {
+  var found = List<Size>()
+  for position, note in @notes {
+    if is_wanted(note) { found.push(position) }
+  }
+
+  found
+}
+
+// Where somebody certainly was.
+pub fn Notebook.known_room(self, person: Person, slot: Slot) -> Room? {
+  for note in @notes {
+    if note.is_trusted() and note.fact.room_of(person, slot) is some(room) { return room }
+  }
+
+  none
+}
+
+// Where a guest says that they were.
+pub fn Notebook.claimed_room(self, guest: Guest, slot: Slot) -> Room? {
+  for note in @notes {
+    if note.speaker != some(guest) or note.is_withdrawn { continue }
+    if note.fact.room_of(guest, slot) is some(room) { return room }
+  }
+
+  none
+}

@@ -1,0 +1,45 @@
+import ./facts { Earshot }
+
+fn fresh_notebook() -> Notebook {
+  Notebook { scene: :study, notes: [Note { speaker: none, fact: :body(:study, 3, 4) }] }
+}
+
+test "an alibi has to cover every time at which he could have died" {
+  var book = fresh_notebook()
+  _ = book.write(:ashby, :company(3, :hall, [:ashby, :blythe, :crane]))
+  expect book.suspects() == guests
+
+  _ = book.write(:ashby, :company(4, :hall, [:ashby, :blythe]))
+  expect book.suspects() == [:crane, :dacre, :ellis, :frost]
+}
+
+test "seeing him alive, or hearing him die, narrows the time" {
+  var seen = fresh_notebook(), heard = fresh_notebook()
+  _ = seen.write(:ashby, :company(3, :hall, [:ashby, :vane]))
+  expect not seen.could_have_died_at(3) and seen.could_have_died_at(4)
+
+  _ = heard.write(:ashby, :cry(Earshot { slot: 3, listener: :ashby, from: :hall, source: :study }))
+  expect heard.could_have_died_at(3) and not heard.could_have_died_at(4)
+  expect not heard.is_suspect(:ashby)
+}
+
+test "a claim to have been alone clears nobody until something bears it out" {
+  var book = fresh_notebook()
+  for slot in 3..=4 { _ = book.write(:ellis, :company(slot, :kitchen, [:ellis])) }
+  expect book.is_suspect(:ellis)
+  expect book.claimed_room(:ellis, 3) == :kitchen and book.known_room(:ellis, 3) is none
+
+  for slot in 3..=4 { _ = book.write(none, :trace(slot, :kitchen, :ellis)) }
+  expect not book.is_suspect(:ellis) and book.known_room(:ellis, 3) == :kitchen
+}
+
+test "a note is written once, and stops clashing when it's withdrawn" {
+  var book = fresh_notebook()
+  lie = book.write(:ellis, :company(3, :library, [:ellis]))
+  clue = book.write(none, :company(3, :library, []))
+  expect book.write(:ellis, :company(3, :library, [:ellis])) == lie
+  expect book.clashes_with(book.notes[clue]) == [lie]
+
+  book.notes[lie].is_withdrawn = true
+  expect book.clashes_with(book.notes[clue]).is_empty() and book.claimed_room(:ellis, 3) is none
+}
