@@ -1,0 +1,171 @@
+// The night's work: the player's moves, what comes of them, and the clock.
+import ./cast { Guest, Person }
+import ./facts { Fact, clash, holds }
+import ./house { Room, Slot, slot_count }
+import ./mystery { Mystery, Secret }
+import ./notebook { Note, Notebook }
+import ./testimony
+
+// From midnight until six.
+pub const night_minutes = 360
+
+pub type Move =
+  | ask_time(Guest, Slot)
+  | ask_about(Guest, Person)
+  | search(Room)
+  // Puts two notes to whoever made the first, or the second if the first is physical evidence.
+  | challenge(Size, Size)
+
+// The lists are positions in the notebook.
+pub type Outcome =
+  | learned(List<Size>)
+  | no_clash
+  | stood_firm
+  | already_withdrawn
+  | confessed(Secret, Room, List<Size>)
+  | fell_silent
+
+pub data Exchange { move: Move, outcome: Outcome }
+
+pub type Refusal = too_late | no_such_note
+
+pub table minutes_for(move: Move, outcome: Outcome) -> Size {
+  :ask_time(_, _)  | _         => 5
+  :ask_about(_, _) | _         => 10
+  :search(_)       | _         => 15
+  :challenge(_, _) | :no_clash => 20
+  :challenge(_, _) | _         => 10
+}
+
+pub type Inquiry {
+  pub readonly case: Mystery,
+  pub readonly notebook: Notebook,
+  // An entry for each lie that has been caught.
+  pub readonly caught: List<(Guest, Slot)> = [],
+  pub readonly history: List<Exchange> = [],
+  pub readonly minutes: Size = 0,
+}
+  // Whatever the player is told to trust is true.
+  claim @notebook.fits(@case.evening)
+
+pub fn Inquiry.new(take case: Mystery) -> Inquiry {
+  report = Note { speaker: none, fact: testimony.surgeon_report(case) }
+  Inquiry { notebook: Notebook { scene: case.scene(), notes: [report] }, case }
+}
+
+// No moves can lead the notebook to clear the killer.
+pub proof fn killer_is_never_cleared(inquiry: Inquiry) {
+  claim inquiry.notebook.is_suspect(inquiry.case.killer)
+}
+
+pub fn Inquiry.is_morning(self) -> Bool { @minutes >= night_minutes }
+
+pub fn Inquiry.times_caught(self, guest: Guest, slot: Slot) -> Size {
+  @caught.count(lie => lie == (guest, slot))
+}
+
+pub fn Inquiry.story(self, guest: Guest, slot: Slot) -> List<Fact> {
+  testimony.story(@case, guest, slot, @times_caught(guest, slot))
+}
+
+pub fn Inquiry.has_played(self, move: Move) -> Bool { @history.any(past => past.move == move) }
+
+// A move that's begun before morning is always finished. Going over old ground takes no time.
+pub fn Inquiry.play(edit self, move: Move) -> Outcome {
+  claim succeeds == (not (old self).is_morning() and (old self).has_notes_for(move))
+  claim if fails { identical(self, old self) }
+  claim @case == old @case
+
+  // A challenge is accepted exactly when its two notes can't both be true.
+  claim if succeeds and move is :challenge(a, b) {
+    (result != :no_clash) == clash((old @notebook).notes[a].fact, (old @notebook).notes[b].fact)
+  }
+
+  // Only an accepted challenge changes anybody's story.
+  claim if succeeds and (move is not :challenge(_, _) or result == :no_clash) {
+    @caught == old @caught
+  }
+
+  if @is_morning() { fail Refusal.too_late }
+  if not @has_notes_for(move) { fail Refusal.no_such_note }
+
+  outcome: Outcome = match move {
+    :ask_time(guest, slot) => :learned(@ask_time(guest, slot))
+    :ask_about(guest, person) => :learned(@ask_about(guest, person))
+    :search(room) => :learned(@search(room))
+    :challenge(a, b) => @challenge(a, b)
+  }
+
+  exchange = Exchange { move, outcome }
+  if not @history.has(exchange) { @minutes += minutes_for(move, outcome) }
+  @history.push(exchange)
+  outcome
+}
+
+fn Inquiry.has_notes_for(self, move: Move) -> Bool {
+  if move is :challenge(a, b) { max(a, b) < @notebook.notes.size } else { true }
+}
+
+fn Inquiry.write_down(edit self, speaker: Guest?, told: [Fact]) -> List<Size> {
+  proved require every fact in told {
+    holds(fact, @case.evening) or not Note { speaker, fact }.is_trusted()
+  }
+
+  var positions = List<Size>()
+  for fact in told { positions.push(@notebook.write(speaker, fact)) }
+  positions
+}
+
+fn Inquiry.ask_time(edit self, guest: Guest, slot: Slot) -> List<Size> {
+  @write_down(guest, @story(guest, slot))
+}
+
+// A guest tells of every time that they saw or heard this person.
+fn Inquiry.ask_about(edit self, guest: Guest, person: Person) -> List<Size> {
+  var positions = List<Size>()
+  if person == guest { return positions }
+
+  for slot in 0..slot_count {
+    told = @story(guest, slot).filter(fact => fact.room_of(person, slot) is not none)
+    positions += @write_down(guest, told)
+  }
+
+  positions
+}
+
+fn Inquiry.search(edit self, room: Room) -> List<Size> {
+  var found = testimony.clues(@case, room)
+  for lie in @case.lies {
+    is_confessed = @times_caught(lie.guest, lie.slot) > 0
+    if not is_confessed or testimony.confessed_room(@case, lie) != room { continue }
+    if testimony.follow_up(@case, lie) is some(fact) { found.push_unique(fact) }
+  }
+
+  @write_down(none, found)
+}
+
+// The note whose speaker has to answer a challenge.
+pub fn challenged_note(book: Notebook, a: Size, b: Size) -> Size {
+  if book.notes[a].speaker is none { b } else { a }
+}
+
+fn Inquiry.challenge(edit self, a: Size, b: Size) -> Outcome {
+  if not clash(@notebook.notes[a].fact, @notebook.notes[b].fact) { return :no_clash }
+  if @notebook.notes[a].is_withdrawn or @notebook.notes[b].is_withdrawn {
+    return :already_withdrawn
+  }
+
+  position = challenged_note(@notebook, a, b)
+  guest = @notebook.notes[position].speaker else panic("physical evidence is true, so it agrees")
+  slot = @notebook.notes[position].fact.slot()
+  lie = @case.lie_at(guest, slot) else return :stood_firm
+  if testimony.stance(@case, guest, slot, @times_caught(guest, slot)) == :honest {
+    return :stood_firm
+  }
+
+  @notebook.notes[position].is_withdrawn = true
+  @caught.push((guest, slot))
+  told = @ask_time(guest, slot)
+  if told.is_empty() { return :fell_silent }
+  :confessed(lie.secret, testimony.confessed_room(@case, lie), told)
+}
