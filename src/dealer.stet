@@ -1,0 +1,59 @@
+// Deals cases that are fair, by simulating evenings until the detective can solve one.
+import random
+import ./detective
+import ./inquiry { Inquiry, Move }
+import ./level { Level }
+import ./mystery { Mystery }
+import ./simulation
+
+pub type CaseNumber = Int where 1 <= it
+
+// All that it takes to deal a case again.
+pub data CaseId { level: Level, number: CaseNumber }
+
+pub fn deal(id: CaseId) -> Mystery {
+  claim solve(result, id.level) is some(solved)
+    and solved.case == result
+    and not solved.is_morning()
+    and solved.notebook.suspects() == [result.killer]
+
+  var rng = random.stream(id.number, Int(id.level))
+  loop {
+    case = simulation.simulate_case(edit rng, id.level)
+    if solve(case, id.level) is not none { return case }
+  }
+}
+
+// Plays the detective's whole method, without stopping early, so that a player doesn't need his
+// luck in the order of the questions. Returns none if it fails, or if the case is too easy.
+pub fn solve(case: Mystery, level: Level) -> Inquiry? {
+  claim if result is some(solved) {
+    solved.case == case and not solved.is_morning() and solved.notebook.suspects() == [case.killer]
+  }
+
+  var inquiry = Inquiry.new(case)
+  for move in detective.groundwork(inquiry.notebook) {
+    if not try_move(edit inquiry, move) { return none }
+  }
+
+  if inquiry.notebook.suspects().size < level.doubts { return none }
+
+  while detective.next_lead(inquiry.notebook, inquiry.history) is some(move) {
+    if not try_move(edit inquiry, move) { return none }
+  }
+
+  if inquiry.is_morning() or inquiry.notebook.suspects() != [case.killer] { return none }
+  inquiry
+}
+
+// Returns false if it's already morning.
+fn try_move(edit inquiry: Inquiry, move: Move) -> Bool {
+  _ = inquiry.play(move) catch refusal {
+    match refusal {
+      :too_late => return false
+      :no_such_note => panic("the detective only pairs notes that he has")
+    }
+  }
+
+  true
+}

@@ -1,0 +1,81 @@
+import ./cast { Guest, Person, guests, victim }
+import ./facts { Fact }
+import ./house { Room, Slot }
+import ./sample { sample_case }
+
+// A plain model of the player's reasoning, which doesn't use `clash` or the notebook's deductions.
+fn is_placed_away(fact: Fact, person: Person, slot: Slot, scene: Room) -> Bool {
+  match fact {
+    :company(at, room, people) => at == slot and room != scene and people.has(person)
+    :trace(at, room, guest) => at == slot and room != scene and guest == person
+    :voices(heard, people) =>
+      heard.slot == slot and (heard.listener == person or people.has(person))
+    :cry(heard) => heard.slot == slot and heard.listener == person
+    :body(_, _, _) => false
+  }
+}
+
+fn shows_another_time(fact: Fact, slot: Slot, scene: Room) -> Bool {
+  match fact {
+    :company(at, _, people) if people.has(victim) => at >= slot
+    :company(at, room, _) => at >= slot and room == scene
+    :trace(_, _, _) => false
+    :voices(heard, people) => heard.slot >= slot and people.has(victim)
+    :cry(heard) => heard.slot != slot
+    :body(_, first, last) => slot < first or slot > last
+  }
+}
+
+fn lacks_alibi(solved: Inquiry, guest: Guest) -> Bool {
+  scene = solved.notebook.scene
+  believed = solved.notebook.notes.filter(note => {
+    note.speaker is none or note.fact is not :company(_, _, [_])
+  })
+
+  for slot in 0..house.slot_count {
+    is_excluded = believed.any(note => {
+      shows_another_time(note.fact, slot, scene)
+        or is_placed_away(note.fact, guest, slot, scene)
+        or (note.fact is :trace(at, room, other)
+          and at == slot
+          and room == scene
+          and other != guest)
+        or (note.fact is :voices(heard, _) and heard.slot >= slot and heard.source == scene)
+        or (note.fact is :voices(heard, _) and heard.slot >= slot and heard.from == scene)
+        or (note.fact is :company(at, room, _) and at == slot and room == scene)
+    })
+
+    if not is_excluded { return true }
+  }
+
+  false
+}
+
+test "a dealt case leaves only the killer without an alibi, and takes a confession to solve" {
+  set_time_limit(120s)
+  level = each(Level.all)
+  var killers = Set<Guest>()
+  for number in 1..=40 {
+    case = deal(CaseId { level, number })
+    solved = solve(case, level) else panic("it was vetted")
+    expect solved.minutes < 360 and not solved.caught.is_empty()
+    expect guests.filter(guest => lacks_alibi(solved, guest)) == [case.killer]
+    killers.add(case.killer)
+  }
+
+  expect killers.size == guests.size
+}
+
+test "any number deals a case, and always the same one" (id: CaseId) {
+  set_time_limit(120s)
+  expect deal(id) == deal(id)
+}
+
+test "the detective solves the sample" { expect solve(sample_case(), :constable) is not none }
+
+test "a case is refused if an innocent guest can't be cleared" {
+  // Ellis's lie can't be caught now, so he never says where to find his alibi.
+  var case = sample_case()
+  case.lies[2].cover = :dining
+  expect solve(case, :constable) is none
+}

@@ -1,0 +1,35 @@
+// A plodding detective, who vets each case. He sees only what a player would, and never guesses.
+import ./cast { guests }
+import ./house { Room }
+import ./inquiry { Exchange, Move }
+import ./notebook { Notebook }
+
+// Asks everybody about each time in the surgeon's report, and then searches every room.
+pub fn groundwork(book: Notebook) -> List<Move> {
+  var moves = List<Move>()
+  for note in book.notes {
+    :body(_, first, last) = note.fact else continue
+    for slot in first..=last {
+      for guest in guests { moves.push(:ask_time(guest, slot)) }
+    }
+  }
+
+  for room in Room.all { moves.push(:search(room)) }
+  moves
+}
+
+// Checks up on each confession, and challenges each doubtful note once. Returns none when there's
+// nothing left to try.
+pub fn next_lead(book: Notebook, history: [Exchange]) -> Move? {
+  if history.last()?.outcome is some(:confessed(secret, room, _)) and not secret.is_shared {
+    return :search(room)
+  }
+
+  for position, note in book.notes {
+    if note.is_trusted() { continue }
+    if history.any(past => past.move is :challenge(doubted, _) and doubted == position) { continue }
+    if book.clashes_with(note).first() is some(other) { return :challenge(position, other) }
+  }
+
+  none
+}
