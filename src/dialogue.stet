@@ -1,0 +1,194 @@
+// Puts facts and exchanges into words.
+import ./cast { Guest, Person, victim }
+import ./facts { Fact }
+import ./house { Room, slot_time }
+import ./inquiry { Exchange, Inquiry, Move, challenged_note }
+import ./mystery { Mystery }
+import ./notebook { Note, Notebook }
+import ./voices
+
+pub type Line = question(Text) | answer(Text) | remark(Text) | discovery(Text)
+
+pub fn names(people: [Person]) -> Text {
+  surnames = people.map(person => Text(person.surname))
+  last = surnames.last() else return "nobody"
+  if surnames.size == 1 { last } else { "{surnames[..surnames.size - 1].join(", ")} and {last}" }
+}
+
+// A note in one line of the notebook.
+pub fn summary(note: Note) -> Text {
+  time = slot_time(note.fact.slot())
+  source = note.speaker?.surname else "Clue"
+  match note.fact {
+    :company(_, room, []) => "{source}: {time}, the {room.title} was empty."
+    :company(_, room, [_]) => "{source}: {time}, alone in the {room.title}."
+    :company(_, room, people) =>
+      "{source}: {time}, in the {room.title} with {names(others(people, note.speaker))}."
+    :trace(_, room, guest) => "{source}: {time}, {guest.surname} was in the {room.title}."
+    :voices(heard, people) =>
+      "{source}: {time}, in {heard.from.label} heard {names(people)} in {heard.source.label}."
+    :cry(heard) =>
+      "{source}: {time}, in {heard.from.label} heard the murder in {heard.source.label}."
+    :body(room, _, last) =>
+      "Surgeon: Vane died in the {room.title}, from {time} to {slot_time(last)}."
+  }
+}
+
+fn others(people: [Person], speaker: Guest?) -> List<Person> {
+  people.filter(person => not (speaker is some(guest) and guest == person))
+}
+
+// Whose interview a move belongs to. It's none for a search, or a pair of physical clues.
+pub fn interviewee(book: Notebook, move: Move) -> Guest? {
+  match move {
+    :ask_time(guest, _) | :ask_about(guest, _) => guest
+    :search(_) => none
+    :challenge(a, b) => book.notes[challenged_note(book, a, b)].speaker
+  }
+}
+
+// The words of the exchange at this position in the history.
+pub fn script(night: Inquiry, position: Size) -> List<Line> {
+  exchange = night.history[position]
+  told = match exchange.outcome {
+    :learned(notes) | :confessed(_, _, notes) => notes.map(note => night.notebook.notes[note].fact)
+    else => List<Fact>()
+  }
+
+  match exchange.move {
+    :ask_time(guest, slot) => {
+      opener = voices.manner(guest).openers[slot % 3]
+      reply = if told.is_empty() { silence } else { "{opener} {account(night.case, guest, told)}" }
+      [:question("Where were you at {slot_time(slot)}?"), :answer(reply)]
+    }
+    :ask_about(guest, person) => about_person(night.case, guest, person, told)
+    :search(room) => search(night, room, told, night.history[..position])
+    :challenge(_, _) => challenge(night, exchange, told)
+  }
+}
+
+const silence: Text = "I shall say no more about that without my solicitor."
+
+fn account(case: Mystery, guest: Guest, told: [Fact]) -> Text {
+  told.map(fact => statement(case, guest, fact)).join(" ")
+}
+
+fn statement(case: Mystery, speaker: Guest, fact: Fact) -> Text {
+  time = slot_time(fact.slot())
+  match fact {
+    :company(_, room, [_]) => "At {time} I was in the {room.title}, quite alone."
+    :company(_, room, people) =>
+      "At {time} I was in the {room.title} with {names(others(people, speaker))}."
+    :voices(heard, people) => {
+      lead =
+        "From the {heard.from.title} at {time} I heard {names(people)} in the {heard.source.title}"
+      guest = quarreler(people) else return "{lead}."
+      "{lead}, shouting. ‘{voices.motive(case.grudge(guest)).quarrel}’"
+    }
+    :cry(heard) => "From the {heard.from.title} at {time} I heard Vane cry out in the {heard.source.title}, and fall. I took it for a joke."
+    :trace(_, _, _) | :body(_, _, _) => panic("guests don't give physical evidence")
+  }
+}
+
+// Any guest who's left alone with the victim has it out with him.
+pub fn quarreler(people: [Person]) -> Guest? {
+  if people is [person, other] and other == victim { Guest.of(person) } else { none }
+}
+
+fn about_person(case: Mystery, guest: Guest, person: Person, told: [Fact]) -> List<Line> {
+  view = if Guest.of(person) is some(other) {
+    voices.opinion(guest, other)
+  } else {
+    voices.motive(case.grudge(guest)).admission
+  }
+
+  var lines: List<Line> = [:question("Tell me about {person.title}."), :answer(view)]
+  for fact in told { lines.push(:answer(statement(case, guest, fact))) }
+  if told.is_empty() and person != guest {
+    lines.push(:answer(voices.manner(guest).nothing_to_add))
+  }
+
+  lines
+}
+
+fn search(night: Inquiry, room: Room, found: [Fact], earlier: [Exchange]) -> List<Line> {
+  case = night.case
+  var lines: List<Line> = [:question("You search the {room.title}.")]
+  for past in earlier {
+    :confessed(secret, place, _) = past.outcome else continue
+    guest = interviewee(night.notebook, past.move) else panic("a confession has a speaker")
+    if place == room and not secret.is_shared and guest == case.killer {
+      lines.push(
+        :discovery("You look {voices.hiding_place(secret)}, as {guest.surname} said. Only dust.")
+      )
+    }
+  }
+
+  for fact in found { lines.push(:discovery(clue(case, room, fact))) }
+
+  weapon = voices.weapon(case.weapon_home())
+  if room == case.scene() {
+    lines.push(:remark("He lies where he fell. One blow, from behind."))
+  }
+
+  if room == case.weapon_home() {
+    lines.push(:discovery("The {weapon} is gone. The killer was here the half hour before."))
+  }
+
+  if room == case.weapon_cache() {
+    lines.push(:discovery("The {weapon}, badly wiped! The killer was here the half hour after."))
+  }
+
+  if lines.size == 1 {
+    lines.push(:remark("Nothing but cold ashes and good furniture."))
+  }
+
+  lines
+}
+
+fn clue(case: Mystery, room: Room, fact: Fact) -> Text {
+  time = slot_time(fact.slot())
+  :trace(slot, _, guest) = fact else return "The maid's rota: looked in at {time}, room empty."
+  lie = case.lie_at(guest, slot) else return voices.ordinary_trace(room, guest, time)
+  voices.secret_trace(lie.secret, guest, time)
+}
+
+fn challenge(night: Inquiry, exchange: Exchange, told: [Fact]) -> List<Line> {
+  guest = interviewee(night.notebook, exchange.move)
+    else return [:remark("You pore over the two clues, but they agree.")]
+  manner = voices.manner(guest)
+  demand: Line = :question("These can't both be true.")
+  match exchange.outcome {
+    :no_clash => [demand, :answer(manner.no_clash), :remark("They could both be true.")]
+    :stood_firm => [
+      demand,
+      :answer(manner.stands_firm),
+      :discovery("They do clash, but the story holds."),
+    ]
+    :already_withdrawn => [demand, :answer("No, they can't. But one has been taken back already.")]
+    :fell_silent => [
+      demand,
+      :answer(silence),
+      :discovery("That's two lies about the same half hour."),
+    ]
+    :confessed(secret, room, _) => {
+      partner = if told.first() is some(:company(_, _, people)) {
+        others(people, guest)
+      } else {
+        []
+      }
+
+      var lines: List<Line> = [
+        demand,
+        :answer("{manner.is_caught} {voices.confession(secret, names(partner))}"),
+        :answer(account(night.case, guest, told)),
+      ]
+      if not secret.is_shared {
+        lines.push(:discovery("A search of the {room.title} would test that."))
+      }
+
+      lines
+    }
+    :learned(_) => panic("only questions and searches end that way")
+  }
+}

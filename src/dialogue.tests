@@ -1,0 +1,59 @@
+import ./dealer { CaseId }
+import ./facts { Earshot }
+import ./sample { sample_case }
+
+// The words of the last of these moves in the sample case.
+fn last_words(moves: [Move]) -> List<Line> {
+  var night = Inquiry.new(sample_case())
+  for move in moves { _ = night.play(move) }
+  script(night, moves.size - 1)
+}
+
+test "an answer gives the room, the company and any quarrel next door" {
+  expect last_words([:ask_time(:dacre, 1)]) == [
+    :question("Where were you at 8:30?"),
+    :answer(
+      "Golly. At 8:30 I was in the Drawing Room with Blythe and Ellis. From the Drawing Room at 8:30 I heard Crane and Vane in the Library, shouting. ‘Give me back those letters!’"
+    ),
+  ]
+}
+
+test "a lie sounds just like the truth" {
+  expect last_words([:ask_time(:frost, 3)])[1]
+    == :answer("Quickly, then. At 9:30 I was in the Library, quite alone.")
+  expect last_words([:ask_time(:frost, 6)])[1]
+    == :answer("Quickly, then. At 11:00 I was in the Dining Room, quite alone.")
+}
+
+test "a confession names the partner" {
+  lines = last_words([:ask_time(:ashby, 3), :ask_time(:crane, 3), :challenge(1, 2)])
+  expect lines[1] is :answer(words) and words.contains("Blythe and I are in love")
+}
+
+test "a search tests a confession only once it has been made" {
+  expect not "{last_words([:search(:billiard)])}".contains("Only dust")
+  moves: List<Move> = [
+    :ask_time(:frost, 3),
+    :search(:library),
+    :challenge(1, 2),
+    :search(:billiard),
+  ]
+  expect last_words(moves)[1] == :discovery("You look under the rug, as Frost said. Only dust.")
+}
+
+test "the weapon marks the killer's path" {
+  expect "{last_words([:search(:billiard)])}".contains("The weighted cue is gone")
+  expect "{last_words([:search(:dining)])}".contains("The weighted cue, badly wiped")
+}
+
+test "the longest note fits on a line of the notebook" {
+  heard = Earshot { slot: 7, listener: :blythe, from: :orangery, source: :billiard }
+  note = Note { speaker: :blythe, fact: :voices(heard, [:ashby, :crane, :dacre, :ellis]) }
+  expect summary(note).size <= 76
+}
+
+test "every exchange of a solved case has words" (id: CaseId) {
+  set_time_limit(120s)
+  night = dealer.solve(dealer.deal(id), id.level) else panic("it was vetted")
+  for position in 0..night.history.size { expect script(night, position).size >= 2 }
+}
