@@ -3,8 +3,11 @@
 // Frost kills Lord Vane in the Study at 9:30, which Dacre hears from the Hall. Meanwhile Ashby and
 // Blythe are together in the Orangery, and Ellis is at the bottle in the Kitchen. Crane is with
 // Dacre.
+import ./dealer { CaseId }
+import ./desk { Desk }
 import ./facts { Evening }
 import ./house { Room }
+import ./inquiry { Inquiry }
 import ./mystery { Lie, Mystery, OpenDoor }
 
 pub fn sample_case() -> Mystery {
@@ -37,4 +40,12 @@ pub fn sample_case() -> Mystery {
     rounds: [(3, :library), (4, :library)],
     grudges: [:will, :swindle, :letters, :brother, :eviction, :scandal],
   }
+}
+
+// The sample case on the desk, after its briefing and then these keys.
+pub fn desk_after(keys: Str) -> Desk {
+  var desk = Desk.new(CaseId { level: :constable, number: 1 }, Inquiry.new(sample_case()))
+  desk.press(:enter)
+  for key in keys.chars { desk.press(:char(key)) }
+  desk
 }

@@ -1,0 +1,160 @@
+// A case on the player's desk: the cursor in the notebook, and what each key does.
+import extra/tui { Key }
+import ./cast { Guest, Person, guests }
+import ./dealer { CaseId }
+import ./dialogue
+import ./house { Room, Slot, slot_count }
+import ./inquiry { Inquiry, Move }
+import ./notebook { Note }
+
+// What the next key will answer.
+pub type Mode =
+  | browsing
+  | reading_help
+  | choosing_person(Guest)
+  | choosing_room
+  | choosing_target(Size, Size)
+
+pub data Desk {
+  id: CaseId,
+  night: Inquiry,
+  // The cursor's row, which is none for the clues, and its column.
+  guest: Guest?,
+  slot: Slot,
+  // Which of the cell's notes is selected.
+  choice: Size = 0,
+  // The first note of a pair.
+  pinned: Size? = none,
+  mode: Mode = :browsing,
+  // The interview's top row, or none to show the latest exchange.
+  scroll: Size? = none,
+  notice: Text = "",
+}
+
+pub fn Desk.new(id: CaseId, take night: Inquiry) -> Desk {
+  mode: Mode = if night.history.is_empty() { :reading_help } else { :browsing }
+  Desk { id, guest: guests[0], slot: night.case.earliest, mode, night }
+}
+
+// The notes in a cell of the timeline: where they were, what they heard, and then what they took
+// back.
+pub fn Desk.cell(self, guest: Guest?, slot: Slot) -> List<Size> {
+  notes = @night.notebook.notes
+  @night.notebook
+    .positions(note => note.speaker == guest and is_about(note, slot))
+    .sorted_by(at => (notes[at].is_withdrawn, notes[at].fact is :voices(_, _) | :cry(_)))
+}
+
+fn is_about(note: Note, slot: Slot) -> Bool {
+  if note.fact is :body(_, first, last) { first <= slot <= last } else { note.fact.slot() == slot }
+}
+
+pub fn Desk.selected_note(self) -> Size? { @cell(@guest, @slot).get(@choice) }
+
+pub fn Desk.press(edit self, key: Key) {
+  @notice = ""
+
+  // Any key that doesn't answer a prompt cancels it.
+  match replace(edit @mode, :browsing) {
+    :browsing => @browse(key)
+    :reading_help => {}
+    :choosing_person(guest) => if person_for(key) is some(person) {
+      @play(:ask_about(guest, person))
+    }
+    :choosing_room => if room_for(key) is some(room) { @play(:search(room)) }
+    :choosing_target(a, b) => @confront(key, a, b)
+  }
+}
+
+fn person_for(key: Key) -> Person? {
+  :char(letter) = key else return none
+  Person.all.first_where(person => person.initial().equals_no_case_ascii("{letter}"))
+}
+
+fn room_for(key: Key) -> Room? {
+  :char(digit) = key else return none
+  Room.all.first_where(room => "{room.number()}" == "{digit}")
+}
+
+fn Desk.browse(edit self, key: Key) {
+  match key {
+    :up | :char('k') => @step(-1, 0)
+    :down | :char('j') => @step(1, 0)
+    :left | :char('h') => @step(0, -1)
+    :right | :char('l') => @step(0, 1)
+    :tab => @choice = if @choice + 1 < @cell(@guest, @slot).size { @choice + 1 } else { 0 }
+    :enter | :char('t') => if @witness() is some(guest) { @play(:ask_time(guest, @slot)) }
+    :char('p') => if @witness() is some(guest) { @mode = :choosing_person(guest) }
+    :char('s') => @mode = :choosing_room
+    :char(' ') => @pair()
+    :escape => @pinned = none
+    :char('?') => @mode = :reading_help
+    else => {}
+  }
+}
+
+// The cursor wraps around at the edges of the notebook.
+fn Desk.step(edit self, rows: Int, columns: Int) {
+  row = if @guest is some(guest) { Int(guest) } else { guests.size }
+  @guest = guests.get((row + rows).floor_mod(guests.size + 1))
+  @slot = (@slot + columns).floor_mod(slot_count)
+  @choice = 0
+  if rows != 0 { @scroll = none }
+}
+
+fn Desk.witness(edit self) -> Guest? {
+  if @guest is none {
+    @notice = "Clues can't talk. Move up to a guest, or press s to search."
+  }
+
+  @guest
+}
+
+fn Desk.pair(edit self) {
+  second = @selected_note() else {
+    @notice = "There's no statement here yet."
+    return
+  }
+
+  first = @pinned else {
+    @pinned = second
+    return
+  }
+
+  if first == second {
+    @pinned = none
+  } else if @speakers(first, second).is_empty() {
+    @notice = "Those are both clues, so there's nobody to confront."
+  } else {
+    @mode = :choosing_target(first, second)
+  }
+}
+
+// Those who can be confronted with a pair of notes.
+pub fn Desk.speakers(self, a: Size, b: Size) -> List<Guest> {
+  var speakers = [a, b].filter_map(at => @night.notebook.notes[at].speaker)
+  speakers.dedup()
+  speakers
+}
+
+fn Desk.confront(edit self, key: Key, a: Size, b: Size) {
+  target = person_for(key) else return
+  if not @speakers(a, b).any(speaker => speaker == target) { return }
+
+  @pinned = none
+  is_first = @night.notebook.notes[a].speaker == Guest.of(target)
+  @play(if is_first { :challenge(a, b) } else { :challenge(b, a) })
+}
+
+// Makes a move, and turns to the page that shows what came of it.
+fn Desk.play(edit self, move: Move) {
+  outcome = @night.play(move) catch refusal {
+    if refusal == :no_such_note { panic("only notes on the screen can be paired") }
+    @notice = "It's morning, and there's no time for that."
+    return
+  }
+
+  @guest = dialogue.interviewee(@night.notebook, move)
+  (@choice, @scroll) = (0, none)
+  if outcome is :confessed(_, _, [first, ..]) { @slot = @night.notebook.notes[first].fact.slot() }
+}
