@@ -34,7 +34,7 @@ pub fn summary(note: Note) -> Text {
   }
 }
 
-fn others(people: [Person], speaker: Guest?) -> List<Person> {
+pub fn others(people: [Person], speaker: Guest?) -> List<Person> {
   people.filter(person => not (speaker is some(guest) and guest == person))
 }
 

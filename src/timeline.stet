@@ -1,0 +1,153 @@
+// Draws the notebook: a row for each speaker, a column for each half hour, and below them the notes
+// in the cursor's cell.
+import extra/tui { Frame, Run, Style }
+import ./cast { Guest, Person, guests }
+import ./desk { Desk }
+import ./dialogue
+import ./house { Room, Slot, slot_count, slot_time }
+import ./notebook { Note }
+import ./paint { run }
+
+const name_width = 16
+const grid_rows = 8
+const detail_rows = 3
+
+pub const height = grid_rows + detail_rows
+
+pub fn draw(edit frame: Frame, desk: Desk) {
+  width = (frame.columns - name_width) / slot_count
+  paint.band(edit frame, 0, heading(desk, width))
+  for row in 0..=guests.size {
+    guest = guests.get(row)
+    var runs = paint.fit(row_name(desk, guest), name_width)
+    for slot in 0..slot_count {
+      is_cursor = guest == desk.guest and slot == desk.slot
+      cell_runs = paint.fit(cell(desk, guest, slot), width)
+      runs += if is_cursor { cell_runs.map(piece => highlighted(piece)) } else { cell_runs }
+    }
+
+    frame.put_row(0, row + 1, runs)
+  }
+
+  draw_details(edit frame, desk)
+}
+
+fn highlighted(piece: Run) -> Run { run(piece.text, Style { ..paint.gold, reverse: true }) }
+
+// A dagger marks each time at which he could have died. Only the hints narrow that down.
+fn heading(desk: Desk, width: Size) -> List<Run> {
+  var runs = paint.fit([run("NOTEBOOK", paint.bold(paint.gold))], name_width)
+  for slot in 0..slot_count {
+    is_fatal = if desk.id.level.has_hints {
+      desk.night.notebook.could_have_died_at(slot)
+    } else {
+      desk.night.case.earliest <= slot <= desk.night.case.latest
+    }
+
+    time =
+      run(slot_time(slot), if slot == desk.slot { paint.bold(paint.gold) } else { paint.plain })
+    runs += paint.fit([time, run(if is_fatal { " †" } else { "" }, paint.blood)], width)
+  }
+
+  runs
+}
+
+fn row_name(desk: Desk, row: Guest?) -> List<Run> {
+  guest = row else return [run("  Clues", paint.gold)]
+  if desk.id.level.has_hints and not desk.night.notebook.is_suspect(guest) {
+    return [run("✓ ", paint.good), run(guest.title, Style { ..paint.faint, strike: true })]
+  }
+
+  [run("{guest.initial()} ", paint.person(guest)), run(guest.title)]
+}
+
+fn is_flagged(desk: Desk, note: Note) -> Bool {
+  desk.id.level.has_hints and not desk.night.notebook.clashes_with(note).is_empty()
+}
+
+fn cell(desk: Desk, row: Guest?, slot: Slot) -> List<Run> {
+  notes = desk.cell(row, slot).map(at => desk.night.notebook.notes[at])
+  standing = notes.filter(note => not note.is_withdrawn)
+
+  // The surgeon's report is in the heading too, so it gives way to any other clue.
+  shown = standing.first_where(note => note.fact is not :body(_, _, _)) else standing.first()
+  note = shown else {
+    if not notes.is_empty() { return [run("silent", paint.blood)] }
+    guest = row else return [run("·", paint.faint)]
+    room = desk.night.notebook.known_room(guest, slot) else return [run("·", paint.faint)]
+    return [run("({short(room)})", paint.faint)]
+  }
+
+  var runs = shorthand(desk, note)
+  if standing.any(each_note => is_flagged(desk, each_note)) {
+    runs[0].style = paint.bold(paint.blood)
+    runs.push(run("!", paint.bold(paint.blood)))
+  } else if standing.any(each_note => each_note.fact is :cry(_)) {
+    runs.push(run("†", paint.blood))
+  } else if notes.count(each_note => each_note.fact is not :body(_, _, _)) > 1 {
+    runs.push(run("+", paint.faint))
+  }
+
+  runs
+}
+
+fn short(room: Room) -> Str { room.label.first_bytes(3) }
+
+// A room, and the initials of whoever else was in it.
+fn shorthand(desk: Desk, note: Note) -> List<Run> {
+  (room, marks) = match note.fact {
+    :company(_, place, []) => (place, [run("-", paint.faint)].list())
+    :company(slot, place, [alone]) => {
+      is_borne_out = desk.night.notebook.known_room(alone, slot) == place
+      (place, [if is_borne_out { run("✓", paint.good) } else { run("?", paint.gold) }].list())
+    }
+    :company(_, place, people) => (place, initials(dialogue.others(people, note.speaker)))
+    :trace(_, place, guest) => (place, initials([guest]))
+    :voices(heard, _) | :cry(heard) => (heard.from, [run("…", paint.faint)].list())
+    :body(place, _, _) => (place, [run("†", paint.blood)].list())
+  }
+
+  [run("{short(room)} ")] + marks
+}
+
+fn initials(people: [Person]) -> List<Run> {
+  people.map(person => run(person.initial(), paint.person(person)))
+}
+
+fn draw_details(edit frame: Frame, desk: Desk) {
+  positions = desk.cell(desk.guest, desk.slot)
+  first = max(desk.choice - detail_rows + 1, 0)
+  for row in 0..detail_rows {
+    runs = if positions.get(first + row) is some(position) {
+      detail(desk, position)
+    } else if row == 0 {
+      [run("  {prompt_for_blank(desk)}", paint.faint)]
+    } else {
+      []
+    }
+
+    paint.band(edit frame, grid_rows + row, runs)
+  }
+
+  if positions.size > 1 {
+    count = " Tab {desk.choice + 1}/{positions.size} "
+    frame.put(frame.columns - count.size, height - 1, count, paint.gold)
+  }
+}
+
+fn prompt_for_blank(desk: Desk) -> Text {
+  time = slot_time(desk.slot)
+  guest = desk.guest else return "No clues about {time} yet. Press s to search a room."
+  "Press Enter to ask {guest.title} about {time}."
+}
+
+fn detail(desk: Desk, position: Size) -> List<Run> {
+  note = desk.night.notebook.notes[position]
+  marker = run(if desk.selected_note() == position { "> " } else { "  " }, paint.bold(paint.gold))
+  text = dialogue.summary(note)
+  if note.is_withdrawn {
+    return [marker, run(text, Style { ..paint.faint, strike: true }), run(" A lie.", paint.blood)]
+  }
+
+  [marker, run(text, if is_flagged(desk, note) { paint.blood } else { paint.plain })]
+}
