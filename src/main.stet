@@ -7,10 +7,17 @@ import screen_io { ScreenIo }
 import terminal
 import extra/term_ui as ui
 import ./app { App }
+import ./dealer { CaseId, CaseNumber }
+import ./level { Level }
 import ./view
 
 // Question the guests, catch them in contradictions and name the killer.
-data Options is cli.Cli {}
+data Options {
+  case: CaseNumber = 1,       // play case number N
+  level: Level = :constable,  // how hard the case is
+}
+
+Options is cli.Cli { case as "--case N", level as "--level" }
 
 // How long the program has to finish after a signal such as SIGTERM.
 const time_to_stop = 5s
@@ -18,7 +25,8 @@ const time_to_stop = 5s
 // Takes over the terminal, runs the view until it ends, and then puts the terminal back.
 fn run_on_screen(edit app: App) -> ui.Ending {
   (ending, received) = terminal.full_screen(time_to_stop, screen => with ScreenIo = screen.io() {
-    ui.run(edit app, (edit draft, edit provider) => with ui.View = edit provider {
+    options = ui.Options { uses_mouse: false, uses_alt: false }
+    ui.run(edit app, options, (edit draft, edit provider) => with ui.View = edit provider {
       view.show(edit draft)
     })
   })
@@ -29,8 +37,8 @@ fn run_on_screen(edit app: App) -> ui.Ending {
 }
 
 fn main() -> u8 {
-  _ = cli.read<Options>("manor") catch e { return cli.report(e) }
-  var app = App {}
+  options = cli.read<Options>("manor") catch e { return cli.report(e) }
+  var app = App.new(CaseId { level: options.level, number: options.case })
   ending = run_on_screen(edit app) catch e {
     return io.report(1, "manor: can't use the terminal: {e}")
   }

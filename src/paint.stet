@@ -66,3 +66,14 @@ pub fn fit(runs: [Run], width: Size) -> List<Run> {
 pub fn keys(hints: [(Str, Str)]) -> List<Run> {
   hints.flat_map(((key, action)) => [run(" {key}", bold(gold)), run(" {action} ", faint)])
 }
+
+// Writes a paragraph, and returns the row below it.
+pub fn paragraph(edit frame: Frame, left: Size, top: Int, runs: [Run]) -> Int {
+  rows = tui.wrap(runs, frame.columns - 2 * left)
+  for offset, row in rows { frame.put_row(left, top + offset, row) }
+  top + rows.size
+}
+
+pub fn centered(edit frame: Frame, row: Int, runs: [Run]) {
+  frame.put_row((frame.columns - tui.row_width(runs)) / 2, row, runs)
+}

@@ -1,7 +1,8 @@
 // Draws the floor plan.
 import extra/tui { Frame, Run }
+import ./cast { Person }
 import ./house { Room }
-import ./paint
+import ./paint { run }
 
 // Fills the frame with the plan. `contents` gives the lines to write in a room, from the width and
 // the number of lines that there's space for.
@@ -24,9 +25,30 @@ pub fn draw(edit frame: Frame, contents: fn(Room, Int, Int) -> List<List<Run>>) 
   for room in Room.all {
     (left, top) = corner(room, width, height)
     for row, runs in contents(room, width - 1, height - 1).first_items(height - 1) {
-      frame.put_row(left + 1, top + 1 + row, runs)
+      var trimmed = copy runs
+      tui.trim_row_end(edit trimmed)
+      frame.put_row(left + 1, top + 1 + row, trimmed)
     }
   }
+}
+
+// Somebody on the plan. The mark follows their name.
+pub data Token { person: Person, mark: Str = "" }
+
+// The lines that show who's in a room: their surnames if those fit, or else their initials.
+pub fn roster(tokens: [Token], width: Int, height: Int) -> List<List<Run>> {
+  named = tui.wrap(
+    tokens.map(token => run("{token.person.surname}{token.mark} ", paint.person(token.person))),
+    width - 1,
+  )
+  if height > 1 and named.size <= height { return named.map(row => [run(" ")] + row) }
+
+  gap = if tokens.sum(token => 2 + token.mark.char_count()) < width { " " } else { "" }
+  [
+    tokens.map(
+      token => run("{gap}{token.person.initial()}{token.mark}", paint.person(token.person))
+    ),
+  ]
 }
 
 fn corner(room: Room, width: Int, height: Int) -> (Int, Int) {

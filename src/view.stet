@@ -1,15 +1,46 @@
-// What the screen shows.
+// Fits the game to the terminal, and passes it the keys.
 import extra/term_ui as ui
-import extra/tui { Run }
+import extra/tui { Frame, Key }
 import ./app { App }
-import ./paint
-import ./plan
+import ./desk_view
+import ./interview
+import ./paint { run }
 
-pub fn show(edit _app: App) {
-  ui.canvas((edit frame) => {
-    paint.clear(edit frame)
-    plan.draw(edit frame, (room, _, _) => [[Run { text: room.label, style: paint.faint }]])
+const smallest = (80, 24)
+
+// In a larger terminal, the game is centered.
+const largest = (128, 36)
+
+pub fn show(edit app: App) {
+  ui.with_size((columns, rows) => {
+    size = (min(columns, largest.0), min(rows, largest.1))
+    fits = columns >= smallest.0 and rows >= smallest.1
+    ui.intercept_keys(event => {
+      :key(key, :plain | :shift) = event else return false
+      if key == :char('q') { ui.quit() } else if fits { press(edit app, key, size) }
+      true
+    })
+
+    ui.canvas((edit frame) => {
+      paint.clear(edit frame)
+      if not fits { return ask_for_space(edit frame) }
+      corner = ((columns - size.0) / 2, (rows - size.1) / 2)
+      paint.pane(edit frame, corner, size, (edit pane) => desk_view.draw(edit pane, app.desk))
+    })
   })
+}
 
-  if ui.is_pressed(:char('q')) { ui.quit() }
+fn ask_for_space(edit frame: Frame) {
+  words = "Please make the terminal at least {smallest.0} by {smallest.1}, or press q to quit."
+  _ = paint.paragraph(edit frame, 0, 0, [run(words)])
+}
+
+// Scrolling is handled here, since it depends on the size of the screen.
+fn press(edit app: App, key: Key, size: (Int, Int)) {
+  pane = desk_view.interview_size(size.0, size.1)
+  match key {
+    :char('[') | :page_up => interview.scroll(edit app.desk, pane, -1)
+    :char(']') | :page_down => interview.scroll(edit app.desk, pane, 1)
+    else => app.desk.press(key)
+  }
 }

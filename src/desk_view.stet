@@ -1,0 +1,176 @@
+// Draws a case in progress: the floor plan, the interview and the notebook.
+import extra/tui { Frame, Run }
+import ./cast { Person, guests, victim }
+import ./desk { Desk }
+import ./dialogue
+import ./house { Room, slot_time }
+import ./inquiry { night_minutes }
+import ./interview
+import ./paint { run }
+import ./plan { Token }
+import ./timeline
+
+fn plan_width(columns: Int) -> Int { (columns * 47 / 100 - 1) / 3 * 3 + 1 }
+
+// What's left after the notebook, a row above for the clock and two below for prompts and keys.
+pub fn interview_size(columns: Int, rows: Int) -> (Int, Int) {
+  (columns - plan_width(columns) - 2, rows - timeline.height - 3)
+}
+
+pub fn draw(edit frame: Frame, desk: Desk) {
+  paint.band(edit frame, 0, header(desk))
+  if desk.mode == :reading_help { return draw_help(edit frame, desk) }
+
+  (columns, rows) = (frame.columns, frame.rows)
+  (width, height) = interview_size(columns, rows)
+  paint.pane(
+    edit frame,
+    (0, 1),
+    (plan_width(columns), height),
+    (edit pane) => draw_plan(edit pane, desk),
+  )
+  paint.pane(edit frame, (plan_width(columns) + 1, 1), (width, height), (edit pane) => {
+    interview.draw(edit pane, desk)
+  })
+
+  paint.pane(edit frame, (0, height + 1), (columns, timeline.height), (edit pane) => {
+    timeline.draw(edit pane, desk)
+  })
+
+  frame.put_row(0, rows - 2, status(desk))
+  frame.put_row(0, rows - 1, key_row(desk))
+}
+
+// The candle burns down through the night.
+fn header(desk: Desk) -> List<Run> {
+  minutes = desk.night.minutes
+  hour = if minutes < 60 { 12 } else { minutes / 60 }
+  left = max(night_minutes - minutes, 0)
+  wax = left.ceil_div(20)
+  style = if left <= 60 { paint.blood } else { paint.gold }
+  [
+    run(" MURDER AT THE MANOR ", paint.bold(paint.blood)),
+    run(" {hour}:{(minutes % 60).zero_pad(2)} am ".pad_start(10), paint.bold(style)),
+    run("━".repeat(wax), style),
+    run("{"╌".repeat(night_minutes / 20 - wax)} 6:00 ", paint.faint),
+    run(" {desk.id.level.title} #{desk.id.number}"),
+  ]
+}
+
+// Shows where the testimony puts everybody, at the cursor's time.
+fn draw_plan(edit frame: Frame, desk: Desk) {
+  plan.draw(edit frame, (room, width, height) => {
+    label = [
+      run(
+        "{room.number()} ",
+        if desk.mode == :choosing_room { paint.bold(paint.gold) } else { paint.faint },
+      ),
+      run(room.label, if room == desk.night.notebook.scene { paint.blood } else { paint.faint }),
+      run(if desk.night.has_played(:search(room)) { "✓" } else { "" }, paint.good),
+    ]
+    [label.list()] + plan.roster(tokens_in(desk, room), width, height - 1)
+  })
+
+  frame.put(2, 0, " At {slot_time(desk.slot)} ", paint.bold(paint.gold))
+}
+
+// Somebody whose word has nothing to back it gets a question mark.
+fn tokens_in(desk: Desk, room: Room) -> List<Token> {
+  book = desk.night.notebook
+  var tokens = List<Token>()
+  for person in Person.all {
+    if book.known_room(person, desk.slot) == room { tokens.push(Token { person }) }
+  }
+
+  for guest in guests {
+    if book.claimed_room(guest, desk.slot) == room and book.known_room(guest, desk.slot) != room {
+      tokens.push(Token { person: guest, mark: "?" })
+    }
+  }
+
+  tokens
+}
+
+fn status(desk: Desk) -> List<Run> {
+  if not desk.notice.is_empty() { return [run(" {desk.notice}", paint.bold(paint.blood))] }
+  pinned = desk.pinned else return []
+  [run("◆ ", paint.gold), run(dialogue.summary(desk.night.notebook.notes[pinned]), paint.gold)]
+}
+
+fn key_row(desk: Desk) -> List<Run> {
+  match desk.mode {
+    :browsing | :reading_help if desk.pinned is not none =>
+      paint.keys([("Arrows", "find what clashes with this"), ("Space", "pair"), ("Esc", "unpin")])
+    :browsing | :reading_help => paint.keys([
+      ("Enter", "ask"),
+      ("p", "person"),
+      ("s", "search"),
+      ("Space", "pair"),
+      ("?", "help"),
+      ("q", "quit"),
+    ])
+    :choosing_person(guest) => choices("Ask about", Person.all.filter(person => person != guest))
+    :choosing_room => [run(" Search which room?", paint.bold(paint.gold))]
+      + paint.keys([("1-9", "as on the plan"), ("Esc", "cancel")])
+    :choosing_target(a, b) => {
+      speakers = desk.speakers(a, b)
+      choices("Confront", Person.all.filter(person => speakers.any(speaker => speaker == person)))
+    }
+  }
+}
+
+fn choices(prompt: Str, people: [Person]) -> List<Run> {
+  var runs: List<Run> = [run(" {prompt}:", paint.bold(paint.gold))]
+  for person in people {
+    runs += [
+      run(" {person.initial().lower_ascii()}", paint.bold(paint.gold)),
+      run(" {person.surname} ", paint.person(person)),
+    ]
+  }
+
+  runs + paint.keys([("Esc", "")])
+}
+
+const help_keys: List<(Text, Text)> = [
+  ("Arrows", "choose a guest and a time. Tab steps through a cell's notes"),
+  ("Enter", "ask that guest about that time (5 minutes)"),
+  ("p", "ask that guest about a person (10 minutes)"),
+  ("s", "search a room (15 minutes)"),
+  ("Space", "pin a note, then pair it to confront (10 minutes, 20 if wrong)"),
+  ("[ ]", "turn the interview back and forward"),
+]
+
+fn draw_help(edit frame: Frame, desk: Desk) {
+  case = desk.night.case
+  left = (frame.columns - 76) / 2
+  var row = paint.paragraph(edit frame, left, 2, [
+    run("At midnight they broke down the door of the {case.scene().title}, and found "),
+    run(victim.title, paint.person(victim)),
+    run(
+      " dead. The surgeon says that he died there from {slot_time(case.earliest)} to {slot_time(case.latest)}, alone with one of his six guests. They all leave at six."
+    ),
+  ])
+  row = paint.paragraph(edit frame, left, row + 1, [
+    run("The killer will lie, and so will others with something to hide. But "),
+    run("a liar always claims to have been alone,", paint.bold(paint.gold)),
+    run(
+      " and all else is true. Catch the liars out, and find the one guest who is left without an alibi."
+    ),
+  ])
+  for offset, (key, action) in help_keys {
+    frame.put_row(left, row + 1 + offset, [
+      run(key.pad_end(8), paint.bold(paint.gold)),
+      run(action),
+    ])
+  }
+
+  _ = paint.paragraph(edit frame, left, row + help_keys.size + 2, [
+    run("Lib BC: in the Library with Blythe and Crane.  Lib ?: alone, they say.\n", paint.faint),
+    run("Lib ✓: alone, and borne out.  (Lib): put there by others.  Lib -: empty.\n", paint.faint),
+    run(
+      "+: more notes.  †: the death.{if desk.id.level.has_hints { "  !: clashes with another note." } else { "" }}",
+      paint.faint,
+    ),
+  ])
+  frame.put_row(left - 1, frame.rows - 1, paint.keys([("Any key", "to the interviews")]))
+}
