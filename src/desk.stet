@@ -14,6 +14,8 @@ pub type Mode =
   | choosing_person(Guest)
   | choosing_room
   | choosing_target(Size, Size)
+  | choosing_accused
+  | confirming(Guest)
 
 pub data Desk {
   id: CaseId,
@@ -29,6 +31,8 @@ pub data Desk {
   // The interview's top row, or none to show the latest exchange.
   scroll: Size? = none,
   notice: Text = "",
+  // Setting this ends the case.
+  accused: Guest? = none,
 }
 
 pub fn Desk.new(id: CaseId, take night: Inquiry) -> Desk {
@@ -63,6 +67,8 @@ pub fn Desk.press(edit self, key: Key) {
     }
     :choosing_room => if room_for(key) is some(room) { @play(:search(room)) }
     :choosing_target(a, b) => @confront(key, a, b)
+    :choosing_accused => if guest_for(key) is some(guest) { @mode = :confirming(guest) }
+    :confirming(guest) => if key == :char('y') { @accused = guest }
   }
 }
 
@@ -70,6 +76,8 @@ fn person_for(key: Key) -> Person? {
   :char(letter) = key else return none
   Person.all.first_where(person => person.initial().equals_no_case_ascii("{letter}"))
 }
+
+fn guest_for(key: Key) -> Guest? { Guest.of(try person_for(key)) }
 
 fn room_for(key: Key) -> Room? {
   :char(digit) = key else return none
@@ -87,6 +95,7 @@ fn Desk.browse(edit self, key: Key) {
     :char('p') => if @witness() is some(guest) { @mode = :choosing_person(guest) }
     :char('s') => @mode = :choosing_room
     :char(' ') => @pair()
+    :char('a') => @mode = :choosing_accused
     :escape => @pinned = none
     :char('?') => @mode = :reading_help
     else => {}
@@ -138,11 +147,11 @@ pub fn Desk.speakers(self, a: Size, b: Size) -> List<Guest> {
 }
 
 fn Desk.confront(edit self, key: Key, a: Size, b: Size) {
-  target = person_for(key) else return
-  if not @speakers(a, b).any(speaker => speaker == target) { return }
+  target = guest_for(key) else return
+  if not @speakers(a, b).has(target) { return }
 
   @pinned = none
-  is_first = @night.notebook.notes[a].speaker == Guest.of(target)
+  is_first = @night.notebook.notes[a].speaker == some(target)
   @play(if is_first { :challenge(a, b) } else { :challenge(b, a) })
 }
 
@@ -150,7 +159,7 @@ fn Desk.confront(edit self, key: Key, a: Size, b: Size) {
 fn Desk.play(edit self, move: Move) {
   outcome = @night.play(move) catch refusal {
     if refusal == :no_such_note { panic("only notes on the screen can be paired") }
-    @notice = "It's morning, and there's no time for that."
+    @notice = "It's morning, and there's no time for that. Press a to accuse somebody."
     return
   }
 

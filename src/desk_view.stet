@@ -10,11 +10,9 @@ import ./paint { run }
 import ./plan { Token }
 import ./timeline
 
-fn plan_width(columns: Int) -> Int { (columns * 47 / 100 - 1) / 3 * 3 + 1 }
-
 // What's left after the notebook, a row above for the clock and two below for prompts and keys.
 pub fn interview_size(columns: Int, rows: Int) -> (Int, Int) {
-  (columns - plan_width(columns) - 2, rows - timeline.height - 3)
+  (columns - plan.width_within(columns) - 2, rows - timeline.height - 3)
 }
 
 pub fn draw(edit frame: Frame, desk: Desk) {
@@ -26,10 +24,10 @@ pub fn draw(edit frame: Frame, desk: Desk) {
   paint.pane(
     edit frame,
     (0, 1),
-    (plan_width(columns), height),
+    (plan.width_within(columns), height),
     (edit pane) => draw_plan(edit pane, desk),
   )
-  paint.pane(edit frame, (plan_width(columns) + 1, 1), (width, height), (edit pane) => {
+  paint.pane(edit frame, (plan.width_within(columns) + 1, 1), (width, height), (edit pane) => {
     interview.draw(edit pane, desk)
   })
 
@@ -93,6 +91,12 @@ fn tokens_in(desk: Desk, room: Room) -> List<Token> {
 
 fn status(desk: Desk) -> List<Run> {
   if not desk.notice.is_empty() { return [run(" {desk.notice}", paint.bold(paint.blood))] }
+  if desk.night.is_morning() {
+    return [
+      run(" Dawn. The cars are at the door. Press a to name the killer.", paint.bold(paint.gold)),
+    ]
+  }
+
   pinned = desk.pinned else return []
   [run("◆ ", paint.gold), run(dialogue.summary(desk.night.notebook.notes[pinned]), paint.gold)]
 }
@@ -106,12 +110,17 @@ fn key_row(desk: Desk) -> List<Run> {
       ("p", "person"),
       ("s", "search"),
       ("Space", "pair"),
+      ("a", "accuse"),
       ("?", "help"),
       ("q", "quit"),
     ])
     :choosing_person(guest) => choices("Ask about", Person.all.filter(person => person != guest))
     :choosing_room => [run(" Search which room?", paint.bold(paint.gold))]
       + paint.keys([("1-9", "as on the plan"), ("Esc", "cancel")])
+    :choosing_accused => choices("Accuse", Person.all.filter(person => person != victim))
+    :confirming(guest) => [
+      run(" Accuse {guest.title} of murder? This ends the case.", paint.bold(paint.blood)),
+    ] + paint.keys([("y", "yes"), ("n", "no")])
     :choosing_target(a, b) => {
       speakers = desk.speakers(a, b)
       choices("Confront", Person.all.filter(person => speakers.any(speaker => speaker == person)))
@@ -138,6 +147,7 @@ const help_keys: List<(Text, Text)> = [
   ("s", "search a room (15 minutes)"),
   ("Space", "pin a note, then pair it to confront (10 minutes, 20 if wrong)"),
   ("[ ]", "turn the interview back and forward"),
+  ("a", "accuse a guest. You only get one chance"),
 ]
 
 fn draw_help(edit frame: Frame, desk: Desk) {
@@ -147,7 +157,7 @@ fn draw_help(edit frame: Frame, desk: Desk) {
     run("At midnight they broke down the door of the {case.scene().title}, and found "),
     run(victim.title, paint.person(victim)),
     run(
-      " dead. The surgeon says that he died there from {slot_time(case.earliest)} to {slot_time(case.latest)}, alone with one of his six guests. They all leave at six."
+      " dead. The surgeon says that he died there between {slot_time(case.earliest)} and {slot_time(case.latest)}, alone with one of his six guests. They all leave at six."
     ),
   ])
   row = paint.paragraph(edit frame, left, row + 1, [

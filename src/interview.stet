@@ -29,7 +29,7 @@ fn page(desk: Desk, size: (Int, Int)) -> Page {
   Page { top: min(desk.scroll else latest, last_top), rows }
 }
 
-fn styled(line: Line) -> Run {
+pub fn styled(line: Line) -> Run {
   match line {
     :question(text) => run("» {text}", paint.bold(paint.faint))
     :answer(text) => run("“{text}”")

@@ -4,6 +4,9 @@ import ./cast { Person }
 import ./house { Room }
 import ./paint { run }
 
+// The plan's share of a screen this wide.
+pub fn width_within(columns: Int) -> Int { (columns * 47 / 100 - 1) / 3 * 3 + 1 }
+
 // Fills the frame with the plan. `contents` gives the lines to write in a room, from the width and
 // the number of lines that there's space for.
 pub fn draw(edit frame: Frame, contents: fn(Room, Int, Int) -> List<List<Run>>) {

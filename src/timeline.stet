@@ -8,7 +8,7 @@ import ./house { Room, Slot, slot_count, slot_time }
 import ./notebook { Note }
 import ./paint { run }
 
-const name_width = 16
+pub const name_width = 16
 const grid_rows = 8
 const detail_rows = 3
 
@@ -91,7 +91,7 @@ fn cell(desk: Desk, row: Guest?, slot: Slot) -> List<Run> {
   runs
 }
 
-fn short(room: Room) -> Str { room.label.first_bytes(3) }
+pub fn short(room: Room) -> Str { room.label.first_bytes(3) }
 
 // A room, and the initials of whoever else was in it.
 fn shorthand(desk: Desk, note: Note) -> List<Run> {

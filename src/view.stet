@@ -5,7 +5,9 @@ import ./app { App }
 import ./desk_view
 import ./interview
 import ./paint { run }
+import ./finale_view
 
+const replay_pace = 4s
 const smallest = (80, 24)
 
 // In a larger terminal, the game is centered.
@@ -25,9 +27,20 @@ pub fn show(edit app: App) {
       paint.clear(edit frame)
       if not fits { return ask_for_space(edit frame) }
       corner = ((columns - size.0) / 2, (rows - size.1) / 2)
-      paint.pane(edit frame, corner, size, (edit pane) => desk_view.draw(edit pane, app.desk))
+      paint.pane(edit frame, corner, size, (edit pane) => draw(edit pane, app))
     })
   })
+
+  if edit app.screen is :finale(ending) and ending.slot is not none and ending.is_playing {
+    if ui.every("replay", replay_pace) { ending.tick() }
+  }
+}
+
+fn draw(edit frame: Frame, app: App) {
+  match app.screen {
+    :desk(desk) => desk_view.draw(edit frame, desk)
+    :finale(ending) => finale_view.draw(edit frame, ending)
+  }
 }
 
 fn ask_for_space(edit frame: Frame) {
@@ -37,10 +50,11 @@ fn ask_for_space(edit frame: Frame) {
 
 // Scrolling is handled here, since it depends on the size of the screen.
 fn press(edit app: App, key: Key, size: (Int, Int)) {
+  :desk(desk) = edit app.screen else return app.press(key)
   pane = desk_view.interview_size(size.0, size.1)
   match key {
-    :char('[') | :page_up => interview.scroll(edit app.desk, pane, -1)
-    :char(']') | :page_down => interview.scroll(edit app.desk, pane, 1)
-    else => app.desk.press(key)
+    :char('[') | :page_up => interview.scroll(edit desk, pane, -1)
+    :char(']') | :page_down => interview.scroll(edit desk, pane, 1)
+    else => app.press(key)
   }
 }

@@ -1,7 +1,7 @@
 import ./sample { desk_after }
 
 fn screen_after(keys: Str, size: (Int, Int) = smallest) -> Text {
-  var app = App { desk: desk_after("") }, session = ui.Session.new(size)
+  var app = App { screen: :desk(desk_after("")) }, session = ui.Session.new(size)
   session.send_keys(keys, uses_alt: false)
   frame = session.render((edit provider) => with ui.View = edit provider { show(edit app) })
   frame.text()
@@ -29,8 +29,28 @@ test "a long interview scrolls" {
 
 test "the briefing gives the scene, the times and the law of liars" {
   screen = screen_after("?")
-  expect screen.contains("door of the Study") and screen.contains("9:00 to 10:00")
+  expect screen.contains("door of the Study") and screen.contains("9:00 and 10:00")
   expect screen.contains("claims to have been alone")
 }
 
 test "a small terminal is asked to grow" { expect screen_after("t", (79, 24)).contains("80 by 24") }
+
+test "an accusation has to be confirmed, and can't name the victim" {
+  expect screen_after("af").contains("Accuse Mr Frost of murder?")
+  expect screen_after("afn") == screen_after("") and screen_after("avy") == screen_after("")
+  expect screen_after("afy").contains("RIGHT, BUT NOT PROVED")
+  expect screen_after("aby").contains("THE KILLER GOES FREE")
+}
+
+test "the replay shows the real evening, and what the liars said of it" {
+  screen = screen_after("afy lll")
+  expect screen.contains("9:30 pm") and screen.contains(" Vane† ")
+  expect screen.contains("F Mr Frost      Bil     Bil     Bil     Stu≠Lib")
+}
+
+test "at dawn there's only the accusation left" {
+  night = "papbpcpdpepfpvj".repeat(6)
+  expect screen_after(night).contains("The cars are at the door")
+  expect screen_after("{night}s1").contains("no time for that")
+  expect screen_after("{night}aby").contains("You accuse Mrs Blythe")
+}

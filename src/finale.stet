@@ -1,0 +1,125 @@
+// What follows the accusation: the verdict, and the story of the real evening.
+import extra/tui { Key }
+import ./cast { Guest, victim }
+import ./dialogue { Line, names }
+import ./house { Room, Slot, slot_count, slot_time }
+import ./inquiry { Inquiry }
+import ./mystery { Mystery, Secret }
+import ./voices
+
+pub table Verdict | headline: Str {
+  proved          | "CASE CLOSED"
+  lucky           | "RIGHT, BUT NOT PROVED"
+  wrong           | "THE KILLER GOES FREE"
+}
+
+pub data Finale {
+  night: Inquiry,
+  accused: Guest,
+  // The half hour that's being replayed, or none while the verdict is shown.
+  slot: Slot? = none,
+  is_playing: Bool = true,
+}
+
+pub fn Finale.verdict(self) -> Verdict {
+  claim (result == :wrong) == (@accused != @night.case.killer)
+
+  if @accused != @night.case.killer { return :wrong }
+  if @night.notebook.suspects().size == 1 { :proved } else { :lucky }
+}
+
+// Moves the replay on by itself, until the player takes over.
+pub fn Finale.tick(edit self) {
+  if @is_playing and @slot is some(slot) { @slot = min(slot + 1, slot_count - 1) }
+}
+
+pub fn Finale.press(edit self, key: Key) {
+  slot = @slot else {
+    @slot = 0
+    return
+  }
+
+  match key {
+    :left | :char('h') => (@slot, @is_playing) = (max(slot - 1, 0), false)
+    :right | :char('l') => (@slot, @is_playing) = (min(slot + 1, slot_count - 1), false)
+    :char(' ') => @is_playing = not @is_playing
+    :char('v') => (@slot, @is_playing) = (none, true)
+    else => {}
+  }
+}
+
+pub fn Finale.epilogue(self) -> List<Line> {
+  case = @night.case
+  killer = case.killer.title
+  doubted = cast.Person.all.filter(person => {
+    Guest.of(person) is some(guest) and guest != case.killer and @night.notebook.is_suspect(guest)
+  })
+
+  scene: Text = match @verdict() {
+    :proved => "You take the guests through the evening, half hour by half hour, until only one has nowhere left to stand. {killer} asks for a cigarette, and tells you everything."
+    :lucky => "{killer} turns white, and makes a run for the door. It's as well, since your notebook had yet to clear {names(doubted)}."
+    :wrong => "{@accused.title} is led away, and released by lunchtime with an apology. By then {killer} is on the boat train."
+  }
+
+  [
+    :remark("You accuse {@accused.title}."),
+    :discovery(scene),
+    :remark(
+      "{killer} killed {victim.title} in the {case.scene().title} at {slot_time(case.evening.death)}, with the {voices.weapon(case.weapon_home())}, {voices.motive(case.grudge(case.killer)).truth}."
+    ),
+    :remark(
+      "You caught {case.lies.count(lie => @night.times_caught(lie.guest, lie.slot) > 0)} of the {case.lies.size} liars."
+    ),
+  ]
+}
+
+// What really happened in one half hour, with the crime first.
+pub fn narration(case: Mystery, slot: Slot) -> List<Line> {
+  var lines = List<Line>()
+  if crime(case, slot) is some(deed) { lines.push(:discovery(deed)) }
+
+  for room in Room.all {
+    people = case.evening.occupants(slot, room)
+    if room == case.scene() and slot >= case.evening.death { continue }
+    if case.lies.first_where(lie => lie.slot == slot and people.has(lie.guest)) is some(lie) {
+      lines.push(:discovery("{names(people)} {secret_deed(lie.secret)} in the {room.title}."))
+    } else if dialogue.quarreler(people) is some(guest) {
+      lines.push(:remark("{guest.surname} quarrels with Vane in the {room.title}."))
+    } else if people.size > 1 {
+      lines.push(:remark("{names(people)} {pastime(room)}."))
+    }
+  }
+
+  if lines.is_empty() { lines.push(:remark("Everybody keeps to themselves.")) }
+  lines
+}
+
+fn crime(case: Mystery, slot: Slot) -> Text? {
+  (killer, weapon) = (case.killer.surname, voices.weapon(case.weapon_home()))
+  match slot - case.evening.death {
+    -1 => "{killer} slips the {weapon} out of sight."
+    0 => "{killer} strikes Vane down in the {case.scene().title}, and locks the door."
+    1 => "{killer} hides the {weapon} in the {case.weapon_cache().title}."
+    else => none
+  }
+}
+
+table secret_deed(secret: Secret) -> Str {
+  :affair      => "steal a kiss"
+  :card_debt   => "settle their card debts"
+  :moneylender => "pleads with a moneylender"
+  :theft       => "pockets the silver"
+  :drink       => "gets at the gin"
+}
+
+table pastime(room: Room) -> Str {
+  :library  => "argue over a crossword"
+  :study    => "talk politics in the Study"
+  :billiard => "play a hundred up"
+  :drawing  => "gossip over the coffee"
+  :hall     => "tap the Hall barometer"
+  :dining   => "linger over the port"
+  :music    => "murder a little Schubert"
+  :orangery => "admire the camellias"
+  :kitchen  => "raid the larder"
+}

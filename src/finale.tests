@@ -1,0 +1,33 @@
+import ./dealer
+import ./sample { sample_case }
+
+test "the verdict tells a proof from a guess" {
+  fresh = Inquiry.new(sample_case())
+  solved = dealer.solve(sample_case(), :constable) else panic("the sample is solvable")
+  expect Finale { night: solved, accused: :frost }.verdict() == :proved
+  expect Finale { night: fresh, accused: :frost }.verdict() == :lucky
+  expect Finale { night: solved, accused: :ellis }.verdict() == :wrong
+}
+
+test "the replay tells of the murder and of every secret" {
+  expect narration(sample_case(), 3) == [
+    :discovery("Frost strikes Vane down in the Study, and locks the door."),
+    :remark("Crane and Dacre tap the Hall barometer."),
+    :discovery("Ashby and Blythe steal a kiss in the Orangery."),
+    :discovery("Ellis gets at the gin in the Kitchen."),
+  ]
+}
+
+test "the replay runs by itself until it's stepped, and stops at the end" {
+  var ending = Finale { night: Inquiry.new(sample_case()), accused: :frost }
+  ending.tick()
+  expect ending.slot is none
+
+  ending.press(:enter)
+  for _ in 0..20 { ending.tick() }
+  expect ending.slot == 7
+
+  ending.press(:left)
+  ending.tick()
+  expect ending.slot == 6
+}

@@ -1,0 +1,109 @@
+// Draws the verdict, and then the replay of the real evening.
+import extra/tui { Frame, Run, Style }
+import ./cast { Guest, Person, person_count, victim }
+import ./house { Slot, slot_count, slot_time }
+import ./interview { styled }
+import ./mystery { Mystery }
+import ./paint { run }
+import ./plan { Token }
+import ./finale { Finale }
+import ./timeline { name_width }
+
+pub fn draw(edit frame: Frame, ending: Finale) {
+  slot = ending.slot else return draw_verdict(edit frame, ending)
+  case = ending.night.case
+  paint.band(edit frame, 0, [
+    run(" WHAT REALLY HAPPENED ", paint.bold(paint.blood)),
+    run(" {slot_time(slot)} pm", paint.bold(paint.gold)),
+  ])
+
+  height = frame.rows - person_count - 4
+  width = plan.width_within(frame.columns)
+  paint.pane(edit frame, (0, 1), (width, height), (edit pane) => draw_plan(edit pane, case, slot))
+  paint.pane(edit frame, (width + 1, 1), (frame.columns - width - 2, height), (edit pane) => {
+    var row = 0
+    for line in finale.narration(case, slot) {
+      row = paint.paragraph(edit pane, 0, row, [styled(line)]) + if height > 16 { 1 } else { 0 }
+    }
+  })
+
+  paint.pane(edit frame, (0, height + 1), (frame.columns, person_count + 2), (edit pane) => {
+    draw_timeline(edit pane, case, slot)
+  })
+
+  pause = if ending.is_playing { "pause" } else { "play" }
+  frame.put_row(0, frame.rows - 1, paint.keys([
+    ("Arrows", "step"),
+    ("Space", pause),
+    ("v", "verdict"),
+    ("q", "quit"),
+  ]))
+}
+
+fn draw_verdict(edit frame: Frame, ending: Finale) {
+  verdict = ending.verdict()
+  style = paint.bold(if verdict == :wrong { paint.blood } else { paint.good })
+  var row = frame.rows / 2 - 9
+  paint.centered(edit frame, row, [run("━━━━━━━━  {verdict.headline}  ━━━━━━━━", style)])
+  row += 3
+  for line in ending.epilogue() {
+    row = paint.paragraph(edit frame, (frame.columns - 64) / 2, row, [styled(line)]) + 1
+  }
+
+  paint.centered(edit frame, row + 1, paint.keys([("Any key", "to replay the evening")]))
+}
+
+fn is_dead(case: Mystery, person: Person, slot: Slot) -> Bool {
+  person == victim and slot >= case.evening.death
+}
+
+fn draw_plan(edit frame: Frame, case: Mystery, slot: Slot) {
+  plan.draw(edit frame, (room, width, height) => {
+    is_scene = room == case.scene() and slot >= case.evening.death
+    label = run(" {room.label}", if is_scene { paint.blood } else { paint.faint })
+    tokens = case.evening.occupants(slot, room).map(person => {
+      Token { person, mark: if is_dead(case, person, slot) { "†" } else { "" } }
+    })
+
+    [[label].list()] + plan.roster(tokens, width, height - 1)
+  })
+}
+
+// Everybody's real movements so far.
+fn draw_timeline(edit frame: Frame, case: Mystery, now: Slot) {
+  width = (frame.columns - name_width) / slot_count
+  var heading = paint.fit([run("THE TRUTH", paint.bold(paint.gold))], name_width)
+  for slot in 0..slot_count {
+    style = if slot == now { paint.bold(paint.gold) } else { paint.faint }
+    heading += paint.fit([run(slot_time(slot), style)], width)
+  }
+
+  paint.band(edit frame, 0, heading)
+  for row, person in Person.all {
+    var runs =
+      paint.fit([run("{person.initial()} ", paint.person(person)), run(person.title)], name_width)
+    for slot in 0..=now { runs += paint.fit(cell(case, person, slot), width) }
+    frame.put_row(0, row + 1, runs)
+  }
+
+  frame.put(
+    name_width,
+    person_count + 1,
+    "Lib≠Hal: was in the Library, but said the Hall.",
+    paint.faint,
+  )
+}
+
+fn cell(case: Mystery, person: Person, slot: Slot) -> List<Run> {
+  room = timeline.short(case.evening.room_of(person, slot))
+  if is_dead(case, person, slot) { return [run("{room} †", paint.blood)] }
+  if Guest.of(person) is some(guest) and case.lie_at(guest, slot) is some(lie) {
+    style = paint.bold(if guest == case.killer { paint.blood } else { paint.gold })
+    return [
+      run(room, style),
+      run("≠{timeline.short(lie.cover)}", Style { ..paint.faint, italic: true }),
+    ]
+  }
+
+  [run(room)]
+}
