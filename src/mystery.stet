@@ -1,4 +1,5 @@
 // The truth about one case, which the player has to find out.
+import json { Json }
 import ./cast { Guest, victim }
 import ./facts { Evening }
 import ./house { Room, Slot, slot_count }
@@ -42,6 +43,8 @@ pub data Mystery {
     and 0 < evening.death < slot_count - 1
     and is_murderer(killer, evening)
     and is_scene_locked(evening)
+
+pub Mystery is Json
 
 // The killer was alone with the victim when he died.
 pub fn is_murderer(guest: Guest, evening: Evening) -> Bool {

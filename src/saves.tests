@@ -1,0 +1,85 @@
+import system { FakeDisk }
+import ./level { Level }
+
+with Fs, Disk, FileInfo, FileControl = FakeDisk.new()
+
+const first_case = CaseId { level: :constable, number: 1 }
+
+fn after_a_search(id: CaseId) -> Saved {
+  var night = Shelf.new().open(id)
+  _ = night.play(:search(:hall))
+  Saved.of(id, night)
+}
+
+test "a case comes back as it was left" (id: CaseId, moves_made: u8) {
+  set_time_limit(120s)
+  run_as_written()
+  var shelf = Shelf.new()
+  var night = shelf.open(id)
+  solved = dealer.solve(night.case, id.level) else panic("it was vetted")
+  for past in solved.history.first_items(moves_made) { _ = night.play(past.move) }
+
+  shelf.put(Saved.of(id, night))
+  shelf.flush("saves")
+  restored = Shelf.load("saves").open(id)
+  expect restored.case == night.case and restored.notebook == night.notebook
+  expect restored.history == night.history and restored.caught == night.caught
+  expect restored.minutes == night.minutes
+}
+
+test "a finished case leaves the disk, and the others stay" {
+  var shelf = Shelf.load("saves")
+  other = CaseId { level: :inspector, number: 1 }
+  for id in [first_case, other] { shelf.put(after_a_search(id)) }
+  shelf.flush("saves")
+  shelf.remove(first_case)
+  shelf.flush("saves")
+  expect io.list_names("saves") == ["inspector-1.json"]
+}
+
+test "a save that fails is made at the next flush" {
+  var shelf = Shelf.new()
+  shelf.put(after_a_search(first_case))
+  Fs.free_bytes = 0
+  expect shelf.flush("saves") fails io.Error { reason: :full, .. }
+
+  Fs.free_bytes = 1 << 20
+  shelf.flush("saves")
+  expect not shelf.needs_flush() and Shelf.load("saves").cases == shelf.cases
+}
+
+test "a power cut leaves the old save or the new one" {
+  var shelf = Shelf.new()
+  before = after_a_search(first_case)
+  after = Saved { ..before, moves: before.moves + [:search(:study)] }
+  shelf.put(before)
+  shelf.flush("saves")
+
+  shelf.put(after)
+  Disk.power_loss_after = each(0..10)
+  shelf.flush("saves") catch _ {}
+  Disk.restart(each(0..10))
+  loaded = Shelf.load("saves")
+  expect loaded.unreadable.is_empty() and (loaded.cases == [before] or loaded.cases == [after])
+}
+
+test "a damaged or misnamed file is reported, and its case isn't dealt over it" {
+  contents = each("", `{"id":`, json.encode(after_a_search(CaseId { ..first_case, number: 2 })))
+  io.make_folders("saves")
+  io.save("saves/constable-1.json", contents)
+  shelf = Shelf.load("saves")
+  expect shelf.unreadable == ["constable-1.json"] and shelf.has(first_case)
+  expect shelf.open(first_case) fails :unreadable
+}
+
+test "a save that doesn't match its case is refused" {
+  saved = after_a_search(first_case)
+  expect Saved { ..saved, fingerprint: saved.fingerprint +% 1 }.restore() fails :other_version
+  expect Saved { ..saved, moves: [:challenge(0, 9)] }.restore() fails :impossible_move
+}
+
+// If this fails, the simulation has changed, and players' saves will be refused.
+test "the numbers deal the cases that they always have" {
+  expect Level.all.list().map(level => fingerprint(dealer.deal(CaseId { level, number: 1 })))
+    == [1590943093, 391238013, 2177570826]
+}
