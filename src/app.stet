@@ -1,26 +1,77 @@
 // Which screen is showing, and how one leads to the next.
+import random { Rng }
 import extra/tui { Key }
 import ./dealer { CaseId }
 import ./desk { Desk }
-import ./inquiry { Inquiry }
 import ./finale { Finale }
+import ./level { Level }
+import ./saves { Saved, Shelf }
 
-pub type Screen = desk(Desk) | finale(Finale)
+// The menu holds its selected row.
+pub type Screen = menu(Size) | desk(Desk) | finale(Finale)
 
-pub data App { screen: Screen }
+pub type MenuItem = new_case(Level) | resume(CaseId)
 
-pub fn App.new(id: CaseId) -> App {
-  App { screen: :desk(Desk.new(id, Inquiry.new(dealer.deal(id)))) }
+pub data App {
+  shelf: Shelf,
+  // Chooses the numbers of new cases.
+  dice: Rng,
+  screen: Screen = :menu(0),
+  // Shown on any screen, until the next key.
+  warning: Text = "",
+  has_quit: Bool = false,
 }
 
+pub fn App.menu(self) -> List<MenuItem> {
+  @shelf.cases.map(saved => MenuItem.resume(saved.id))
+    + Level.all.map(level => MenuItem.new_case(level))
+}
+
+pub fn App.open(edit self, id: CaseId) { @screen = :desk(Desk.new(id, @shelf.open(id))) }
+
 pub fn App.press(edit self, key: Key) {
+  @warning = ""
+  if key == :char('q') {
+    if @screen is :menu(_) { @has_quit = true } else { @screen = :menu(0) }
+    return
+  }
+
   match edit @screen {
+    :menu(row) => @press_in_menu(key, copy row)
+    :finale(ending) => ending.press(key)
     :desk(current) => {
+      moves_before = current.night.history.size
       current.press(key)
       if current.accused is some(accused) {
+        @shelf.remove(current.id)
         @screen = :finale(Finale { night: current.night, accused })
+      } else if current.night.history.size > moves_before {
+        @shelf.put(Saved.of(current.id, current.night))
       }
     }
-    :finale(ending) => ending.press(key)
   }
+}
+
+fn App.press_in_menu(edit self, key: Key, row: Size) {
+  items = @menu()
+  match key {
+    :up | :char('k') => @screen = :menu((row - 1).floor_mod(items.size))
+    :down | :char('j') => @screen = :menu((row + 1) % items.size)
+    :enter | :char(' ') => {
+      id = match items[row] {
+        :resume(saved) => saved
+        :new_case(level) => @unused_id(level)
+      }
+
+      @open(id) catch problem { @warning = "That case can't be opened: {problem.message}." }
+    }
+    else => {}
+  }
+}
+
+// The number is short enough to pass on to a friend.
+pub fn App.unused_id(edit self, level: Level) -> CaseId {
+  var id = CaseId { level, number: @dice.between(1, 9999) }
+  while @shelf.has(id) { id.number += 1 }
+  id
 }

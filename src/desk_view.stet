@@ -112,7 +112,7 @@ fn key_row(desk: Desk) -> List<Run> {
       ("Space", "pair"),
       ("a", "accuse"),
       ("?", "help"),
-      ("q", "quit"),
+      ("q", "menu"),
     ])
     :choosing_person(guest) => choices("Ask about", Person.all.filter(person => person != guest))
     :choosing_room => [run(" Search which room?", paint.bold(paint.gold))]
@@ -148,6 +148,7 @@ const help_keys: List<(Text, Text)> = [
   ("Space", "pin a note, then pair it to confront (10 minutes, 20 if wrong)"),
   ("[ ]", "turn the interview back and forward"),
   ("a", "accuse a guest. You only get one chance"),
+  ("q", "leave for the menu. Every move is saved"),
 ]
 
 fn draw_help(edit frame: Frame, desk: Desk) {

@@ -36,7 +36,7 @@ pub fn draw(edit frame: Frame, ending: Finale) {
     ("Arrows", "step"),
     ("Space", pause),
     ("v", "verdict"),
-    ("q", "quit"),
+    ("q", "menu"),
   ]))
 }
 

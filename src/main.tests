@@ -1,37 +1,70 @@
 // These tests run the real main on a fake terminal. Time is simulated, so waiting takes no time.
 import sockets { FakeSignals }
-import system { FakeEnv, FakeLog, FakeStdin, FakeStdout }
+import system { FakeDisk, FakeEnv, FakeLog, FakeStdin, FakeStdout }
 import unix { FakeTerminal }
+import ./inquiry { Move }
 
-with Env = FakeEnv.new(),
+with Env = FakeEnv {
+  vars: Map.of_pairs([("XDG_STATE_HOME", "/state")]),
+  arguments: ["--case", "7"],
+},
+  Fs, Disk, FileInfo, FileControl = FakeDisk.new(),
   Log = FakeLog.new(),
   Signals = FakeSignals.new(),
   Stdin = FakeStdin { input: [], stays_open: true },
   Stdout, Console = FakeStdout.new(),
   Terminal = FakeTerminal.new()
 
-test "q quits, and the terminal is put back" {
-  // If the q were lost, the program would rightly keep running.
+fn saved_moves() -> List<List<Move>> { Shelf.load(saves_folder()).cases.map(saved => saved.moves) }
+
+test "a case is saved, resumed from the menu, and forgotten once it's over" {
+  // If a key were lost, the program would rightly keep running.
   run_as_written()
-  Stdin.after(2s, "q")
+  Stdin.after(1s, " s1qq")
   expect main() == 0 and Terminal.mode is :normal
-  expect Stdout.out.contains("At midnight")
+  expect saved_moves() == [[:search(:library)]]
+
+  Env.arguments = []
+  Stdin.after(1s, "\rs2qq")
+  expect main() == 0 and saved_moves() == [[:search(:library), :search(:study)]]
+
+  Stdin.after(1s, "\raayqq")
+  expect main() == 0 and saved_moves().is_empty()
 }
 
-test "Ctrl-C isn't a success" {
+test "Ctrl-C saves, but isn't a success" {
   run_as_written()
-  Stdin.after(1s, "\x03")
-  expect main() == 130
+  Stdin.after(1s, " s1\x03")
+  expect main() == 130 and saved_moves() == [[:search(:library)]]
 }
 
-test "the terminal is put back after SIGTERM" {
-  run_as_written()  // If the signal were lost, the program would rightly keep running.
+test "SIGTERM saves, and the terminal is put back" {
+  run_as_written()
+  Stdin.after(900ms, " s1")
   Signals.after(1s, :term)
   _ = main()
   expect Terminal.mode is :normal and Signals.exit_signal == :term
+  expect saved_moves() == [[:search(:library)]]
+}
+
+test "a full disk is reported during play, and again at the end" {
+  run_as_written()
+  Fs.free_bytes = 0
+  Stdin.after(1s, " s1")
+  Stdin.after(2s, "qq")
+  expect main() == 1 and Stdout.out.contains("Not saved")
+  expect Log.lines.any(line => line.contains("can't save your case"))
+}
+
+test "a damaged save isn't played over" {
+  run_as_written()
+  io.make_folders(saves_folder())
+  io.save("{saves_folder()}/constable-7.json", "damaged")
+  expect main() == 1 and Log.lines.any(line => line.contains("its file can't be read"))
 }
 
 test "it says so if there's no terminal" {
+  run_as_written()
   Terminal.attached = false
   expect main() == 1 and Log.lines.any(line => line.contains("can't use the terminal"))
 }

@@ -3,9 +3,10 @@ import extra/term_ui as ui
 import extra/tui { Frame, Key }
 import ./app { App }
 import ./desk_view
-import ./interview
-import ./paint { run }
 import ./finale_view
+import ./interview
+import ./menu_view
+import ./paint { run }
 
 const replay_pace = 4s
 const smallest = (80, 24)
@@ -19,7 +20,8 @@ pub fn show(edit app: App) {
     fits = columns >= smallest.0 and rows >= smallest.1
     ui.intercept_keys(event => {
       :key(key, :plain | :shift) = event else return false
-      if key == :char('q') { ui.quit() } else if fits { press(edit app, key, size) }
+      if fits { press(edit app, key, size) }
+      if app.has_quit or (not fits and key == :char('q')) { ui.quit() }
       true
     })
 
@@ -38,8 +40,13 @@ pub fn show(edit app: App) {
 
 fn draw(edit frame: Frame, app: App) {
   match app.screen {
+    :menu(selected) => menu_view.draw(edit frame, app, selected)
     :desk(desk) => desk_view.draw(edit frame, desk)
     :finale(ending) => finale_view.draw(edit frame, ending)
+  }
+
+  if not app.warning.is_empty() {
+    paint.band(edit frame, 0, [run(" {app.warning}", paint.bold(paint.blood))])
   }
 }
 

@@ -1,7 +1,10 @@
+import random
 import ./sample { desk_after }
+import ./saves { Shelf }
 
 fn screen_after(keys: Str, size: (Int, Int) = smallest) -> Text {
-  var app = App { screen: :desk(desk_after("")) }, session = ui.Session.new(size)
+  var app = App { shelf: Shelf.new(), dice: random.new(1), screen: :desk(desk_after("")) }
+  var session = ui.Session.new(size)
   session.send_keys(keys, uses_alt: false)
   frame = session.render((edit provider) => with ui.View = edit provider { show(edit app) })
   frame.text()
@@ -53,4 +56,14 @@ test "at dawn there's only the accusation left" {
   expect screen_after(night).contains("The cars are at the door")
   expect screen_after("{night}s1").contains("no time for that")
   expect screen_after("{night}aby").contains("You accuse Mrs Blythe")
+}
+
+test "the menu lists unfinished cases, and deals new ones" {
+  expect screen_after("q").contains("> New: Constable")
+    and screen_after("tq").contains("> Resume #1")
+  expect not screen_after("tafyq").contains("Resume")
+  expect screen_after("qj\r").contains("Inspector #")
+
+  // The sample isn't the case that its number deals.
+  expect screen_after("tq\r").contains("saved by another version")
 }
