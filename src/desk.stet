@@ -46,7 +46,9 @@ pub fn Desk.cell(self, guest: Guest?, slot: Slot) -> List<Size> {
   notes = @night.notebook.notes
   @night.notebook
     .positions(note => note.speaker == guest and is_about(note, slot))
-    .sorted_by(at => (notes[at].is_withdrawn, notes[at].fact is :voices(_, _) | :cry(_)))
+    .sorted_by(
+      at => (notes[at].is_withdrawn, notes[at].fact is :voices(_, _) | :cry(_) | :body(_, _, _))
+    )
 }
 
 fn is_about(note: Note, slot: Slot) -> Bool {

@@ -36,7 +36,6 @@ test "a pin comes off, and two clues can't be paired" {
   expect desk_after(" ").pinned is none
   expect desk_after("s1 l").pinned == 0
 
-  var desk = desk_after("s1 l")
-  for key in [Key.tab, :char(' ')] { desk.press(key) }
+  desk = desk_after("s1 l ")
   expect desk.notice.contains("nobody to confront") and desk.mode == :browsing
 }

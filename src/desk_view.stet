@@ -66,7 +66,17 @@ fn draw_plan(edit frame: Frame, desk: Desk) {
       run(room.label, if room == desk.night.notebook.scene { paint.blood } else { paint.faint }),
       run(if desk.night.has_played(:search(room)) { "✓" } else { "" }, paint.good),
     ]
-    [label.list()] + plan.roster(tokens_in(desk, room), width, height - 1)
+    var roster = plan.roster(tokens_in(desk, room), width, height - 1)
+    if desk.night.notebook.notes.any(note => note.fact == :company(desk.slot, room, [])) {
+      empty = run(" empty", paint.faint)
+      if roster.size < height - 1 {
+        roster.push([empty])
+      } else {
+        roster[roster.size - 1].push(empty)
+      }
+    }
+
+    [label.list()] + roster
   })
 
   frame.put(2, 0, " At {slot_time(desk.slot)} ", paint.bold(paint.gold))

@@ -7,12 +7,16 @@ import ./mystery { Mystery }
 import ./notebook { Note, Notebook }
 import ./voices
 
-pub type Line = question(Text) | answer(Text) | remark(Text) | discovery(Text)
+pub type Line = question(Text) | answer(Text) | remark(Text) | finding(Text) | discovery(Text)
 
-pub fn names(people: [Person]) -> Text {
-  surnames = people.map(person => Text(person.surname))
-  last = surnames.last() else return "nobody"
-  if surnames.size == 1 { last } else { "{surnames[..surnames.size - 1].join(", ")} and {last}" }
+pub fn names(people: [Person]) -> Text { listed(people.map(person => Text(person.surname))) }
+
+fn listed(items: [Text]) -> Text {
+  match items {
+    [] => ""
+    [only] => only
+    [.., last] => "{items[..items.size - 1].join(", ")} and {last}"
+  }
 }
 
 // A note in one line of the notebook.
@@ -124,21 +128,24 @@ fn search(night: Inquiry, room: Room, found: [Fact], earlier: [Exchange]) -> Lis
     }
   }
 
-  for fact in found { lines.push(:discovery(clue(case, room, fact))) }
-
-  weapon = voices.weapon(case.weapon_home())
   if room == case.scene() {
     lines.push(:remark("He lies where he fell. One blow, from behind."))
   }
 
+  weapon = voices.weapon(case.weapon_home())
   if room == case.weapon_home() {
-    lines.push(:discovery("The {weapon} is gone. The killer was here the half hour before."))
+    lines.push(
+      :discovery("The {weapon} is gone! The killer was here the half hour before the murder.")
+    )
   }
 
   if room == case.weapon_cache() {
-    lines.push(:discovery("The {weapon}, badly wiped! The killer was here the half hour after."))
+    lines.push(
+      :discovery("The {weapon}, badly wiped! The killer was here the half hour after the murder.")
+    )
   }
 
+  lines += clues(case, room, found.sorted_by(fact => fact.slot()))
   if lines.size == 1 {
     lines.push(:remark("Nothing but cold ashes and good furniture."))
   }
@@ -146,11 +153,32 @@ fn search(night: Inquiry, room: Room, found: [Fact], earlier: [Exchange]) -> Lis
   lines
 }
 
-fn clue(case: Mystery, room: Room, fact: Fact) -> Text {
-  time = slot_time(fact.slot())
-  :trace(slot, _, guest) = fact else return "The maid's rota: looked in at {time}, room empty."
-  lie = case.lie_at(guest, slot) else return voices.ordinary_trace(room, guest, time)
-  voices.secret_trace(lie.secret, guest, time)
+// What bears out a confession comes first. The servants' records take a line for each guest.
+fn clues(case: Mystery, room: Room, found: [Fact]) -> List<Line> {
+  var lines = List<Line>(), visits = Map<Guest, List<Text>>(), empty_at = List<Text>()
+  for fact in found {
+    time = slot_time(fact.slot())
+    :trace(slot, _, guest) = fact else {
+      empty_at.push(time)
+      continue
+    }
+
+    if case.lie_at(guest, slot) is some(lie) {
+      lines.push(:discovery(voices.secret_trace(lie.secret, guest, time)))
+    } else {
+      visits.get_or_insert(guest, []).push(time)
+    }
+  }
+
+  for guest, times in visits {
+    lines.push(:finding(voices.ordinary_trace(room, guest, listed(times))))
+  }
+
+  if not empty_at.is_empty() {
+    lines.push(:finding("The maids' rota has the room empty at {listed(empty_at)}."))
+  }
+
+  lines
 }
 
 fn challenge(night: Inquiry, exchange: Exchange, told: [Fact]) -> List<Line> {

@@ -57,3 +57,16 @@ test "every exchange of a solved case has words" (id: CaseId) {
   night = dealer.solve(dealer.deal(id), id.level) else panic("it was vetted")
   for position in 0..night.history.size { expect script(night, position).size >= 2 }
 }
+
+test "the servants' records are gathered into a line each" {
+  found: List<Fact> = [
+    :trace(0, :kitchen, :crane),
+    :company(1, :kitchen, []),
+    :trace(2, :kitchen, :crane),
+    :company(5, :kitchen, []),
+  ]
+  expect clues(sample_case(), :kitchen, found) == [
+    :finding("Cook's slate: cocoa for Crane, who came in at 8:00 and 9:00."),
+    :finding("The maids' rota has the room empty at 8:30 and 10:30."),
+  ]
+}

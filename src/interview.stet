@@ -13,7 +13,7 @@ fn page(desk: Desk, size: (Int, Int)) -> Page {
   sketch = if desk.guest is some(guest) {
     voices.manner(guest).sketch
   } else {
-    "The house is quiet. A search may turn up who was in a room, and when."
+    "Nobody counts the servants as company, but they write everything down."
   }
 
   var rows = tui.wrap([styled(:remark(sketch))], size.0), latest = 0
@@ -34,6 +34,7 @@ pub fn styled(line: Line) -> Run {
     :question(text) => run("» {text}", paint.bold(paint.faint))
     :answer(text) => run("“{text}”")
     :remark(text) => run(text, Style { ..paint.faint, italic: true })
+    :finding(text) => run(text)
     :discovery(text) => run(text, paint.gold)
   }
 }

@@ -30,7 +30,7 @@ pub fn draw(edit frame: Frame, contents: fn(Room, Int, Int) -> List<List<Run>>) 
     for row, runs in contents(room, width - 1, height - 1).first_items(height - 1) {
       var trimmed = copy runs
       tui.trim_row_end(edit trimmed)
-      frame.put_row(left + 1, top + 1 + row, trimmed)
+      frame.put_row(left + 1, top + 1 + row, paint.fit(trimmed, width - 1))
     }
   }
 }
@@ -40,6 +40,8 @@ pub data Token { person: Person, mark: Str = "" }
 
 // The lines that show who's in a room: their surnames if those fit, or else their initials.
 pub fn roster(tokens: [Token], width: Int, height: Int) -> List<List<Run>> {
+  if tokens.is_empty() { return [] }
+
   named = tui.wrap(
     tokens.map(token => run("{token.person.surname}{token.mark} ", paint.person(token.person))),
     width - 1,

@@ -68,10 +68,7 @@ fn is_flagged(desk: Desk, note: Note) -> Bool {
 fn cell(desk: Desk, row: Guest?, slot: Slot) -> List<Run> {
   notes = desk.cell(row, slot).map(at => desk.night.notebook.notes[at])
   standing = notes.filter(note => not note.is_withdrawn)
-
-  // The surgeon's report is in the heading too, so it gives way to any other clue.
-  shown = standing.first_where(note => note.fact is not :body(_, _, _)) else standing.first()
-  note = shown else {
+  note = standing.first() else {
     if not notes.is_empty() { return [run("silent", paint.blood)] }
     guest = row else return [run("·", paint.faint)]
     room = desk.night.notebook.known_room(guest, slot) else return [run("·", paint.faint)]

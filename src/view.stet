@@ -58,6 +58,8 @@ fn ask_for_space(edit frame: Frame) {
 // Scrolling is handled here, since it depends on the size of the screen.
 fn press(edit app: App, key: Key, size: (Int, Int)) {
   :desk(desk) = edit app.screen else return app.press(key)
+  if desk.mode != :browsing { return app.press(key) }
+
   pane = desk_view.interview_size(size.0, size.1)
   match key {
     :char('[') | :page_up => interview.scroll(edit desk, pane, -1)

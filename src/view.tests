@@ -67,3 +67,7 @@ test "the menu lists unfinished cases, and deals new ones" {
   // The sample isn't the case that its number deals.
   expect screen_after("tq\r").contains("saved by another version")
 }
+
+test "the plan shows a room that was empty, beside whoever claims it" {
+  expect screen_after("lkkkts1").contains("┃ E? empty  ")
+}

@@ -171,15 +171,15 @@ pub fn secret_trace(secret: Secret, guest: Person, time: Str) -> Text {
 pub fn ordinary_trace(room: Room, guest: Person, time: Str) -> Text {
   who = guest.surname
   match room {
-    :library => "The lending book has {who} taking down a Trollope at {time}."
-    :study => "The exchange put a trunk call through to {who} here at {time}."
-    :billiard => "The table's meter has a ticket punched for {who} at {time}."
+    :library => "The lending book has {who} signing here at {time}."
+    :study => "The exchange rang through to {who} here at {time}."
+    :billiard => "The table's meter was punched for {who} at {time}."
     :drawing => "The butler's chit: coffee brought here to {who} at {time}."
-    :hall => "The post book has {who} handing in a letter here at {time}."
+    :hall => "The post book has {who} handing in letters here at {time}."
     :dining => "The cellar book: port poured here for {who} at {time}."
     :music => "A maid's note: wound the gramophone for {who} at {time}."
     :orangery => "The gardener's log: cut a gardenia for {who} at {time}."
-    :kitchen => "Cook's slate: cocoa for {who}, who came in for it at {time}."
+    :kitchen => "Cook's slate: cocoa for {who}, who came in at {time}."
   }
 }
 
