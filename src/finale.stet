@@ -25,7 +25,10 @@ pub fn Finale.verdict(self) -> Verdict {
   claim (result == :wrong) == (@accused != @night.case.killer)
 
   if @accused != @night.case.killer { return :wrong }
-  if @night.notebook.suspects().size == 1 { :proved } else { :lucky }
+
+  // Only the killer has a second story to be caught in.
+  is_broken = @night.times_caught(@accused, @night.case.evening.death) > 1
+  if is_broken or @night.notebook.suspects().size == 1 { :proved } else { :lucky }
 }
 
 // Moves the replay on by itself, until the player takes over.
@@ -56,7 +59,7 @@ pub fn Finale.epilogue(self) -> List<Line> {
   })
 
   scene: Text = match @verdict() {
-    :proved => "You take the guests through the evening, half hour by half hour, until only one has nowhere left to stand. {killer} asks for a cigarette, and tells you everything."
+    :proved => "You take the guests through the evening, half hour by half hour, until one of them has nowhere left to stand. {killer} asks for a cigarette, and tells you everything."
     :lucky => "{killer} turns white, and makes a run for the door. It's as well, since your notebook had yet to clear {names(doubted)}."
     :wrong => "{@accused.title} is led away, and released by lunchtime with an apology. By then {killer} is on the boat train."
   }

@@ -1,4 +1,5 @@
 import ./dealer
+import ./inquiry { Move }
 import ./sample { sample_case }
 
 test "the verdict tells a proof from a guess" {
@@ -30,4 +31,20 @@ test "the replay runs by itself until it's stepped, and stops at the end" {
   ending.press(:left)
   ending.tick()
   expect ending.slot == 6
+}
+
+test "breaking the killer's second story is proof too" {
+  var night = Inquiry.new(sample_case())
+  for move in [
+    Move.ask_time(:frost, 3),
+    :search(:library),
+    :challenge(1, 2),
+    :search(:billiard),
+    :challenge(3, 5),
+  ] {
+    _ = night.play(move)
+  }
+
+  expect night.notebook.suspects().size > 1
+  expect Finale { night, accused: :frost }.verdict() == :proved
 }
