@@ -1,4 +1,6 @@
 import system { FakeDisk }
+import tasks
+import ./house { Room }
 import ./level { Level }
 
 with Fs, Disk, FileInfo, FileControl = FakeDisk.new()
@@ -82,4 +84,22 @@ test "a save that doesn't match its case is refused" {
 test "the numbers deal the cases that they always have" {
   expect Level.all.list().map(level => fingerprint(dealer.deal(CaseId { level, number: 1 })))
     == [1590943093, 391238013, 2177570826]
+}
+
+test "games that save at the same time keep each other's cases, and leave a shared one whole" {
+  run_as_written()
+  shared_saves = [Room.study, :kitchen].list().map(room => {
+    Saved { ..after_a_search(first_case), moves: [:search(room)] }
+  })
+
+  _ = tasks.map([0, 1], game => {
+    var shelf = Shelf.new()
+    shelf.put(after_a_search(CaseId { ..first_case, number: game + 2 }))
+    shelf.put(shared_saves[game])
+    shelf.flush("saves")
+  })
+
+  loaded = Shelf.load("saves")
+  expect loaded.cases.map(saved => saved.id.number) == [1, 2, 3]
+  expect shared_saves.has(loaded.cases[0])
 }

@@ -1,4 +1,8 @@
 import random
+import ./cast { Guest }
+import ./dealer { CaseId }
+import ./desk { Desk }
+import ./house { Slot }
 import ./sample { desk_after }
 import ./saves { Shelf }
 
@@ -70,4 +74,94 @@ test "the menu lists unfinished cases, and deals new ones" {
 
 test "the plan shows a room that was empty, beside whoever claims it" {
   expect screen_after("lkkkts1").contains("┃ E? empty  ")
+}
+
+fn fresh_app(id: CaseId) -> App {
+  var app = App { shelf: Shelf.new(), dice: random.new(1) }
+  app.open(id)
+  app.press(:enter)
+  app
+}
+
+fn App.desk(self) -> Desk {
+  :desk(desk) = @screen else panic("no case is open")
+  desk
+}
+
+fn App.type_keys(edit self, keys: Str) {
+  for key in keys.chars { @press(:char(key)) }
+}
+
+fn App.go_to(edit self, guest: Guest?, slot: Slot) {
+  while @desk().guest != guest { @press(:down) }
+  while @desk().slot != slot { @press(:right) }
+}
+
+fn App.pick_note(edit self, position: Size) {
+  note = copy @desk().night.notebook.notes[position]
+  @go_to(note.speaker, note.fact.slot())
+  while @desk().selected_note() != position { @press(:tab) }
+  @type_keys(" ")
+}
+
+test "a case can be proved with the keys alone" (id: CaseId) {
+  set_time_limit(120s)
+  var app = fresh_app(id)
+  solved = dealer.solve(app.desk().night.case, id.level) else panic("it was vetted")
+  for past in solved.history {
+    match past.move {
+      :ask_time(guest, slot) => {
+        app.go_to(guest, slot)
+        app.press(:enter)
+      }
+      :ask_about(_, _) => panic("the detective doesn't gossip")
+      :search(room) => app.type_keys("s{room.number()}")
+      :challenge(a, b) => {
+        app.pick_note(a)
+        app.pick_note(b)
+        app.type_keys(solved.notebook.notes[a].speaker?.initial() else panic("he doubts guests"))
+      }
+    }
+  }
+
+  expect app.desk().night.history == solved.history
+  [suspect] = app.desk().night.notebook.suspects() else panic("one suspect is left")
+  app.type_keys("a{suspect.initial()}y")
+  expect app.screen is :finale(ending) and ending.verdict() == :proved
+  expect app.shelf.cases.is_empty()
+}
+
+test "no keys break the screen, at any size" (id: CaseId, seed: Int, columns: u8, rows: u8) {
+  set_time_limit(120s)
+  var app = fresh_app(id), rng = random.new(seed), session = ui.Session.new(smallest)
+
+  // These come in likely runs, so that play gets as far as confessions and the replay.
+  phrases = [
+    "t", "t", "jt", "lt", "h", "k", " ", " j", "\t", "a", "b", "c", "d", "e", "f", "pv", "pc", "s1",
+    "s4", "s8", "[", "]", "?",
+  ]
+  for step in 0..60 {
+    if step == 20 { session.resize((columns, rows)) }
+    if step == 25 {
+      session.resize((80 + Int(columns) % 60, 24 + Int(rows) % 16))
+    }
+
+    keys = if step == 50 { "\x1bacy" } else { phrases[rng.below(phrases.size)] }
+    session.send_keys(keys, uses_alt: false)
+    session.advance(replay_pace)
+    _ = session.render((edit provider) => with ui.View = edit provider { show(edit app) })
+  }
+
+  expect app.screen is :finale(_)
+}
+
+test "the replay moves on by itself" {
+  var app = App { shelf: Shelf.new(), dice: random.new(1), screen: :desk(desk_after("afy")) }
+  var session = ui.Session.new(smallest)
+  session.send_keys("  ")
+  for time in ["8:00 pm", "8:30 pm", "9:00 pm"] {
+    frame = session.render((edit provider) => with ui.View = edit provider { show(edit app) })
+    expect frame.text().contains(time)
+    session.advance(replay_pace)
+  }
 }
