@@ -8,8 +8,9 @@ import ./mystery { Lie, Mystery }
 spec fn was_witnessed(fact: Fact, guest: Guest, slot: Slot, evening: Evening) -> Bool {
   match fact {
     :company(at, room, _) => at == slot and room == evening.room_of(guest, slot)
-    :voices(heard, _) | :cry(heard) =>
-      heard.slot == slot and evening.room_of(guest, slot).adjoins(heard.source)
+    :voices(heard, _) | :cry(heard) => heard.slot == slot
+      and heard.listener == guest
+      and evening.room_of(guest, slot).adjoins(heard.source)
     :trace(_, _, _) | :body(_, _, _) => false
   }
 }
@@ -62,7 +63,8 @@ pub fn is_claim_of_solitude(fact: Fact, guest: Guest) -> Bool {
 // away where they were.
 pub fn story(case: Mystery, guest: Guest, slot: Slot, times_caught: Int) -> List<Fact> {
   claim every fact in result {
-    holds(fact, case.evening) or is_claim_of_solitude(fact, guest)
+    is_claim_of_solitude(fact, guest)
+      or (holds(fact, case.evening) and was_witnessed(fact, guest, slot, case.evening))
   }
 
   match stance(case, guest, slot, times_caught) {
