@@ -11,4 +11,19 @@
 4. Guests remember only what they saw in their own room or overheard from the next.
 5. Guests keep their stories straight until I catch them.
 6. The replay shows the evening that the testimony came from.
-7. A saved case comes back just as I left it.
+7. A saved case comes back with its notebook, its interviews and its clock as I left them.
+
+## Other rules
+- A liar lies about one half hour only, and keeps back whatever they overheard during it.
+- An innocent liar comes clean when caught. The killer gives a false confession, and falls silent if that's caught too.
+- Two guests who share a secret have to be caught one at a time.
+- An accepted challenge gets no confession if the guest was telling the truth, or if either note has already been withdrawn.
+- A pair of physical clues can't be put to anybody. They never clash.
+- What bears out or breaks a confession is only found by searching its room after the confession.
+- Whoever is seen or heard is alive. The body isn't moved, and nobody enters its room before midnight.
+- Repeating a move that gives the same result takes no time. A move that's begun before six is finished.
+- After six, the notebook can still be read, but the only move is to accuse.
+- A right accusation counts as proved if the notebook clears everybody else, or if the killer was caught twice.
+- A case is saved from its first move, and its save is removed at the accusation. The cursor and the pin aren't saved.
+- If two running games play the same case, the last to save wins.
+- A save that's damaged, or that this version would deal differently, is reported and left alone.
