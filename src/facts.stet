@@ -1,5 +1,4 @@
 // What can be said about an evening, what it means, and when two such things can't both be true.
-import arrays
 import ./cast { Guest, Person, person_count, victim }
 import ./house { Room, Slot, slot_count }
 
@@ -149,12 +148,34 @@ spec fn reconciled(a: Fact, b: Fact) -> Evening {
   }
 
   Evening {
-    rooms: arrays.map(
-      [0, 1, 2, 3, 4, 5, 6, 7],
-      slot => arrays.map(Person.all, person => room_for(a, b, person, slot) else :hall),
-    ),
+    rooms: [
+      placement(a, b, 0),
+      placement(a, b, 1),
+      placement(a, b, 2),
+      placement(a, b, 3),
+      placement(a, b, 4),
+      placement(a, b, 5),
+      placement(a, b, 6),
+      placement(a, b, 7),
+    ],
     death: min(a.latest_death(), b.latest_death()),
   }
+}
+
+spec fn placement(a: Fact, b: Fact, slot: Slot) -> [Room; person_count] {
+  claim every person: Person {
+    result[Int(person)] == (room_for(a, b, person, slot) else :hall)
+  }
+
+  [
+    room_for(a, b, :ashby, slot) else :hall,
+    room_for(a, b, :blythe, slot) else :hall,
+    room_for(a, b, :crane, slot) else :hall,
+    room_for(a, b, :dacre, slot) else :hall,
+    room_for(a, b, :ellis, slot) else :hall,
+    room_for(a, b, :frost, slot) else :hall,
+    room_for(a, b, :vane, slot) else :hall,
+  ]
 }
 
 proof fn both_hold(a: Fact, b: Fact) {
@@ -164,4 +185,20 @@ proof fn both_hold(a: Fact, b: Fact) {
   }
 
   claim holds(a, reconciled(a, b)) and holds(b, reconciled(a, b))
+
+  allowed_evening_holds(a, b, reconciled(a, b))
+  allowed_evening_holds(b, a, reconciled(a, b))
+}
+
+proof fn allowed_evening_holds(fact: Fact, other: Fact, evening: Evening) {
+  require evening.death == min(fact.latest_death(), other.latest_death())
+  require fact.earliest_death() <= evening.death
+  require every slot: Slot {
+    every person: Person {
+      fact.allows(person, slot, evening.room_of(person, slot))
+        and other.allows(person, slot, evening.room_of(person, slot))
+    }
+  }
+
+  claim holds(fact, evening)
 }
