@@ -7,7 +7,7 @@ import ./dealer { CaseId }
 import ./desk { Desk }
 import ./facts { Evening }
 import ./house { Room }
-import ./inquiry { Inquiry }
+import ./inquiry { Inquiry, Move }
 import ./mystery { Lie, Mystery, OpenDoor }
 
 pub fn sample_case() -> Mystery {
@@ -48,4 +48,11 @@ pub fn desk_after(keys: Str) -> Desk {
   desk.press(:enter)
   for key in keys.chars { desk.press(:char(key)) }
   desk
+}
+
+// The case that a level and a number deal, after these moves.
+pub fn night_after(id: CaseId, moves: [Move]) -> Inquiry {
+  var night = Inquiry.new(dealer.deal(id))
+  for move in moves { _ = night.play(move) }
+  night
 }

@@ -1,4 +1,6 @@
-import ./sample { desk_after }
+import ./dealer { CaseId }
+import ./inquiry { Move }
+import ./sample { desk_after, night_after }
 
 fn lines_of(desk: Desk) -> List<Text> {
   var frame = Frame.new((80, height))
@@ -35,4 +37,57 @@ test "a caught lie stays in the notebook, and a search can bear out the new stor
   expect lines_of(desk)[5].contains("Kit ?")
   for key in "s9".chars { desk.press(:char(key)) }
   expect lines_of(desk)[5].contains("Kit ✓")
+}
+
+fn constable_desk(number: Int, moves: [Move]) -> Desk {
+  id = CaseId { level: :constable, number }
+  Desk.new(id, night_after(id, moves))
+}
+
+fn Desk.go_to(edit self, guest: Guest?, slot: Slot) {
+  while @guest != guest { @press(:down) }
+  while @slot != slot { @press(:right) }
+}
+
+// What a cell reads on the narrowest screen.
+fn cell_text(lines: [Text], guest: Guest?, slot: Slot) -> Text {
+  row = if guest is some(speaker) { Int(speaker) } else { guests.size }
+  chars = lines[row + 1].pad_end(80).char_list()[name_width + 8 * slot..].first_items(8)
+  chars.map(char => "{char}").join("").trim_end()
+}
+
+fn selected_words(desk: Desk) -> Text {
+  dialogue.summary(desk.night.notebook.notes[desk.selected_note() else panic("the cell is blank")])
+}
+
+const two_empty_rooms: List<Move> = [:ask_time(:dacre, 2), :search(:dining), :search(:orangery)]
+
+test "the clue that's shown with a ! is the one to pair" {
+  var desk = constable_desk(3, two_empty_rooms)
+  expect desk.night.minutes == 35 and cell_text(lines_of(desk), none, 2) == "Ora -!"
+
+  desk.go_to(none, 2)
+  desk.press(:char(' '))
+  desk.go_to(:dacre, 2)
+  for key in " d".chars { desk.press(:char(key)) }
+  expect desk.night.history.last()?.outcome is some(:confessed(_, _, _))
+  expect desk.night.minutes == 45
+}
+
+test "Tab goes on from the clue that clashes to the others" {
+  var desk = constable_desk(3, two_empty_rooms)
+  desk.go_to(none, 2)
+  for words in ["Orangery was empty", "Dining Room was empty", "Surgeon", "Orangery was empty"] {
+    expect selected_words(desk).contains(words)
+    desk.press(:tab)
+  }
+}
+
+test "a guest's cell shows what they overheard, if that's what clashes" {
+  var desk = constable_desk(83, [:ask_time(:ellis, 5), :ask_time(:frost, 5)])
+  expect cell_text(lines_of(desk), :ellis, 5) == "Lib …!"
+  expect cell_text(lines_of(desk), :frost, 5) == "Dra ?!"
+
+  desk.go_to(:ellis, 5)
+  expect selected_words(desk) == "Ellis: 10:30, in Library heard Blythe and Crane in Drawing."
 }
