@@ -43,6 +43,11 @@ pub fn Desk.new(id: CaseId, take night: Inquiry) -> Desk {
 // The notes in a cell of the timeline: where they were, what they heard, and then what they took
 // back.
 pub fn Desk.cell(self, guest: Guest?, slot: Slot) -> List<Size> {
+  // The first note is the one that's shown and selected, so a hint has to be about that one.
+  claim if @id.level.has_hints and (any at in result { @night.notebook.is_contradicted(at) }) {
+    @night.notebook.is_contradicted(result[0])
+  }
+
   notes = @night.notebook.notes
   @night.notebook
     .positions(note => note.speaker == guest and is_about(note, slot))

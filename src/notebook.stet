@@ -63,6 +63,13 @@ pub fn Notebook.suspects(self) -> List<Guest> {
   guests.filter(guest => @is_suspect(guest))
 }
 
+// Whether the note at this position stands, and so does another that can't be true along with it.
+pub spec fn Notebook.is_contradicted(self, position: Size) -> Bool {
+  @notes.get(position) is some(note)
+    and not note.is_withdrawn
+    and any other in @notes { not other.is_withdrawn and clash(note.fact, other.fact) }
+}
+
 // The positions of the standing notes that clash with this one.
 pub fn Notebook.clashes_with(self, note: Note) -> List<Size> {
   @positions(

@@ -1,14 +1,17 @@
-// A case that's small enough to follow by hand.
+// Cases and games for the other tests. The sample is small enough to follow by hand.
 //
 // Frost kills Lord Vane in the Study at 9:30, which Dacre hears from the Hall. Meanwhile Ashby and
 // Blythe are together in the Orangery, and Ellis is at the bottle in the Kitchen. Crane is with
 // Dacre.
+import random { Rng }
+import ./cast { Person, guests }
 import ./dealer { CaseId }
 import ./desk { Desk }
 import ./facts { Evening }
 import ./house { Room }
 import ./inquiry { Inquiry, Move }
 import ./mystery { Lie, Mystery, OpenDoor }
+import ./testimony
 
 pub fn sample_case() -> Mystery {
   // The columns are Ashby, Blythe, Crane, Dacre, Ellis, Frost and Vane.
@@ -55,4 +58,27 @@ pub fn night_after(id: CaseId, moves: [Move]) -> Inquiry {
   var night = Inquiry.new(dealer.deal(id))
   for move in moves { _ = night.play(move) }
   night
+}
+
+// A move drawn at random. The draw leans toward the liars, so that a night gets as far as clashes,
+// confessions and the searches that test them.
+pub fn draw_move(edit rng: Rng, night: Inquiry) -> Move {
+  book = night.notebook
+  lie = night.case.lies[rng.below(night.case.lies.size)]
+  guest = guests[rng.below(guests.size)]
+  match rng.below(10) {
+    0 => :ask_about(guest, Person.all[rng.below(Person.all.size)])
+    1 => :search(Room.all[rng.below(Room.all.size)])
+    2 => :search(lie.cover)
+    3 | 4 => :search(testimony.confessed_room(night.case, lie))
+    5 | 6 => :ask_time(guest, lie.slot)
+    else => {
+      doubted = book.notes.find_where(note => {
+        note.speaker == some(lie.guest) and note.fact.slot() == lie.slot and not note.is_withdrawn
+      }) else return :ask_time(lie.guest, lie.slot)
+
+      other = book.clashes_with(book.notes[doubted]).first() else return :ask_time(guest, lie.slot)
+      :challenge(doubted, other)
+    }
+  }
 }

@@ -1,6 +1,10 @@
+import random
 import ./dealer { CaseId }
-import ./inquiry { Move }
-import ./sample { desk_after, night_after }
+import ./facts
+import ./inquiry { Inquiry, Move }
+import ./level { Level }
+import ./sample { desk_after, draw_move, night_after }
+import ./simulation
 
 fn lines_of(desk: Desk) -> List<Text> {
   var frame = Frame.new((80, height))
@@ -90,4 +94,74 @@ test "a guest's cell shows what they overheard, if that's what clashes" {
 
   desk.go_to(:ellis, 5)
   expect selected_words(desk) == "Ellis: 10:30, in Library heard Blythe and Crane in Drawing."
+}
+
+// Moves onto a cell, and returns the notes that are selected on arrival and after each Tab.
+fn Desk.tab_through(edit self, guest: Guest?, slot: Slot) -> List<Note> {
+  @go_to(guest, slot)
+  var seen = List<Size>()
+  while @selected_note() is some(position) and not seen.has(position) {
+    seen.push(position)
+    @press(:tab)
+  }
+
+  seen.map(position => @night.notebook.notes[position])
+}
+
+// A cell's notes with no regard to clashes: whereabouts, then the rest, and then what's withdrawn.
+fn plain_order(notes: [Note], guest: Guest?, slot: Slot) -> List<Note> {
+  in_cell = notes.filter(note => {
+    last = if note.fact is :body(_, _, latest) { latest } else { note.fact.slot() }
+    note.speaker == guest and note.fact.slot() <= slot <= last
+  })
+
+  in_cell.sorted_by(
+    note => (note.is_withdrawn, note.fact is not :company(_, _, _) | :trace(_, _, _))
+  )
+}
+
+fn check_cells(take desk: Desk) {
+  notes = copy desk.night.notebook.notes
+  lines = lines_of(desk)
+  for row in 0..=guests.size {
+    for slot in 0..slot_count {
+      guest = guests.get(row)
+      plain = plain_order(notes, guest, slot)
+      clashing = plain.filter(note => {
+        notes.any(other => {
+          not note.is_withdrawn and not other.is_withdrawn and facts.clash(note.fact, other.fact)
+        })
+      })
+
+      text = cell_text(lines, guest, slot)
+      reached = desk.tab_through(guest, slot)
+      if desk.id.level == :constable and clashing.first() is some(note) {
+        expect text == "{shorthand(desk, note).map(piece => Text(piece.text)).join("")}!"
+        expect reached[0] == note
+        expect reached.size == plain.size and plain.all(each_note => reached.has(each_note))
+      } else {
+        expect not text.contains("!") and reached == plain
+        if plain.first() is some(note) and not note.is_withdrawn {
+          expect cell(desk, guest, slot).starts_with(shorthand(desk, note))
+        }
+      }
+    }
+  }
+}
+
+test "in any game, a ! is on the first note that clashes, and only a Constable's cells change" (
+  seed: Int,
+) {
+  set_time_limit(120s)
+  var rng = random.new(seed)
+  for level in Level.all {
+    var night = Inquiry.new(simulation.simulate_case(edit rng, level))
+    for _ in 0..4 {
+      for _ in 0..10 {
+        if not night.is_morning() { _ = night.play(draw_move(edit rng, night)) }
+      }
+
+      check_cells(Desk.new(CaseId { level, number: 1 }, night))
+    }
+  }
 }
