@@ -12,12 +12,15 @@
 5. Guests keep their stories straight until I catch them.
 6. The replay shows the evening that the testimony came from.
 7. A saved case comes back with its notebook, its interviews and its clock as I left them.
+8. If the notebook shows me a note with a `!`, there's a standing note that it clashes with.
 
 ## Other rules
 - A liar lies about one half hour only, and keeps back whatever they overheard during it.
 - An innocent liar comes clean when caught. The killer gives a false confession, and falls silent if that's caught too.
 - Two guests who share a secret have to be caught one at a time.
 - An accepted challenge gets no confession if the guest was telling the truth, or if either note has already been withdrawn.
+- At Constable, the notes that clash come first in their cell. The first is the one that's shown, and is selected when the cursor arrives. Tab reaches every note.
+- At Inspector and Superintendent, nothing in a cell's look or order depends on what clashes.
 - A pair of physical clues can't be put to anybody. They never clash.
 - What bears out or breaks a confession is only found by searching its room after the confession.
 - Whoever is seen or heard is alive. The body isn't moved, and nobody enters its room before midnight.

@@ -40,8 +40,8 @@ pub fn Desk.new(id: CaseId, take night: Inquiry) -> Desk {
   Desk { id, guest: guests[0], slot: night.case.earliest, mode, night }
 }
 
-// The notes in a cell of the timeline: where they were, what they heard, and then what they took
-// back.
+// The notes in a cell of the timeline: any that the hints mark, then where they were, what they
+// heard, and what they took back.
 pub fn Desk.cell(self, guest: Guest?, slot: Slot) -> List<Size> {
   // The first note is the one that's shown and selected, so a hint has to be about that one.
   claim if @id.level.has_hints and (any at in result { @night.notebook.is_contradicted(at) }) {
@@ -52,8 +52,20 @@ pub fn Desk.cell(self, guest: Guest?, slot: Slot) -> List<Size> {
   @night.notebook
     .positions(note => note.speaker == guest and is_about(note, slot))
     .sorted_by(
-      at => (notes[at].is_withdrawn, notes[at].fact is :voices(_, _) | :cry(_) | :body(_, _, _))
+      at => (
+        not @is_flagged(at),
+        notes[at].is_withdrawn,
+        notes[at].fact is :voices(_, _) | :cry(_) | :body(_, _, _),
+      )
     )
+}
+
+// Whether the hints mark the note at this position as one that clashes.
+pub fn Desk.is_flagged(self, position: Size) -> Bool {
+  claim result == (@id.level.has_hints and @night.notebook.is_contradicted(position))
+
+  @id.level.has_hints
+    and not @night.notebook.clashes_with(@night.notebook.notes[position]).is_empty()
 }
 
 fn is_about(note: Note, slot: Slot) -> Bool {

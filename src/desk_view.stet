@@ -188,6 +188,7 @@ fn draw_help(edit frame: Frame, desk: Desk) {
   _ = paint.paragraph(edit frame, left, row + help_keys.size + 2, [
     run("Lib BC: in the Library with Blythe and Crane.  Lib ?: alone, they say.\n", paint.faint),
     run("Lib ✓: alone, and borne out.  (Lib): put there by others.  Lib -: empty.\n", paint.faint),
+    run("Lib …: in the Library, and overheard something next door.\n", paint.faint),
     run(
       "+: more notes.  †: the death.{if desk.id.level.has_hints { "  !: clashes with another note." } else { "" }}",
       paint.faint,

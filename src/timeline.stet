@@ -61,22 +61,19 @@ fn row_name(desk: Desk, row: Guest?) -> List<Run> {
   [run("{guest.initial()} ", paint.person(guest)), run(guest.title)]
 }
 
-fn is_flagged(desk: Desk, note: Note) -> Bool {
-  desk.id.level.has_hints and not desk.night.notebook.clashes_with(note).is_empty()
-}
-
 fn cell(desk: Desk, row: Guest?, slot: Slot) -> List<Run> {
-  notes = desk.cell(row, slot).map(at => desk.night.notebook.notes[at])
+  positions = desk.cell(row, slot)
+  notes = positions.map(at => desk.night.notebook.notes[at])
   standing = notes.filter(note => not note.is_withdrawn)
-  note = standing.first() else {
+  if standing.is_empty() {
     if not notes.is_empty() { return [run("silent", paint.blood)] }
     guest = row else return [run("·", paint.faint)]
     room = desk.night.notebook.known_room(guest, slot) else return [run("·", paint.faint)]
     return [run("({short(room)})", paint.faint)]
   }
 
-  var runs = shorthand(desk, note)
-  if standing.any(each_note => is_flagged(desk, each_note)) {
+  var runs = shorthand(desk, notes[0])
+  if desk.is_flagged(positions[0]) {
     runs[0].style = paint.bold(paint.blood)
     runs.push(run("!", paint.bold(paint.blood)))
   } else if standing.any(each_note => each_note.fact is :cry(_)) {
@@ -146,5 +143,5 @@ fn detail(desk: Desk, position: Size) -> List<Run> {
     return [marker, run(text, Style { ..paint.faint, strike: true }), run(" A lie.", paint.blood)]
   }
 
-  [marker, run(text, if is_flagged(desk, note) { paint.blood } else { paint.plain })]
+  [marker, run(text, if desk.is_flagged(position) { paint.blood } else { paint.plain })]
 }

@@ -40,6 +40,12 @@ test "the briefing gives the scene, the times and the law of liars" {
   expect screen.contains("claims to have been alone")
 }
 
+test "the briefing explains each mark, on the smallest screen" {
+  screen = screen_after("?")
+  expect screen.contains("Lib …: in the Library, and overheard something next door.")
+  expect screen.contains("!: clashes with another note.") and screen.contains("Any key")
+}
+
 test "a small terminal is asked to grow" { expect screen_after("t", (79, 24)).contains("80 by 24") }
 
 test "an accusation has to be confirmed, and can't name the victim" {
