@@ -1,6 +1,6 @@
 import ./dealer { CaseId }
 import ./facts { Earshot }
-import ./sample { sample_case }
+import ./sample { night_after, sample_case }
 
 // The words of the last of these moves in the sample case.
 fn last_words(moves: [Move]) -> List<Line> {
@@ -44,6 +44,35 @@ test "a search tests a confession only once it has been made" {
 test "the weapon marks the killer's path" {
   expect "{last_words([:search(:billiard)])}".contains("The weighted cue is gone")
   expect "{last_words([:search(:dining)])}".contains("The weighted cue, badly wiped")
+}
+
+// What the last of these moves says about a subject, in a dealt case.
+fn words_about(subject: Str, id: CaseId, moves: [Move]) -> List<Line> {
+  script(night_after(id, moves), moves.size - 1).filter(line => "{line}".contains(subject))
+}
+
+test "a weapon that was put back is one find" {
+  (id, room, weapon) = each(
+    (CaseId { level: :inspector, number: 7 }, Room.kitchen, "marble rolling pin"),
+    (CaseId { level: :constable, number: 1 }, Room.music, "bust of Mozart"),
+  )
+  expect words_about(weapon, id, [:search(room)]) == [
+    :discovery(
+      "The {weapon} is back in its place, badly wiped! The killer was here both the half hour before the murder and the half hour after."
+    ),
+  ]
+}
+
+test "a weapon that was moved is gone from one room, and found in another" {
+  id = CaseId { level: :inspector, number: 1 }
+  expect words_about("Mozart", id, [:search(:music)]) == [
+    :discovery("The bust of Mozart is gone! The killer was here the half hour before the murder."),
+  ]
+  expect words_about("Mozart", id, [:search(:study)]) == [
+    :discovery(
+      "The bust of Mozart, badly wiped! The killer was here the half hour after the murder."
+    ),
+  ]
 }
 
 test "the longest note fits on a line of the notebook" {
