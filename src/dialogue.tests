@@ -1,6 +1,9 @@
+import random
 import ./dealer { CaseId }
 import ./facts { Earshot }
+import ./level { Level }
 import ./sample { night_after, sample_case }
+import ./simulation
 
 // The words of the last of these moves in the sample case.
 fn last_words(moves: [Move]) -> List<Line> {
@@ -73,6 +76,35 @@ test "a weapon that was moved is gone from one room, and found in another" {
       "The bust of Mozart, badly wiped! The killer was here the half hour after the murder."
     ),
   ]
+}
+
+fn words_of(line: Line) -> Text {
+  match line {
+    :question(text) | :answer(text) | :remark(text) | :finding(text) | :discovery(text) => text
+  }
+}
+
+test "in any case, each room says just what's true of the weapon, in one find" (seed: Int) {
+  var rng = random.new(seed)
+  for level in Level.all {
+    var night = Inquiry.new(simulation.simulate_case(edit rng, level))
+    (evening, killer) = (night.case.evening, night.case.killer)
+    taken_from = evening.room_of(killer, evening.death - 1)
+    left_in = evening.room_of(killer, evening.death + 1)
+    for position, room in Room.all {
+      _ = night.play(:search(room))
+      finds = script(night, position)
+        .map(line => words_of(line))
+        .filter(words => words.contains(voices.weapon(taken_from)))
+      said = finds.join(" ")
+      expect said.contains("gone") == (room == taken_from and room != left_in)
+      expect said.contains("in its place") == (room == taken_from and room == left_in)
+      expect said.contains("badly wiped") == (room == left_in)
+      expect said.contains("half hour before") == (room == taken_from)
+      expect said.contains("half hour after") == (room == left_in)
+      expect finds.size == if room == taken_from or room == left_in { 1 } else { 0 }
+    }
+  }
 }
 
 test "the longest note fits on a line of the notebook" {
