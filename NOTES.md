@@ -13,6 +13,7 @@
 6. The replay shows the evening that the testimony came from.
 7. A saved case comes back with its notebook, its interviews and its clock as I left them.
 8. If the notebook shows me a note with a `!`, there's a standing note that it clashes with.
+9. What my searches tell me is true of the house, and never contradicts itself.
 
 ## Other rules
 - A liar lies about one half hour only, and keeps back whatever they overheard during it.
@@ -23,6 +24,7 @@
 - At Inspector and Superintendent, nothing in a cell's look or order depends on what clashes.
 - A pair of physical clues can't be put to anybody. They never clash.
 - What bears out or breaks a confession is only found by searching its room after the confession.
+- The weapon is gone from the room that the killer was in the half hour before the murder, and turns up in the one after. If that's the same room, there's one find: the weapon is back in its place, and the killer was there both times.
 - Whoever is seen or heard is alive. The body isn't moved, and nobody enters its room before midnight.
 - Repeating a move that gives the same result takes no time. A move that's begun before six is finished.
 - After six, the notebook can still be read, but the only move is to accuse.

@@ -132,25 +132,24 @@ fn search(night: Inquiry, room: Room, found: [Fact], earlier: [Exchange]) -> Lis
     lines.push(:remark("He lies where he fell. One blow, from behind."))
   }
 
-  weapon = voices.weapon(case.weapon_home())
-  if room == case.weapon_home() {
-    lines.push(
-      :discovery("The {weapon} is gone! The killer was here the half hour before the murder.")
-    )
-  }
-
-  if room == case.weapon_cache() {
-    lines.push(
-      :discovery("The {weapon}, badly wiped! The killer was here the half hour after the murder.")
-    )
-  }
-
+  if weapon_find(case, room) is some(words) { lines.push(:discovery(words)) }
   lines += clues(case, room, found.sorted_by(fact => fact.slot()))
   if lines.size == 1 {
     lines.push(:remark("Nothing but cold ashes and good furniture."))
   }
 
   lines
+}
+
+fn weapon_find(case: Mystery, room: Room) -> Text? {
+  weapon = voices.weapon(case.weapon_home())
+  match (room == case.weapon_home(), room == case.weapon_cache()) {
+    (true, true) => "The {weapon} is back in its place, badly wiped! The killer was here both the half hour before the murder and the half hour after."
+    (true, false) => "The {weapon} is gone! The killer was here the half hour before the murder."
+    (false, true) =>
+      "The {weapon}, badly wiped! The killer was here the half hour after the murder."
+    (false, false) => none
+  }
 }
 
 // What bears out a confession comes first. The servants' records take a line for each guest.
