@@ -107,6 +107,47 @@ test "in any case, each room says just what's true of the weapon, in one find" (
   }
 }
 
+// In this case Blythe really has silver up the Study chimney, and Crane only says that she has.
+const two_thieves = CaseId { level: :inspector, number: 59 }
+
+const two_lies_heard: List<Move> = [
+  :ask_time(:blythe, 2),
+  :ask_time(:crane, 3),
+  :search(:music),
+  :search(:billiard),
+]
+
+const catch_blythe: Move = :challenge(1, 4)
+const catch_crane: Move = :challenge(2, 7)
+
+const spoons: Line = :discovery(
+  "You look up the chimney, and find spoons in Blythe's scarf, and a clock that stopped at 9:00."
+)
+
+const nothing_of_cranes: Line =
+  :discovery("There's nothing of Crane's up the chimney, despite the confession.")
+
+test "a hiding place that two guests name has one's things, and nothing of the other's" {
+  moves = two_lies_heard + [catch_blythe, catch_crane, :search(:study)]
+  expect words_about("chimney", two_thieves, moves) == [nothing_of_cranes, spoons]
+}
+
+test "a hiding place isn't called empty while it keeps another guest's secret" {
+  first = two_lies_heard + [catch_crane, :search(:study)]
+  expect words_about("chimney", two_thieves, first) == [nothing_of_cranes]
+  expect words_about("Blythe", two_thieves, first).is_empty()
+
+  second = first + [catch_blythe, :search(:study)]
+  expect words_about("chimney", two_thieves, second) == [nothing_of_cranes, spoons]
+}
+
+test "a room isn't called bare before a confession leads to something in it" {
+  expect last_words([:search(:kitchen)])[1..]
+    == [:remark("Cold ashes and good furniture. Nothing catches your eye.")]
+  moves: List<Move> = [:ask_time(:ellis, 3), :search(:library), :challenge(1, 2), :search(:kitchen)]
+  expect "{last_words(moves)}".contains("gin, in Ellis's handkerchief")
+}
+
 test "the longest note fits on a line of the notebook" {
   heard = Earshot { slot: 7, listener: :blythe, from: :orangery, source: :billiard }
   note = Note { speaker: :blythe, fact: :voices(heard, [:ashby, :crane, :dacre, :ellis]) }

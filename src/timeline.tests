@@ -43,8 +43,8 @@ test "a caught lie stays in the notebook, and a search can bear out the new stor
   expect lines_of(desk)[5].contains("Kit ✓")
 }
 
-fn constable_desk(number: Int, moves: [Move]) -> Desk {
-  id = CaseId { level: :constable, number }
+fn dealt_desk(level: Level, number: Int, moves: [Move]) -> Desk {
+  id = CaseId { level, number }
   Desk.new(id, night_after(id, moves))
 }
 
@@ -67,7 +67,7 @@ fn selected_words(desk: Desk) -> Text {
 const two_empty_rooms: List<Move> = [:ask_time(:dacre, 2), :search(:dining), :search(:orangery)]
 
 test "the clue that's shown with a ! is the one to pair" {
-  var desk = constable_desk(3, two_empty_rooms)
+  var desk = dealt_desk(:constable, 3, two_empty_rooms)
   expect desk.night.minutes == 35 and cell_text(lines_of(desk), none, 2) == "Ora -!"
 
   desk.go_to(none, 2)
@@ -79,7 +79,7 @@ test "the clue that's shown with a ! is the one to pair" {
 }
 
 test "Tab goes on from the clue that clashes to the others" {
-  var desk = constable_desk(3, two_empty_rooms)
+  var desk = dealt_desk(:constable, 3, two_empty_rooms)
   desk.go_to(none, 2)
   for words in ["Orangery was empty", "Dining Room was empty", "Surgeon", "Orangery was empty"] {
     expect selected_words(desk).contains(words)
@@ -88,12 +88,25 @@ test "Tab goes on from the clue that clashes to the others" {
 }
 
 test "a guest's cell shows what they overheard, if that's what clashes" {
-  var desk = constable_desk(83, [:ask_time(:ellis, 5), :ask_time(:frost, 5)])
+  var desk = dealt_desk(:constable, 83, [:ask_time(:ellis, 5), :ask_time(:frost, 5)])
   expect cell_text(lines_of(desk), :ellis, 5) == "Lib …!"
   expect cell_text(lines_of(desk), :frost, 5) == "Dra ?!"
 
   desk.go_to(:ellis, 5)
   expect selected_words(desk) == "Ellis: 10:30, in Library heard Blythe and Crane in Drawing."
+}
+
+test "an Inspector's search of a shared hiding place takes the usual time, and reorders nothing" {
+  desk = dealt_desk(:inspector, 59, [
+    :ask_time(:blythe, 2),
+    :ask_time(:crane, 3),
+    :search(:music),
+    :search(:billiard),
+    :challenge(1, 4),
+    :challenge(2, 7),
+    :search(:study),
+  ])
+  expect desk.night.minutes == 75 and cell_text(lines_of(desk), none, 3) == "Bil B+"
 }
 
 // Moves onto a cell, and returns the notes that are selected on arrival and after each Tab.
