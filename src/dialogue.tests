@@ -2,8 +2,9 @@ import random
 import ./dealer { CaseId }
 import ./facts { Earshot }
 import ./level { Level }
-import ./sample { night_after, sample_case }
+import ./sample { draw_move, night_after, sample_case }
 import ./simulation
+import ./testimony
 
 // The words of the last of these moves in the sample case.
 fn last_words(moves: [Move]) -> List<Line> {
@@ -146,6 +147,93 @@ test "a room isn't called bare before a confession leads to something in it" {
     == [:remark("Cold ashes and good furniture. Nothing catches your eye.")]
   moves: List<Move> = [:ask_time(:ellis, 3), :search(:library), :challenge(1, 2), :search(:kitchen)]
   expect "{last_words(moves)}".contains("gin, in Ellis's handkerchief")
+}
+
+// Reads a line of a search as a player would, and checks it against the real evening. Words that it
+// can't read count as untrue, so a new kind of find needs its meaning here.
+fn is_true_of(words: Str, case: Mystery, room: Room) -> Bool {
+  evening = case.evening
+  named = cast.guests.filter(guest => words.contains(guest.surname))
+  times =
+    List.filled_by(house.slot_count, slot => slot).filter(slot => words.contains(slot_time(slot)))
+  hidden = case.lies.filter(lie => {
+    lie.guest != case.killer
+      and not lie.secret.is_shared
+      and evening.room_of(lie.guest, lie.slot) == room
+  })
+
+  // The weapon has a test of its own.
+  if words.contains(voices.weapon(case.weapon_home())) { return true }
+  if words == "Cold ashes and good furniture. Nothing catches your eye." { return true }
+  if words.contains("Only") or words.contains("Nothing but") { return hidden.is_empty() }
+  if words.starts_with("He lies where he fell") {
+    return room == evening.room_of(victim, evening.death)
+  }
+
+  if words.starts_with("The maids' rota has the room empty") {
+    return times.all(slot => evening.occupants(slot, room).is_empty())
+  }
+
+  [guest] = named else return false
+  if words.starts_with("There's nothing of {guest.surname}'s") {
+    return not hidden.any(lie => lie.guest == guest)
+  }
+
+  if words.starts_with("You look") {
+    return hidden.any(lie => {
+      lie.guest == guest and times == [lie.slot] and words.contains(voices.hiding_place(lie.secret))
+    })
+  }
+
+  not times.is_empty() and times.all(slot => evening.room_of(guest, slot) == room)
+}
+
+// The same game, in a house where the innocent guests who haven't confessed have hidden nothing.
+fn without_kept_secrets(night: Inquiry) -> Inquiry {
+  var case = copy night.case
+  for edit lie in case.lies {
+    if lie.guest != night.case.killer and night.times_caught(lie.guest, lie.slot) == 0 {
+      lie.secret = :affair
+    }
+  }
+
+  var twin = Inquiry.new(case)
+  for past in night.history { _ = twin.play(past.move) }
+  twin
+}
+
+fn check_last_search(night: Inquiry, room: Room) {
+  last = night.history.size - 1
+  lines = script(night, last)
+  said = lines[1..].map(line => words_of(line))
+  expect said.filter(words => not is_true_of(words, night.case, room)) == []
+  expect script(without_kept_secrets(night), last) == lines
+
+  // Each confession that named a place in this room is put to the test.
+  for lie in night.case.lies {
+    if lie.secret.is_shared or night.times_caught(lie.guest, lie.slot) == 0 { continue }
+    if testimony.confessed_room(night.case, lie) != room { continue }
+    place = voices.hiding_place(lie.secret)
+    expect said.count(words => words.contains(place) and words.contains(lie.guest.surname)) == 1
+  }
+}
+
+test "in any game, a search is true of the house, and gives away no secret that's still kept" (
+  seed: Int,
+) {
+  set_time_limit(120s)
+  var rng = random.new(seed)
+  for level in Level.all {
+    for _ in 0..4 {
+      var night = Inquiry.new(simulation.simulate_case(edit rng, level))
+      for _ in 0..60 {
+        if night.is_morning() { break }
+        move = draw_move(edit rng, night)
+        _ = night.play(move)
+        if move is :search(room) { check_last_search(night, room) }
+      }
+    }
+  }
 }
 
 test "the longest note fits on a line of the notebook" {
