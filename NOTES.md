@@ -24,6 +24,7 @@
 - At Inspector and Superintendent, nothing in a cell's look or order depends on what clashes.
 - A pair of physical clues can't be put to anybody. They never clash.
 - What bears out or breaks a confession is only found by searching its room after the confession.
+- A search never calls a hiding place empty, or a room bare. It says that there's nothing of the false confessor's in the place, and gives whatever another guest has confessed to hiding there, and whose it is. Its words give away no secret that hasn't been confessed.
 - The weapon is gone from the room that the killer was in the half hour before the murder, and turns up in the one after. If that's the same room, there's one find: the weapon is back in its place, and the killer was there both times.
 - Whoever is seen or heard is alive. The body isn't moved, and nobody enters its room before midnight.
 - Repeating a move that gives the same result takes no time. A move that's begun before six is finished.

@@ -115,6 +115,8 @@ fn about_person(case: Mystery, guest: Guest, person: Person, told: [Fact]) -> Li
   lines
 }
 
+// No place is ever called empty, since it may hold the secret of a guest who has yet to confess.
+// Saying so only where it's true would give that secret away.
 fn search(night: Inquiry, room: Room, found: [Fact], earlier: [Exchange]) -> List<Line> {
   case = night.case
   var lines: List<Line> = [:question("You search the {room.title}.")]
@@ -122,9 +124,8 @@ fn search(night: Inquiry, room: Room, found: [Fact], earlier: [Exchange]) -> Lis
     :confessed(secret, place, _) = past.outcome else continue
     guest = interviewee(night.notebook, past.move) else panic("a confession has a speaker")
     if place == room and not secret.is_shared and guest == case.killer {
-      lines.push(
-        :discovery("You look {voices.hiding_place(secret)}, as {guest.surname} said. Only dust.")
-      )
+      spot = voices.hiding_place(secret)
+      lines.push(:discovery("There's nothing of {guest.surname}'s {spot}, despite the confession."))
     }
   }
 
@@ -135,7 +136,7 @@ fn search(night: Inquiry, room: Room, found: [Fact], earlier: [Exchange]) -> Lis
   if weapon_find(case, room) is some(words) { lines.push(:discovery(words)) }
   lines += clues(case, room, found.sorted_by(fact => fact.slot()))
   if lines.size == 1 {
-    lines.push(:remark("Nothing but cold ashes and good furniture."))
+    lines.push(:remark("Cold ashes and good furniture. Nothing catches your eye."))
   }
 
   lines

@@ -35,14 +35,15 @@ test "a confession names the partner" {
 }
 
 test "a search tests a confession only once it has been made" {
-  expect not "{last_words([:search(:billiard)])}".contains("Only dust")
+  expect not "{last_words([:search(:billiard)])}".contains("under the rug")
   moves: List<Move> = [
     :ask_time(:frost, 3),
     :search(:library),
     :challenge(1, 2),
     :search(:billiard),
   ]
-  expect last_words(moves)[1] == :discovery("You look under the rug, as Frost said. Only dust.")
+  expect last_words(moves)[1]
+    == :discovery("There's nothing of Frost's under the rug, despite the confession.")
 }
 
 test "the weapon marks the killer's path" {
@@ -165,7 +166,6 @@ fn is_true_of(words: Str, case: Mystery, room: Room) -> Bool {
   // The weapon has a test of its own.
   if words.contains(voices.weapon(case.weapon_home())) { return true }
   if words == "Cold ashes and good furniture. Nothing catches your eye." { return true }
-  if words.contains("Only") or words.contains("Nothing but") { return hidden.is_empty() }
   if words.starts_with("He lies where he fell") {
     return room == evening.room_of(victim, evening.death)
   }
