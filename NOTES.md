@@ -1,9 +1,5 @@
 # Notes
 
-## Open questions about the spec
-- **What does it mean for evidence to point to one killer, when anyone may lie?** The game tells the player one law: a liar always claims to have been alone. Everything else in the notebook is true. A case is solved when those true statements leave just one guest who could have been alone with the victim as he died.
-- **Which statements can be paired?** Those in the notebook, which say where people were, what was overheard and when the victim died. Opinions, and the trail of the weapon, are only in the interview.
-
 ## Rules that must always hold
 1. I can solve every case before morning, with only what I can ask for or find.
 2. That evidence points to one guest, and it's the killer. Nothing that I'm told to trust ever clears the killer.
@@ -14,8 +10,11 @@
 7. A saved case comes back with its notebook, its interviews and its clock as I left them.
 8. If the notebook shows me a note with a `!`, there's a standing note that it clashes with.
 9. What my searches tell me is true of the house, and never contradicts itself.
+10. A liar always claims to have been alone, and I'm told so. Everything else in the notebook is true.
 
 ## Other rules
+- A case is solved when the notebook's true statements leave just one guest who could have been alone with the victim as he died.
+- Only statements in the notebook can be paired. They say where people were, what was overheard and when the victim died. Opinions, and the trail of the weapon, are only in the interview.
 - A liar lies about one half hour only, and keeps back whatever they overheard during it.
 - An innocent liar comes clean when caught. The killer gives a false confession, and falls silent if that's caught too.
 - Two guests who share a secret have to be caught one at a time.
