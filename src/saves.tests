@@ -1,7 +1,9 @@
+import random
 import system { FakeDisk }
 import tasks
 import ./house { Room }
 import ./level { Level }
+import ./sample { draw_move }
 
 with Fs, Disk, FileInfo, FileControl = FakeDisk.new()
 
@@ -27,6 +29,30 @@ test "a case comes back as it was left" (id: CaseId, moves_made: u8) {
   expect restored.case == night.case and restored.notebook == night.notebook
   expect restored.history == night.history and restored.caught == night.caught
   expect restored.minutes == night.minutes
+}
+
+test "a case comes back after any moves, even repeated, wasted or late ones" (
+  id: CaseId,
+  seed: Int,
+) {
+  set_time_limit(120s)
+  run_as_written()
+  var shelf = Shelf.new(), rng = random.new(seed)
+  var night = shelf.open(id)
+  while not night.is_morning() {
+    for _ in 0..10 {
+      count = night.notebook.notes.size
+      any_pair: Move = :challenge(rng.below(count), rng.below(count))
+      move = if rng.chance(0.3) { any_pair } else { draw_move(edit rng, night) }
+      _ = night.play(move) catch :too_late { break }
+    }
+
+    shelf.put(Saved.of(id, night))
+    shelf.flush("saves")
+    restored = Shelf.load("saves").open(id)
+    expect restored.notebook == night.notebook and restored.history == night.history
+    expect restored.caught == night.caught and restored.minutes == night.minutes
+  }
 }
 
 test "a finished case leaves the disk, and the others stay" {
@@ -84,6 +110,31 @@ test "a save that doesn't match its case is refused" {
 test "the numbers deal the cases that they always have" {
   expect Level.all.list().map(level => fingerprint(dealer.deal(CaseId { level, number: 1 })))
     == [1590943093, 391238013, 2177570826]
+}
+
+test "the first thirty numbers of each level deal the cases that they always have" {
+  set_time_limit(120s)
+  (level, digest) = each(
+    (Level.constable, 2322816883),
+    (Level.inspector, 2287855144),
+    (Level.superintendent, 2466149569),
+  )
+  cases = List.filled_by(30, at => dealer.deal(CaseId { level, number: at + 1 }))
+  expect Int(crc.crc32(0, json.encode(cases.map(case => fingerprint(case))))) == digest
+}
+
+test "a file that an earlier version wrote, with every kind of move, still opens" {
+  io.make_folders("saves")
+  io.save(
+    "saves/inspector-59.json",
+    [
+      `{"id":{"level":"inspector","number":59},"fingerprint":1597171998,"moves":[`,
+      `{"ask_time":["blythe",2]},{"ask_time":["crane",3]},{"search":"music"},{"search":"billiard"},`,
+      `{"challenge":[1,4]},{"ask_about":["dacre","vane"]}]}`,
+    ].join(""),
+  )
+  night = Shelf.load("saves").open(CaseId { level: :inspector, number: 59 })
+  expect night.minutes == 60 and night.notebook.notes.size == 10 and night.caught == [(:blythe, 2)]
 }
 
 test "games that save at the same time keep each other's cases, and leave a shared one whole" {
