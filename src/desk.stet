@@ -4,7 +4,8 @@ import ./cast { Guest, Person, guests }
 import ./dealer { CaseId }
 import ./dialogue
 import ./house { Room, Slot, slot_count }
-import ./inquiry { Inquiry, Move }
+import ./inquiry { Inquiry }
+import ./moves { Move }
 import ./notebook { Note }
 
 // What the next key will answer.

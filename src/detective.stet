@@ -1,7 +1,7 @@
 // A plodding detective, who vets each case. He sees only what a player would, and never guesses.
 import ./cast { guests }
 import ./house { Room }
-import ./inquiry { Exchange, Move }
+import ./moves { Exchange, Move }
 import ./notebook { Notebook }
 
 // Asks everybody about each time in the surgeon's report, and then searches every room.

@@ -2,7 +2,8 @@
 import ./cast { Guest, Person, victim }
 import ./facts { Fact }
 import ./house { Room, slot_time }
-import ./inquiry { Exchange, Inquiry, Move, challenged_note }
+import ./inquiry { Inquiry, challenged_note }
+import ./moves { Exchange, Move }
 import ./mystery { Mystery }
 import ./notebook { Note, Notebook }
 import ./voices

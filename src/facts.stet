@@ -13,6 +13,12 @@ pub fn Evening.occupants(self, slot: Slot, room: Room) -> List<Person> {
   Person.all.filter(person => @room_of(person, slot) == room)
 }
 
+// The killer was alone with the victim when he died.
+pub fn is_murderer(guest: Guest, evening: Evening) -> Bool {
+  scene = evening.room_of(victim, evening.death)
+  cast.guests.all(other => (evening.room_of(other, evening.death) == scene) == (other == guest))
+}
+
 // A guest in the room `from` hears something in the room `source`.
 pub data Earshot { slot: Slot, listener: Guest, from: Room, source: Room }
 
@@ -53,6 +59,11 @@ pub fn Fact.slot(self) -> Slot {
     :company(slot, _, _) | :trace(slot, _, _) | :body(_, slot, _) => slot
     :voices(heard, _) | :cry(heard) => heard.slot
   }
+}
+
+// The only shape that a lie takes.
+pub fn is_claim_of_solitude(fact: Fact, guest: Guest) -> Bool {
+  fact is :company(_, _, people) and people.size == 1 and people[0] == guest
 }
 
 // The room that the fact puts this person in at this time, if it does.

@@ -4,7 +4,8 @@ import ./cast { Guest, victim }
 import ./dialogue { Line, names }
 import ./house { Room, Slot, slot_count, slot_time }
 import ./inquiry { Inquiry }
-import ./mystery { Mystery, Secret }
+import ./moves { Secret }
+import ./mystery { Mystery }
 import ./voices
 
 pub table Verdict | headline: Str {

@@ -1,5 +1,5 @@
 import ./dealer
-import ./inquiry { Move }
+import ./moves { Move }
 import ./sample { sample_case }
 
 test "the verdict tells a proof from a guess" {

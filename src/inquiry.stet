@@ -2,30 +2,13 @@
 import ./cast { Guest, Person }
 import ./facts { Fact, clash, holds }
 import ./house { Room, Slot, slot_count }
-import ./mystery { Mystery, Secret }
+import ./moves { Exchange, Move, Outcome }
+import ./mystery { Mystery }
 import ./notebook { Note, Notebook }
 import ./testimony
 
 // From midnight until six.
 pub const night_minutes = 360
-
-pub type Move =
-  | ask_time(Guest, Slot)
-  | ask_about(Guest, Person)
-  | search(Room)
-  // Puts two notes to whoever made the first, or the second if the first is physical evidence.
-  | challenge(Size, Size)
-
-// The lists are positions in the notebook.
-pub type Outcome =
-  | learned(List<Size>)
-  | no_clash
-  | stood_firm
-  | already_withdrawn
-  | confessed(Secret, Room, List<Size>)
-  | fell_silent
-
-pub data Exchange { move: Move, outcome: Outcome }
 
 pub type Refusal = too_late | no_such_note
 

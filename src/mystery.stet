@@ -1,17 +1,9 @@
 // The truth about one case, which the player has to find out.
 import json { Json }
 import ./cast { Guest, victim }
-import ./facts { Evening }
+import ./facts { Evening, is_murderer }
 import ./house { Room, Slot, slot_count }
-
-// What an innocent guest was doing. A shared secret takes two, who can vouch for each other.
-pub table Secret | is_shared: Bool {
-  affair         | true
-  card_debt      | true
-  moneylender    | false
-  theft          | false
-  drink          | false
-}
+import ./moves { Secret }
 
 // Every guest has a reason to want the victim dead.
 pub type Grudge = will | swindle | letters | brother | eviction | scandal
@@ -45,12 +37,6 @@ pub data Mystery {
     and is_scene_locked(evening)
 
 pub Mystery is Json
-
-// The killer was alone with the victim when he died.
-pub fn is_murderer(guest: Guest, evening: Evening) -> Bool {
-  scene = evening.room_of(victim, evening.death)
-  cast.guests.all(other => (evening.room_of(other, evening.death) == scene) == (other == guest))
-}
 
 // The body lay behind a locked door until midnight.
 fn is_scene_locked(evening: Evening) -> Bool {

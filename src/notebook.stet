@@ -1,16 +1,14 @@
 // What the player has been told, and what follows from it. Nothing here knows the truth.
 import ./cast { Guest, Person, guests, victim }
-import ./facts { Evening, Fact, clash, died_in, holds }
+import ./facts { Evening, Fact, clash, died_in, holds, is_claim_of_solitude, is_murderer }
 import ./house { Room, Slot, slot_count }
-import ./mystery { is_murderer }
-import ./testimony
 
 // A note with no speaker is physical evidence. A withdrawn note is a lie that has been caught.
 pub data Note { speaker: Guest?, fact: Fact, is_withdrawn: Bool = false }
 
 // A liar always claims to have been alone, so anything else can be believed.
 pub fn Note.is_trusted(self) -> Bool {
-  not (@speaker is some(guest) and testimony.is_claim_of_solitude(@fact, guest))
+  not (@speaker is some(guest) and is_claim_of_solitude(@fact, guest))
 }
 
 // A note is known by its position, so notes are never removed or reordered.

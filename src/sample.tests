@@ -9,7 +9,8 @@ import ./dealer { CaseId }
 import ./desk { Desk }
 import ./facts { Evening }
 import ./house { Room }
-import ./inquiry { Inquiry, Move }
+import ./inquiry { Inquiry }
+import ./moves { Move }
 import ./mystery { Lie, Mystery, OpenDoor }
 import ./testimony
 

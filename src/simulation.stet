@@ -5,7 +5,8 @@ import ./cast { Guest, Person, guests, person_count, victim }
 import ./facts { Evening }
 import ./house { Room, Slot, slot_count }
 import ./level { Level }
-import ./mystery { Grudge, Lie, Mystery, OpenDoor, Secret }
+import ./moves { Secret }
+import ./mystery { Grudge, Lie, Mystery, OpenDoor }
 
 // Nobody joins a party of this size, so any party fits in a cell of the notebook.
 const largest_party = 4

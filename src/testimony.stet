@@ -1,6 +1,6 @@
 // What the guests remember and say, and what the rooms give away. It all comes from the evening.
 import ./cast { Guest, Person }
-import ./facts { Earshot, Evening, Fact, holds }
+import ./facts { Earshot, Evening, Fact, holds, is_claim_of_solitude }
 import ./house { Room, Slot }
 import ./mystery { Lie, Mystery }
 
@@ -52,11 +52,6 @@ pub fn stance(case: Mystery, guest: Guest, slot: Slot, times_caught: Int) -> Sta
   if times_caught == 0 { return :lying(lie.cover) }
   if guest != case.killer { return :honest }
   if times_caught == 1 { :lying(case.second_cover) } else { :silent }
-}
-
-// The only shape that a lie takes.
-pub fn is_claim_of_solitude(fact: Fact, guest: Guest) -> Bool {
-  fact is :company(_, _, people) and people.size == 1 and people[0] == guest
 }
 
 // What a guest says about one half hour. A liar keeps back what they overheard, since it would give

@@ -1,7 +1,8 @@
 // The writing: each guest's manner, and the stock of motives, secrets and clues.
 import ./cast { Guest, Person }
 import ./house { Room }
-import ./mystery { Grudge, Secret }
+import ./moves { Secret }
+import ./mystery { Grudge }
 
 pub data Manner {
   sketch: Str,
