@@ -1,9 +1,9 @@
 // Deals cases that are fair, by simulating evenings until the detective can solve one.
 import random
-import ./detective
+import ./evidence/detective
+import ./evidence/moves { Move }
 import ./inquiry { Inquiry }
 import ./level { Level }
-import ./moves { Move }
 import ./mystery { Mystery }
 import ./simulation
 

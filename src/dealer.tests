@@ -1,6 +1,6 @@
-import ./cast { Guest, Person, guests, victim }
-import ./facts { Fact }
-import ./house { Room, Slot }
+import ./evidence/cast { Guest, Person, guests, victim }
+import ./evidence/facts { Fact }
+import ./evidence/house { Room, Slot }
 import ./sample { sample_case }
 
 // A plain model of the player's reasoning, which doesn't use `clash` or the notebook's deductions.

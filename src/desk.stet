@@ -1,12 +1,12 @@
 // A case on the player's desk: the cursor in the notebook, and what each key does.
 import extra/tui { Key }
-import ./cast { Guest, Person, guests }
 import ./dealer { CaseId }
 import ./dialogue
-import ./house { Room, Slot, slot_count }
+import ./evidence/cast { Guest, Person, guests }
+import ./evidence/house { Room, Slot, slot_count }
+import ./evidence/moves { Move }
+import ./evidence/notebook { Note }
 import ./inquiry { Inquiry }
-import ./moves { Move }
-import ./notebook { Note }
 
 // What the next key will answer.
 pub type Mode =

@@ -1,9 +1,9 @@
 // Draws a case in progress: the floor plan, the interview and the notebook.
 import extra/tui { Frame, Run }
-import ./cast { Person, guests, victim }
 import ./desk { Desk }
 import ./dialogue
-import ./house { Room, slot_time }
+import ./evidence/cast { Person, guests, victim }
+import ./evidence/house { Room, slot_time }
 import ./inquiry { night_minutes }
 import ./interview
 import ./paint { run }

@@ -1,11 +1,11 @@
 // Puts facts and exchanges into words.
-import ./cast { Guest, Person, victim }
-import ./facts { Fact }
-import ./house { Room, slot_time }
+import ./evidence/cast { Guest, Person, victim }
+import ./evidence/facts { Fact }
+import ./evidence/house { Room, slot_time }
+import ./evidence/moves { Exchange, Move }
+import ./evidence/notebook { Note, Notebook }
 import ./inquiry { Inquiry, challenged_note }
-import ./moves { Exchange, Move }
 import ./mystery { Mystery }
-import ./notebook { Note, Notebook }
 import ./voices
 
 pub type Line = question(Text) | answer(Text) | remark(Text) | finding(Text) | discovery(Text)

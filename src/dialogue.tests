@@ -1,6 +1,6 @@
 import random
 import ./dealer { CaseId }
-import ./facts { Earshot }
+import ./evidence/facts { Earshot }
 import ./level { Level }
 import ./sample { draw_move, night_after, sample_case }
 import ./simulation

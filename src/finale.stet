@@ -1,10 +1,10 @@
 // What follows the accusation: the verdict, and the story of the real evening.
 import extra/tui { Key }
-import ./cast { Guest, victim }
 import ./dialogue { Line, names }
-import ./house { Room, Slot, slot_count, slot_time }
+import ./evidence/cast { Guest, victim }
+import ./evidence/house { Room, Slot, slot_count, slot_time }
+import ./evidence/moves { Secret }
 import ./inquiry { Inquiry }
-import ./moves { Secret }
 import ./mystery { Mystery }
 import ./voices
 

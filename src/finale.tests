@@ -1,5 +1,5 @@
 import ./dealer
-import ./moves { Move }
+import ./evidence/moves { Move }
 import ./sample { sample_case }
 
 test "the verdict tells a proof from a guess" {

@@ -1,12 +1,12 @@
 // Draws the verdict, and then the replay of the real evening.
 import extra/tui { Frame, Run, Style }
-import ./cast { Guest, Person, person_count, victim }
-import ./house { Slot, slot_count, slot_time }
+import ./evidence/cast { Guest, Person, person_count, victim }
+import ./evidence/house { Slot, slot_count, slot_time }
+import ./finale { Finale }
 import ./interview { styled }
 import ./mystery { Mystery }
 import ./paint { run }
 import ./plan { Token }
-import ./finale { Finale }
 import ./timeline { name_width }
 
 pub fn draw(edit frame: Frame, ending: Finale) {

@@ -1,10 +1,10 @@
 // The night's work: the player's moves, what comes of them, and the clock.
-import ./cast { Guest, Person }
-import ./facts { Fact, clash, holds }
-import ./house { Room, Slot, slot_count }
-import ./moves { Exchange, Move, Outcome }
+import ./evidence/cast { Guest, Person }
+import ./evidence/facts { Fact, clash, holds }
+import ./evidence/house { Room, Slot, slot_count }
+import ./evidence/moves { Exchange, Move, Outcome }
+import ./evidence/notebook { Note, Notebook }
 import ./mystery { Mystery }
-import ./notebook { Note, Notebook }
 import ./testimony
 
 // From midnight until six.

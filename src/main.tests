@@ -2,7 +2,7 @@
 import sockets { FakeSignals }
 import system { FakeDisk, FakeEnv, FakeLog, FakeStdin, FakeStdout }
 import unix { FakeTerminal }
-import ./moves { Move }
+import ./evidence/moves { Move }
 
 with Env = FakeEnv {
   vars: Map.of_pairs([("XDG_STATE_HOME", "/state")]),

@@ -1,9 +1,9 @@
 // The truth about one case, which the player has to find out.
 import json { Json }
-import ./cast { Guest, victim }
-import ./facts { Evening, is_murderer }
-import ./house { Room, Slot, slot_count }
-import ./moves { Secret }
+import ./evidence/cast { Guest, victim }
+import ./evidence/facts { Evening, is_murderer }
+import ./evidence/house { Room, Slot, slot_count }
+import ./evidence/moves { Secret }
 
 // Every guest has a reason to want the victim dead.
 pub type Grudge = will | swindle | letters | brother | eviction | scandal

@@ -1,7 +1,7 @@
 // The game's colors, and small aids to drawing. It paints its own background, so the colors suit
 // light and dark terminals alike.
 import extra/tui { Frame, Run, Style }
-import ./cast { Person }
+import ./evidence/cast { Person }
 
 fn ink(color: u8) -> Style {
   Style { color: :numbered(color), background: :numbered(233) }

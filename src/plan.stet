@@ -1,7 +1,7 @@
 // Draws the floor plan.
 import extra/tui { Frame, Run }
-import ./cast { Person }
-import ./house { Room }
+import ./evidence/cast { Person }
+import ./evidence/house { Room }
 import ./paint { run }
 
 // The plan's share of a screen this wide.

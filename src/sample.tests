@@ -4,13 +4,13 @@
 // Blythe are together in the Orangery, and Ellis is at the bottle in the Kitchen. Crane is with
 // Dacre.
 import random { Rng }
-import ./cast { Person, guests }
 import ./dealer { CaseId }
 import ./desk { Desk }
-import ./facts { Evening }
-import ./house { Room }
+import ./evidence/cast { Person, guests }
+import ./evidence/facts { Evening }
+import ./evidence/house { Room }
+import ./evidence/moves { Move }
 import ./inquiry { Inquiry }
-import ./moves { Move }
 import ./mystery { Lie, Mystery, OpenDoor }
 import ./testimony
 

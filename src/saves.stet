@@ -4,8 +4,8 @@ import crc
 import io
 import json { Json }
 import ./dealer { CaseId }
+import ./evidence/moves { Move }
 import ./inquiry { Inquiry }
-import ./moves { Move }
 import ./mystery { Mystery }
 
 // The fingerprint shows whether this version of the game still deals the same case for the id.

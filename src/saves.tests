@@ -1,7 +1,7 @@
 import random
 import system { FakeDisk }
 import tasks
-import ./house { Room }
+import ./evidence/house { Room }
 import ./level { Level }
 import ./sample { draw_move }
 

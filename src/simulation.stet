@@ -1,11 +1,11 @@
 // Plays out an evening. The killer and the guests with secrets keep their appointments, and
 // everyone else drifts from room to room, drawn by habit and by company.
 import random { Rng }
-import ./cast { Guest, Person, guests, person_count, victim }
-import ./facts { Evening }
-import ./house { Room, Slot, slot_count }
+import ./evidence/cast { Guest, Person, guests, person_count, victim }
+import ./evidence/facts { Evening }
+import ./evidence/house { Room, Slot, slot_count }
+import ./evidence/moves { Secret }
 import ./level { Level }
-import ./moves { Secret }
 import ./mystery { Grudge, Lie, Mystery, OpenDoor }
 
 // Nobody joins a party of this size, so any party fits in a cell of the notebook.

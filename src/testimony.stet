@@ -1,7 +1,7 @@
 // What the guests remember and say, and what the rooms give away. It all comes from the evening.
-import ./cast { Guest, Person }
-import ./facts { Earshot, Evening, Fact, holds, is_claim_of_solitude }
-import ./house { Room, Slot }
+import ./evidence/cast { Guest, Person }
+import ./evidence/facts { Earshot, Evening, Fact, holds, is_claim_of_solitude }
+import ./evidence/house { Room, Slot }
 import ./mystery { Lie, Mystery }
 
 // Whether a guest was placed to know a fact: it's about their own room, or the one next door.

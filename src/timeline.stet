@@ -1,11 +1,11 @@
 // Draws the notebook: a row for each speaker, a column for each half hour, and below them the notes
 // in the cursor's cell.
 import extra/tui { Frame, Run, Style }
-import ./cast { Guest, Person, guests }
 import ./desk { Desk }
 import ./dialogue
-import ./house { Room, Slot, slot_count, slot_time }
-import ./notebook { Note }
+import ./evidence/cast { Guest, Person, guests }
+import ./evidence/house { Room, Slot, slot_count, slot_time }
+import ./evidence/notebook { Note }
 import ./paint { run }
 
 pub const name_width = 16

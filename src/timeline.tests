@@ -1,9 +1,9 @@
 import random
 import ./dealer { CaseId }
-import ./facts
+import ./evidence/facts
+import ./evidence/moves { Move }
 import ./inquiry { Inquiry }
 import ./level { Level }
-import ./moves { Move }
 import ./sample { desk_after, draw_move, night_after }
 import ./simulation
 

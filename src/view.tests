@@ -1,8 +1,8 @@
 import random
-import ./cast { Guest }
 import ./dealer { CaseId }
 import ./desk { Desk }
-import ./house { Slot }
+import ./evidence/cast { Guest }
+import ./evidence/house { Slot }
 import ./sample { desk_after }
 import ./saves { Shelf }
 

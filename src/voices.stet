@@ -1,7 +1,7 @@
 // The writing: each guest's manner, and the stock of motives, secrets and clues.
-import ./cast { Guest, Person }
-import ./house { Room }
-import ./moves { Secret }
+import ./evidence/cast { Guest, Person }
+import ./evidence/house { Room }
+import ./evidence/moves { Secret }
 import ./mystery { Grudge }
 
 pub data Manner {

@@ -1,4 +1,6 @@
 // What the player can do, and what they see come of it.
+pub module
+
 import ./cast { Guest, Person }
 import ./house { Room, Slot }
 

@@ -1,4 +1,6 @@
 // The people in the house.
+pub module
+
 import ./house { Room }
 
 // Each has an initial of their own, which is their mark on the plan and their key.

@@ -1,4 +1,6 @@
 // What the player has been told, and what follows from it. Nothing here knows the truth.
+pub module
+
 import ./cast { Guest, Person, guests, victim }
 import ./facts { Evening, Fact, clash, died_in, holds, is_claim_of_solitude, is_murderer }
 import ./house { Room, Slot, slot_count }

@@ -1,4 +1,5 @@
 // The manor's rooms and doors, and the hours of the evening.
+pub module
 
 // The rooms are listed as they lie on the plan, in three rows of three.
 pub table Room | label: Str | title: Str {

@@ -1,4 +1,6 @@
 // What can be said about an evening, what it means, and when two such things can't both be true.
+pub module
+
 import ./cast { Guest, Person, person_count, victim }
 import ./house { Room, Slot, slot_count }
 

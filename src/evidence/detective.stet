@@ -1,4 +1,6 @@
 // A plodding detective, who vets each case. He sees only what a player would, and never guesses.
+pub module
+
 import ./cast { guests }
 import ./house { Room }
 import ./moves { Exchange, Move }
