@@ -32,6 +32,18 @@ pub fn solve(case: Mystery, level: Level) -> Inquiry? {
     solved.case == case and not solved.is_morning() and solved.notebook.suspects() == [case.killer]
   }
 
+  // The truth is only used to mark his answer. Every move is the detective's own, chosen from the
+  // notebook and the interviews as they stand, in a night that begins as the player's does.
+  claim Inquiry.new.calls.size <= 1
+  claim before detective.groundwork(book) {
+    last Inquiry.new returned fresh and book == fresh.notebook
+  }
+
+  claim before Inquiry.play(night, move) {
+    (last detective.groundwork returned plan and plan.has(move))
+      or detective.next_lead(night.notebook, night.history) == some(move)
+  }
+
   var inquiry = Inquiry.new(case)
   for move in detective.groundwork(inquiry.notebook) {
     if not try_move(edit inquiry, move) { return none }
