@@ -20,7 +20,7 @@ pub data Mystery {
   // The surgeon's first and last slots for the death.
   earliest: Slot,
   latest: Slot,
-  // Each guest has at most one.
+  // Each guest has at most one, and the killer's is about the time of the murder.
   lies: List<Lie>,
   // Where the killer claims to have been, once the first lie is caught.
   second_cover: Room,
@@ -35,8 +35,20 @@ pub data Mystery {
     and 0 < evening.death < slot_count - 1
     and is_murderer(killer, evening)
     and is_scene_locked(evening)
+    and (every lie in lies { is_cover(lie.cover, lie, evening) })
+    and (every a in lies {
+      every b in lies { a.guest != b.guest or a == b }
+    })
+    and (any lie in lies {
+      lie.guest == killer and lie.slot == evening.death and is_cover(second_cover, lie, evening)
+    })
 
 pub Mystery is Json
+
+// A liar names a room that they weren't in, and never the scene of the crime.
+fn is_cover(room: Room, lie: Lie, evening: Evening) -> Bool {
+  room != evening.room_of(lie.guest, lie.slot) and room != evening.room_of(victim, evening.death)
+}
 
 // The body lay behind a locked door until midnight.
 fn is_scene_locked(evening: Evening) -> Bool {

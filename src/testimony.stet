@@ -2,24 +2,52 @@
 import ./evidence/cast { Guest, Person }
 import ./evidence/facts { Earshot, Evening, Fact, holds, is_claim_of_solitude }
 import ./evidence/house { Room, Slot }
-import ./mystery { Lie, Mystery }
+import ./mystery { Lie, Mystery, OpenDoor }
 
-// Whether a guest was placed to know a fact: it's about their own room, or the one next door.
-spec fn was_witnessed(fact: Fact, guest: Guest, slot: Slot, evening: Evening) -> Bool {
+// Whether a guest was placed to know a fact: it's about their own room, or came through its door.
+spec fn was_witnessed(fact: Fact, case: Mystery, guest: Guest, slot: Slot) -> Bool {
   match fact {
-    :company(at, room, _) => at == slot and room == evening.room_of(guest, slot)
+    :company(at, room, _) => at == slot and room == case.evening.room_of(guest, slot)
     :voices(heard, _) | :cry(heard) => heard.slot == slot
       and heard.listener == guest
-      and evening.room_of(guest, slot).adjoins(heard.source)
+      and case.evening.room_of(guest, slot).adjoins(heard.source)
+      and any door in case.open_doors {
+        is_beside(door, case, guest, slot) and door.source == heard.source
+      }
     :trace(_, _, _) | :body(_, _, _) => false
+  }
+}
+
+spec fn is_beside(door: OpenDoor, case: Mystery, guest: Guest, slot: Slot) -> Bool {
+  door.slot == slot and door.from == case.evening.room_of(guest, slot)
+}
+
+// Whether a door of the guest's room stood open, with two living people or the murder behind it.
+spec fn could_overhear(case: Mystery, guest: Guest, slot: Slot) -> Bool {
+  door = case.open_doors.first_where(open => is_beside(open, case, guest, slot)) else return false
+  case.evening.occupants(slot, door.source).size >= 2
+    and not (door.source == case.scene() and slot > case.evening.death)
+}
+
+// Whether this is a full and true account of a half hour: the guest's room and all who were in it,
+// and then all that they could overhear.
+pub spec fn is_whole_truth(told: [Fact], case: Mystery, guest: Guest, slot: Slot) -> Bool {
+  is_full = match told {
+    [:company(_, _, _)] => not could_overhear(case, guest, slot)
+    [:company(_, _, _), :cry(_)] => true
+    [:company(_, _, _), :voices(heard, people)] =>
+      people == case.evening.occupants(slot, heard.source)
+    else => false
+  }
+
+  is_full and every fact in told {
+    holds(fact, case.evening) and was_witnessed(fact, case, guest, slot)
   }
 }
 
 // What a guest saw in one half hour, and then anything that they overheard.
 pub fn memories(case: Mystery, guest: Guest, slot: Slot) -> List<Fact> {
-  claim result.size >= 1
-  claim every fact in result { holds(fact, case.evening) }
-  claim every fact in result { was_witnessed(fact, guest, slot, case.evening) }
+  claim is_whole_truth(result, case, guest, slot)
 
   room = case.evening.room_of(guest, slot)
   seen: Fact = :company(slot, room, case.evening.occupants(slot, room))
@@ -27,8 +55,9 @@ pub fn memories(case: Mystery, guest: Guest, slot: Slot) -> List<Fact> {
 }
 
 fn overheard(case: Mystery, guest: Guest, slot: Slot) -> Fact? {
+  claim (result is not none) == could_overhear(case, guest, slot)
   claim if result is some(fact) {
-    holds(fact, case.evening) and was_witnessed(fact, guest, slot, case.evening)
+    holds(fact, case.evening) and was_witnessed(fact, case, guest, slot)
   }
 
   from = case.evening.room_of(guest, slot)
@@ -47,19 +76,42 @@ pub type Stance = honest | lying(Room) | silent
 
 // An innocent guest comes clean when caught. The killer tries a second story, and then says
 // nothing.
-pub fn stance(case: Mystery, guest: Guest, slot: Slot, times_caught: Int) -> Stance {
+pub fn stance(case: Mystery, guest: Guest, slot: Slot, times_caught: Size) -> Stance {
   lie = case.lie_at(guest, slot) else return :honest
   if times_caught == 0 { return :lying(lie.cover) }
   if guest != case.killer { return :honest }
   if times_caught == 1 { :lying(case.second_cover) } else { :silent }
 }
 
+// Whether a guest has a secret at this time, and hasn't given it up. The killer never does.
+pub spec fn is_hiding(case: Mystery, guest: Guest, slot: Slot, times_caught: Size) -> Bool {
+  (any lie in case.lies { lie.guest == guest and lie.slot == slot })
+    and (times_caught == 0 or guest == case.killer)
+}
+
 // What a guest says about one half hour. A liar keeps back what they overheard, since it would give
 // away where they were.
-pub fn story(case: Mystery, guest: Guest, slot: Slot, times_caught: Int) -> List<Fact> {
+pub fn story(case: Mystery, guest: Guest, slot: Slot, times_caught: Size) -> List<Fact> {
   claim every fact in result {
     is_claim_of_solitude(fact, guest)
-      or (holds(fact, case.evening) and was_witnessed(fact, guest, slot, case.evening))
+      or (holds(fact, case.evening) and was_witnessed(fact, case, guest, slot))
+  }
+
+  // A guest with nothing to hide, or nothing more, tells the whole truth.
+  claim if not is_hiding(case, guest, slot, times_caught) {
+    is_whole_truth(result, case, guest, slot)
+  }
+
+  // Only the killer refuses to answer, about the time of the murder, once caught twice.
+  claim result.is_empty()
+    == (guest == case.killer and slot == case.evening.death and times_caught >= 2)
+
+  // Otherwise a guest who's hiding something says one thing, which is false: that they were alone.
+  claim if is_hiding(case, guest, slot, times_caught) and not result.is_empty() {
+    result is [lie]
+      and is_claim_of_solitude(lie, guest)
+      and lie.slot() == slot
+      and not holds(lie, case.evening)
   }
 
   match stance(case, guest, slot, times_caught) {
