@@ -31,6 +31,35 @@ pub type Inquiry {
   // Whatever the player is told to trust is true.
   claim @notebook.fits(@case.evening)
 
+  // A guest would still say each of their notes that stands.
+  claim every note in @notebook.notes {
+    if note.speaker is some(guest) and not note.is_withdrawn {
+      stands_by(@case, @caught, guest, note.fact)
+    }
+  }
+
+  // Only a false note is ever withdrawn.
+  claim every note in @notebook.notes {
+    if note.is_withdrawn { not holds(note.fact, @case.evening) }
+  }
+
+  // Nothing stands twice, so withdrawing a lie leaves no copy of it.
+  claim @notebook.has_no_repeats()
+
+  // A guest's story moves on once for each of their notes that's withdrawn, and at no other time.
+  claim every guest: Guest {
+    every slot: Slot {
+      @caught.count(lie => lie == (guest, slot)) == @notebook.lies_withdrawn(guest, slot)
+    }
+  }
+
+  claim every method { @case == old @case }
+
+spec fn stands_by(case: Mystery, caught: [(Guest, Slot)], guest: Guest, fact: Fact) -> Bool {
+  slot = fact.slot()
+  testimony.story(case, guest, slot, caught.count(lie => lie == (guest, slot))).has(fact)
+}
+
 pub fn Inquiry.new(take case: Mystery) -> Inquiry {
   report = Note { speaker: none, fact: testimony.surgeon_report(case) }
   Inquiry { notebook: Notebook { scene: case.scene(), notes: [report] }, case }
@@ -92,6 +121,10 @@ fn Inquiry.has_notes_for(self, move: Move) -> Bool {
 fn Inquiry.write_down(edit self, speaker: Guest?, told: [Fact]) -> List<Size> {
   proved require every fact in told {
     holds(fact, @case.evening) or not Note { speaker, fact }.is_trusted()
+  }
+
+  proved require if speaker is some(guest) {
+    every fact in told { stands_by(@case, @caught, guest, fact) }
   }
 
   var positions = List<Size>()

@@ -22,6 +22,19 @@ pub spec fn Notebook.fits(self, evening: Evening) -> Bool {
     and every note in @notes { not note.is_trusted() or holds(note.fact, evening) }
 }
 
+pub spec fn Notebook.has_no_repeats(self) -> Bool {
+  every i, first in @notes {
+    every j, second in @notes { i == j or first != second or first.is_withdrawn }
+  }
+}
+
+// How many of a guest's notes about this time have been withdrawn.
+pub spec fn Notebook.lies_withdrawn(self, guest: Guest, slot: Slot) -> Int {
+  @notes.count(
+    note => note.is_withdrawn and note.speaker == some(guest) and note.fact.slot() == slot
+  )
+}
+
 // Returns the note's position. Hearing the same thing again adds nothing.
 pub fn Notebook.write(edit self, speaker: Guest?, fact: Fact) -> Size {
   note = Note { speaker, fact }
