@@ -82,6 +82,24 @@ pub fn Inquiry.story(self, guest: Guest, slot: Slot) -> List<Fact> {
 
 pub fn Inquiry.has_played(self, move: Move) -> Bool { @history.any(past => past.move == move) }
 
+// The position of the lie that a move lays bare: a standing note that's false, put to its speaker
+// along with a standing note that it clashes with.
+spec fn Inquiry.exposed_by(self, move: Move) -> Size? {
+  :challenge(a, b) = move else return none
+  (first, second) = (try @notebook.notes.get(a), try @notebook.notes.get(b))
+  if first.is_withdrawn or second.is_withdrawn or not clash(first.fact, second.fact) { return none }
+  (position, doubted) = if first.speaker is none { (b, second) } else { (a, first) }
+  if holds(doubted.fact, @case.evening) { none } else { position }
+}
+
+// The parts of a guest's stories that place another person, in the first `count` half hours.
+spec fn Inquiry.sightings(self, guest: Guest, person: Person, count: Int) -> [Fact] {
+  if person == guest or not (0 < count <= slot_count) { return [] }
+  slot = count - 1
+  @sightings(guest, person, slot)
+    + @story(guest, slot).filter(fact => fact.room_of(person, slot) is not none)
+}
+
 // A move that's begun before morning is always finished. Going over old ground takes no time.
 pub fn Inquiry.play(edit self, move: Move) -> Outcome {
   claim succeeds == (not (old self).is_morning() and (old self).has_notes_for(move))
@@ -96,6 +114,49 @@ pub fn Inquiry.play(edit self, move: Move) -> Outcome {
   // Only an accepted challenge changes anybody's story.
   claim if succeeds and (move is not :challenge(_, _) or result == :no_clash) {
     @caught == old @caught
+  }
+
+  // A guest is caught exactly when the note that they're confronted with is shown to be false.
+  spec exposed = (old self).exposed_by(move)
+  claim if succeeds {
+    (result is :confessed(_, _, _) | :fell_silent) == (exposed is not none)
+  }
+
+  // That note is withdrawn, and every other stays as it was.
+  claim if succeeds {
+    every at, note in (old @notebook).notes {
+      @notebook.notes.get(at)
+        == Note { ..note, is_withdrawn: note.is_withdrawn or exposed == some(at) }
+    }
+  }
+
+  // No story changes but that guest's, about that half hour.
+  claim every guest: Guest {
+    every slot: Slot {
+      @story(guest, slot) == (old self).story(guest, slot)
+        or (exposed is some(at)
+          and (old @notebook).notes[at].speaker == some(guest)
+          and (old @notebook).notes[at].fact.slot() == slot)
+    }
+  }
+
+  // An answer is the guest's story, so it's the same until they're caught.
+  claim if succeeds and move is :ask_time(guest, slot) {
+    result is :learned(told) and @notebook.records(told, guest, (old self).story(guest, slot))
+  }
+
+  claim if succeeds and move is :ask_about(guest, person) {
+    result is :learned(told)
+      and @notebook.records(told, guest, (old self).sightings(guest, person, slot_count))
+  }
+
+  // A confession is the guest's new story.
+  claim if succeeds and result is :confessed(_, room, told) {
+    exposed is some(at)
+      and (old @notebook).notes[at].speaker is some(guest)
+      and @notebook.records(told, guest, @story(guest, (old @notebook).notes[at].fact.slot()))
+      and @notebook.notes[told[0]].fact is :company(_, place, _)
+      and place == room
   }
 
   if @is_morning() { fail Refusal.too_late }
@@ -127,6 +188,9 @@ fn Inquiry.write_down(edit self, speaker: Guest?, told: [Fact]) -> List<Size> {
     every fact in told { stands_by(@case, @caught, guest, fact) }
   }
 
+  claim @notebook.records(result, speaker, told)
+  claim (old @notebook).notes.is_prefix_of(@notebook.notes)
+
   var positions = List<Size>()
   for fact in told { positions.push(@notebook.write(speaker, fact)) }
   positions
@@ -138,10 +202,14 @@ fn Inquiry.ask_time(edit self, guest: Guest, slot: Slot) -> List<Size> {
 
 // A guest tells of every time that they saw or heard this person.
 fn Inquiry.ask_about(edit self, guest: Guest, person: Person) -> List<Size> {
+  claim @notebook.records(result, guest, (old self).sightings(guest, person, slot_count))
+
   var positions = List<Size>()
   if person == guest { return positions }
 
   for slot in 0..slot_count {
+    invariant @notebook.records(positions, guest, (old self).sightings(guest, person, slot))
+
     told = @story(guest, slot).filter(fact => fact.room_of(person, slot) is not none)
     positions += @write_down(guest, told)
   }

@@ -1,6 +1,6 @@
 import random
 import ./level { Level }
-import ./sample { sample_case }
+import ./sample { draw_move, sample_case }
 import ./simulation
 
 // Plays a move, and returns the position of the first note that it gives.
@@ -101,5 +101,32 @@ test "whatever is asked, stories stay straight and only lies are given up" (
     if note.is_withdrawn {
       expect not testimony.memories(inquiry.case, guest, slot).has(note.fact)
     }
+  }
+}
+
+test "in any game, a question gets its old answer, at no cost, until that guest is caught" (
+  seed: Int,
+  level: Level,
+) {
+  set_time_limit(120s)
+  var rng = random.new(seed)
+  var night = Inquiry.new(simulation.simulate_case(edit rng, level))
+  var answered = List<(Guest, Exchange)>()
+  for _ in 0..40 {
+    if night.is_morning() { break }
+    move = draw_move(edit rng, night)
+    outcome = night.play(move)
+    match move {
+      :ask_time(guest, _) | :ask_about(guest, _) =>
+        answered.push((guest, Exchange { move, outcome }))
+      :challenge(doubted, _) if outcome is :confessed(_, _, _) | :fell_silent =>
+        answered.retain(((guest, _)) => night.notebook.notes[doubted].speaker != some(guest))
+      else => {}
+    }
+
+    if night.is_morning() { break }
+    var again = copy night
+    for (_, past) in answered { expect again.play(past.move) == past.outcome }
+    expect again.minutes == night.minutes and again.notebook == night.notebook
   }
 }

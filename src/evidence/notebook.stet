@@ -35,6 +35,12 @@ pub spec fn Notebook.lies_withdrawn(self, guest: Guest, slot: Slot) -> Int {
   )
 }
 
+// Whether the notes at these positions stand, and are these facts from this speaker.
+pub spec fn Notebook.records(self, positions: [Size], speaker: Guest?, told: [Fact]) -> Bool {
+  positions.size == told.size
+    and every i, fact in told { @notes.get(positions[i]) == Note { speaker, fact } }
+}
+
 // Returns the note's position. Hearing the same thing again adds nothing.
 pub fn Notebook.write(edit self, speaker: Guest?, fact: Fact) -> Size {
   note = Note { speaker, fact }
