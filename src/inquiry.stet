@@ -70,6 +70,20 @@ pub proof fn killer_is_never_cleared(inquiry: Inquiry) {
   claim inquiry.notebook.is_suspect(inquiry.case.killer)
 }
 
+// Nobody can be tripped up with their own words alone.
+pub proof fn stories_are_straight(inquiry: Inquiry, a: Note, b: Note) {
+  require inquiry.notebook.notes.has(a) and inquiry.notebook.notes.has(b)
+  require a.speaker == b.speaker and not a.is_withdrawn and not b.is_withdrawn
+
+  claim not clash(a.fact, b.fact)
+
+  if a.speaker is some(guest) {
+    (first, second) =
+      (inquiry.times_caught(guest, a.fact.slot()), inquiry.times_caught(guest, b.fact.slot()))
+    testimony.stories_agree(inquiry.case, guest, a.fact, first, b.fact, second)
+  }
+}
+
 pub fn Inquiry.is_morning(self) -> Bool { @minutes >= night_minutes }
 
 pub fn Inquiry.times_caught(self, guest: Guest, slot: Slot) -> Size {

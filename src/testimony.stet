@@ -1,6 +1,6 @@
 // What the guests remember and say, and what the rooms give away. It all comes from the evening.
-import ./evidence/cast { Guest, Person }
-import ./evidence/facts { Earshot, Evening, Fact, holds, is_claim_of_solitude }
+import ./evidence/cast { Guest, Person, person_count }
+import ./evidence/facts { Earshot, Evening, Fact, clash, holds, is_claim_of_solitude }
 import ./evidence/house { Room, Slot }
 import ./mystery { Lie, Mystery, OpenDoor }
 
@@ -119,6 +119,37 @@ pub fn story(case: Mystery, guest: Guest, slot: Slot, times_caught: Size) -> Lis
     :lying(cover) => [:company(slot, cover, [guest])]
     :silent => []
   }
+}
+
+// Any two things that a guest says could both be true, unless they were caught in between.
+pub proof fn stories_agree(
+  case: Mystery,
+  guest: Guest,
+  a: Fact,
+  a_caught: Size,
+  b: Fact,
+  b_caught: Size,
+) {
+  require story(case, guest, a.slot(), a_caught).has(a)
+    and story(case, guest, b.slot(), b_caught).has(b)
+  require a.slot() != b.slot() or a_caught == b_caught
+
+  claim not clash(a, b)
+
+  lie = if holds(a, case.evening) { b } else { a }
+  if not holds(lie, case.evening) and lie is :company(slot, cover, _) {
+    prove holds(a, as_told(case, guest, slot, cover))
+    prove holds(b, as_told(case, guest, slot, cover))
+  }
+}
+
+// An evening in which a lie is true. It's the real one, but for the half hour that the liar spends
+// alone in `cover`, while everybody else is at the scene.
+spec fn as_told(case: Mystery, guest: Guest, slot: Slot, cover: Room) -> Evening {
+  var evening = case.evening
+  evening.rooms[slot] = [case.scene(); person_count]
+  evening.rooms[slot][Int(guest)] = cover
+  evening
 }
 
 pub fn surgeon_report(case: Mystery) -> Fact {
