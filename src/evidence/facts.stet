@@ -150,45 +150,111 @@ fn room_for(a: Fact, b: Fact, person: Person, slot: Slot) -> Room? {
   Room.all.first_where(room => a.allows(person, slot, room) and b.allows(person, slot, room))
 }
 
-// An evening in which two facts that don't clash are both true: everyone is in a room that both
-// allow, and the victim lives as long as he can.
-spec fn reconciled(a: Fact, b: Fact) -> Evening {
-  claim result.death == min(a.latest_death(), b.latest_death())
+// Whether there's an evening in which all of these are true. That can fail though no two clash, as
+// when they leave somebody no room between them.
+pub fn can_all_hold(facts: [Fact]) -> Bool {
+  claim result == any evening: Evening {
+    every fact in facts { holds(fact, evening) }
+  }
+
+  deadline = facts.min_by(fact => fact.latest_death()) else {
+    proof nothing_to_hold(facts, reconciled(facts, 0))
+    return true
+  }
+
+  if facts.any(fact => fact.earliest_death() > deadline.latest_death()) { return false }
+
+  for slot in 0..slot_count {
+    if Person.all.any(person => room_for_all(facts, person, slot) is none) { return false }
+  }
+
+  proof all_hold(facts, deadline)
+  true
+}
+
+fn room_for_all(facts: [Fact], person: Person, slot: Slot) -> Room? {
+  claim if result is some(room) {
+    every fact in facts { fact.allows(person, slot, room) }
+  }
+
+  claim if result is none {
+    every room: Room {
+      any fact in facts { not fact.allows(person, slot, room) }
+    }
+  }
+
+  claim every evening: Evening {
+    if every fact in facts { holds(fact, evening) } { result is not none }
+  } by {
+    prove every fact in facts { fact.allows(person, slot, evening.room_of(person, slot)) }
+  }
+
+  Room.all.first_where(room => facts.all(fact => fact.allows(person, slot, room)))
+}
+
+// An evening in which everyone is in a room that all of the facts allow, if there is one.
+spec fn reconciled(facts: [Fact], death: Slot) -> Evening {
+  claim result.death == death
   claim every person: Person {
     every slot: Slot {
-      result.room_of(person, slot) == (room_for(a, b, person, slot) else :hall)
+      result.room_of(person, slot) == (room_for_all(facts, person, slot) else :hall)
     }
   }
 
   Evening {
     rooms: [
-      placement(a, b, 0),
-      placement(a, b, 1),
-      placement(a, b, 2),
-      placement(a, b, 3),
-      placement(a, b, 4),
-      placement(a, b, 5),
-      placement(a, b, 6),
-      placement(a, b, 7),
+      placement(facts, 0),
+      placement(facts, 1),
+      placement(facts, 2),
+      placement(facts, 3),
+      placement(facts, 4),
+      placement(facts, 5),
+      placement(facts, 6),
+      placement(facts, 7),
     ],
-    death: min(a.latest_death(), b.latest_death()),
+    death,
   }
 }
 
-spec fn placement(a: Fact, b: Fact, slot: Slot) -> [Room; person_count] {
+spec fn placement(facts: [Fact], slot: Slot) -> [Room; person_count] {
   claim every person: Person {
-    result[Int(person)] == (room_for(a, b, person, slot) else :hall)
+    result[Int(person)] == (room_for_all(facts, person, slot) else :hall)
   }
 
   [
-    room_for(a, b, :ashby, slot) else :hall,
-    room_for(a, b, :blythe, slot) else :hall,
-    room_for(a, b, :crane, slot) else :hall,
-    room_for(a, b, :dacre, slot) else :hall,
-    room_for(a, b, :ellis, slot) else :hall,
-    room_for(a, b, :frost, slot) else :hall,
-    room_for(a, b, :vane, slot) else :hall,
+    room_for_all(facts, :ashby, slot) else :hall,
+    room_for_all(facts, :blythe, slot) else :hall,
+    room_for_all(facts, :crane, slot) else :hall,
+    room_for_all(facts, :dacre, slot) else :hall,
+    room_for_all(facts, :ellis, slot) else :hall,
+    room_for_all(facts, :frost, slot) else :hall,
+    room_for_all(facts, :vane, slot) else :hall,
   ]
+}
+
+// The victim lives as long as he can, which is until the `deadline` says that he was dead.
+proof fn all_hold(facts: [Fact], deadline: Fact) {
+  require facts.has(deadline)
+  require every fact in facts {
+    fact.earliest_death() <= deadline.latest_death() <= fact.latest_death()
+  }
+
+  require every slot: Slot {
+    every person: Person { room_for_all(facts, person, slot) is not none }
+  }
+
+  claim every fact in facts { holds(fact, reconciled(facts, deadline.latest_death())) } by {
+    allowed_evening_holds(fact, deadline, reconciled(facts, deadline.latest_death()))
+  }
+}
+
+// With no facts, any evening will do.
+proof fn nothing_to_hold(facts: [Fact], _example: Evening) {
+  require facts.is_empty()
+
+  claim any evening: Evening {
+    every fact in facts { holds(fact, evening) }
+  }
 }
 
 proof fn both_hold(a: Fact, b: Fact) {
@@ -197,10 +263,9 @@ proof fn both_hold(a: Fact, b: Fact) {
     every person: Person { room_for(a, b, person, slot) is not none }
   }
 
-  claim holds(a, reconciled(a, b)) and holds(b, reconciled(a, b))
+  claim any evening: Evening { holds(a, evening) and holds(b, evening) }
 
-  allowed_evening_holds(a, b, reconciled(a, b))
-  allowed_evening_holds(b, a, reconciled(a, b))
+  if a.latest_death() < b.latest_death() { all_hold([a, b], a) } else { all_hold([a, b], b) }
 }
 
 proof fn allowed_evening_holds(fact: Fact, other: Fact, evening: Evening) {

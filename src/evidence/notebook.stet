@@ -2,7 +2,9 @@
 pub module
 
 import ./cast { Guest, Person, guests, victim }
-import ./facts { Evening, Fact, clash, died_in, holds, is_claim_of_solitude, is_murderer }
+import ./facts {
+  Evening, Fact, can_all_hold, clash, died_in, holds, is_claim_of_solitude, is_murderer,
+}
 import ./house { Room, Slot, slot_count }
 
 // A note with no speaker is physical evidence. A withdrawn note is a lie that has been caught.
@@ -49,26 +51,23 @@ pub fn Notebook.write(edit self, speaker: Guest?, fact: Fact) -> Size {
   @notes.size - 1
 }
 
-fn Notebook.rules_out(self, fact: Fact) -> Bool {
-  claim every evening: Evening {
-    if @fits(evening) and holds(fact, evening) { not result }
-  }
-
-  @notes.any(note => note.is_trusted() and clash(note.fact, fact))
+// Whether all of these could be true, for all that the trusted notes say.
+fn Notebook.leaves_open(self, supposed: [Fact]) -> Bool {
+  can_all_hold(@notes.filter(note => note.is_trusted()).map(note => note.fact) + supposed)
 }
 
 pub fn Notebook.could_have_died_at(self, slot: Slot) -> Bool {
-  not @rules_out(:body(@scene, slot, slot))
+  claim result == any evening: Evening { @fits(evening) and evening.death == slot }
+
+  @leaves_open([:body(@scene, slot, slot)])
 }
 
 pub fn Notebook.is_suspect(self, guest: Guest) -> Bool {
-  // Nobody is cleared while there's any way that they could have done it.
-  claim every evening: Evening {
-    if @fits(evening) and is_murderer(guest, evening) { result }
-  }
+  // A guest is cleared exactly when there's no way that they could have done it.
+  claim result == any evening: Evening { @fits(evening) and is_murderer(guest, evening) }
 
   for slot in 0..slot_count {
-    if @could_have_died_at(slot) and not @rules_out(:company(slot, @scene, [guest, victim])) {
+    if @leaves_open([:body(@scene, slot, slot), :company(slot, @scene, [guest, victim])]) {
       return true
     }
   }

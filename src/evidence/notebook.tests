@@ -43,3 +43,17 @@ test "a note is written once, and stops clashing when it's withdrawn" {
   book.notes[lie].is_withdrawn = true
   expect book.clashes_with(book.notes[clue]).is_empty() and book.claimed_room(:ellis, 3) is none
 }
+
+test "notes can rule out a time together that none rules out alone" {
+  var book = fresh_notebook()
+  _ = book.write(:ashby, :company(3, :hall, [:ashby, :blythe, :crane, :dacre]))
+  _ = book.write(:ellis, :company(4, :hall, [:ashby, :blythe, :crane, :dacre, :ellis]))
+  expect book.suspects() == [:ellis, :frost]
+
+  // With the other rooms empty, Ellis and Frost were both in the Study, so Ellis has an alibi.
+  for room in Room.all {
+    if room != :study and room != :hall { _ = book.write(none, :company(3, room, [])) }
+  }
+
+  expect book.suspects() == [:frost]
+}
