@@ -2,8 +2,10 @@
 import extra/tui { Key }
 import ./dialogue { Line, names }
 import ./evidence/cast { Guest, victim }
+import ./evidence/facts { Evening, is_murderer }
 import ./evidence/house { Room, Slot, slot_count, slot_time }
 import ./evidence/moves { Secret }
+import ./evidence/notebook { Notebook }
 import ./inquiry { Inquiry }
 import ./mystery { Mystery }
 import ./voices
@@ -22,8 +24,21 @@ pub data Finale {
   is_playing: Bool = true,
 }
 
+// Nobody else could have done it, or the accused was caught in two lies about one half hour.
+spec fn is_proof_against(accused: Guest, book: Notebook) -> Bool {
+  (every other: Guest { other == accused or not could_have_done_it(other, book) })
+    or any slot: Slot { book.lies_withdrawn(accused, slot) >= 2 }
+}
+
+spec fn could_have_done_it(guest: Guest, book: Notebook) -> Bool {
+  any evening: Evening { book.fits(evening) and is_murderer(guest, evening) }
+}
+
 pub fn Finale.verdict(self) -> Verdict {
   claim (result == :wrong) == (@accused != @night.case.killer)
+
+  // Whether it's proved can be told from the notebook alone. Any other right answer is lucky.
+  claim (result == :proved) == is_proof_against(@accused, @night.notebook)
 
   if @accused != @night.case.killer { return :wrong }
 

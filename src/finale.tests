@@ -10,6 +10,14 @@ test "the verdict tells a proof from a guess" {
   expect Finale { night: solved, accused: :ellis }.verdict() == :wrong
 }
 
+test "a lucky verdict names just those who weren't cleared" {
+  var night = Inquiry.new(sample_case())
+  _ = night.play(:ask_time(:crane, 3))
+  expect Finale { night, accused: :frost }.epilogue()[1] == :discovery(
+    "Mr Frost turns white, and makes a run for the door. It's as well, since your notebook had yet to clear Ashby, Blythe and Ellis."
+  )
+}
+
 test "the replay tells of the murder and of every secret" {
   expect narration(sample_case(), 3) == [
     :discovery("Frost strikes Vane down in the Study, and locks the door."),

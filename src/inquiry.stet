@@ -53,6 +53,15 @@ pub type Inquiry {
     }
   }
 
+  // Only the killer has a second story to be caught in.
+  claim every guest: Guest {
+    every slot: Slot {
+      if @notebook.lies_withdrawn(guest, slot) > 1 {
+        guest == @case.killer and slot == @case.evening.death
+      }
+    }
+  }
+
   claim every method { @case == old @case }
 
 spec fn stands_by(case: Mystery, caught: [(Guest, Slot)], guest: Guest, fact: Fact) -> Bool {
@@ -106,6 +115,16 @@ spec fn Inquiry.exposed_by(self, move: Move) -> Size? {
   if holds(doubted.fact, @case.evening) { none } else { position }
 }
 
+// Whether `told` is what the speaker of a withdrawn note now says of that time, and puts them in
+// `room`.
+spec fn Inquiry.is_new_story(self, withdrawn: Size, room: Room, told: [Size]) -> Bool {
+  @notebook.notes.get(withdrawn) is some(note)
+    and note.speaker is some(guest)
+    and @notebook.records(told, guest, @story(guest, note.fact.slot()))
+    and @story(guest, note.fact.slot()) is [:company(_, place, _), ..]
+    and place == room
+}
+
 // The parts of a guest's stories that place another person, in the first `count` half hours.
 spec fn Inquiry.sightings(self, guest: Guest, person: Person, count: Int) -> [Fact] {
   if person == guest or not (0 < count <= slot_count) { return [] }
@@ -137,20 +156,13 @@ pub fn Inquiry.play(edit self, move: Move) -> Outcome {
   }
 
   // That note is withdrawn, and every other stays as it was.
-  claim if succeeds {
-    every at, note in (old @notebook).notes {
-      @notebook.notes.get(at)
-        == Note { ..note, is_withdrawn: note.is_withdrawn or exposed == some(at) }
-    }
-  }
+  claim if succeeds { @notebook.keeps_all_but(exposed, old @notebook) }
 
   // No story changes but that guest's, about that half hour.
   claim every guest: Guest {
     every slot: Slot {
-      @story(guest, slot) == (old self).story(guest, slot)
-        or (exposed is some(at)
-          and (old @notebook).notes[at].speaker == some(guest)
-          and (old @notebook).notes[at].fact.slot() == slot)
+      (old @notebook).is_told_by(exposed, guest, slot)
+        or @story(guest, slot) == (old self).story(guest, slot)
     }
   }
 
@@ -166,11 +178,7 @@ pub fn Inquiry.play(edit self, move: Move) -> Outcome {
 
   // A confession is the guest's new story.
   claim if succeeds and result is :confessed(_, room, told) {
-    exposed is some(at)
-      and (old @notebook).notes[at].speaker is some(guest)
-      and @notebook.records(told, guest, @story(guest, (old @notebook).notes[at].fact.slot()))
-      and @notebook.notes[told[0]].fact is :company(_, place, _)
-      and place == room
+    exposed is some(at) and @is_new_story(at, room, told)
   }
 
   if @is_morning() { fail Refusal.too_late }
@@ -217,6 +225,7 @@ fn Inquiry.ask_time(edit self, guest: Guest, slot: Slot) -> List<Size> {
 // A guest tells of every time that they saw or heard this person.
 fn Inquiry.ask_about(edit self, guest: Guest, person: Person) -> List<Size> {
   claim @notebook.records(result, guest, (old self).sightings(guest, person, slot_count))
+  claim (old @notebook).notes.is_prefix_of(@notebook.notes)
 
   var positions = List<Size>()
   if person == guest { return positions }
@@ -248,6 +257,20 @@ pub fn challenged_note(book: Notebook, a: Size, b: Size) -> Size {
 }
 
 fn Inquiry.challenge(edit self, a: Size, b: Size) -> Outcome {
+  spec exposed = (old self).exposed_by(:challenge(a, b))
+  claim (result is :confessed(_, _, _) | :fell_silent) == (exposed is not none)
+  claim @notebook.keeps_all_but(exposed, old @notebook)
+  claim every guest: Guest {
+    every slot: Slot {
+      (old @notebook).is_told_by(exposed, guest, slot)
+        or @times_caught(guest, slot) == (old self).times_caught(guest, slot)
+    }
+  }
+
+  claim if result is :confessed(_, room, told) {
+    exposed is some(at) and @is_new_story(at, room, told)
+  }
+
   if not clash(@notebook.notes[a].fact, @notebook.notes[b].fact) { return :no_clash }
   if @notebook.notes[a].is_withdrawn or @notebook.notes[b].is_withdrawn {
     return :already_withdrawn

@@ -43,6 +43,21 @@ pub spec fn Notebook.records(self, positions: [Size], speaker: Guest?, told: [Fa
     and every i, fact in told { @notes.get(positions[i]) == Note { speaker, fact } }
 }
 
+// Whether there's a note at this position, from this guest and about this time.
+pub spec fn Notebook.is_told_by(self, position: Size?, guest: Guest, slot: Slot) -> Bool {
+  position is some(at)
+    and @notes.get(at) is some(note)
+    and note.speaker == some(guest)
+    and note.fact.slot() == slot
+}
+
+// Whether each note of an earlier notebook is still in its place, and no other has been withdrawn.
+pub spec fn Notebook.keeps_all_but(self, withdrawn: Size?, earlier: Notebook) -> Bool {
+  @notes.size >= earlier.notes.size and every at, note in earlier.notes {
+    @notes[at] == Note { ..note, is_withdrawn: note.is_withdrawn or withdrawn == some(at) }
+  }
+}
+
 // Returns the note's position. Hearing the same thing again adds nothing.
 pub fn Notebook.write(edit self, speaker: Guest?, fact: Fact) -> Size {
   note = Note { speaker, fact }
