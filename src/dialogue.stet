@@ -6,6 +6,7 @@ import ./evidence/moves { Exchange, Move }
 import ./evidence/notebook { Note, Notebook }
 import ./inquiry { Inquiry, challenged_note }
 import ./mystery { Mystery }
+import ./testimony
 import ./voices
 
 pub type Line = question(Text) | answer(Text) | remark(Text) | finding(Text) | discovery(Text)
@@ -145,12 +146,10 @@ fn search(night: Inquiry, room: Room, found: [Fact], earlier: [Exchange]) -> Lis
 
 fn weapon_find(case: Mystery, room: Room) -> Text? {
   weapon = voices.weapon(case.weapon_home())
-  match (room == case.weapon_home(), room == case.weapon_cache()) {
-    (true, true) => "The {weapon} is back in its place, badly wiped! The killer was here both the half hour before the murder and the half hour after."
-    (true, false) => "The {weapon} is gone! The killer was here the half hour before the murder."
-    (false, true) =>
-      "The {weapon}, badly wiped! The killer was here the half hour after the murder."
-    (false, false) => none
+  match try testimony.trail(case, room) {
+    :put_back => "The {weapon} is back in its place, badly wiped! The killer was here both the half hour before the murder and the half hour after."
+    :gone => "The {weapon} is gone! The killer was here the half hour before the murder."
+    :left_here => "The {weapon}, badly wiped! The killer was here the half hour after the murder."
   }
 }
 

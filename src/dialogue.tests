@@ -4,7 +4,6 @@ import ./evidence/facts { Earshot }
 import ./level { Level }
 import ./sample { draw_move, night_after, sample_case }
 import ./simulation
-import ./testimony
 
 // The words of the last of these moves in the sample case.
 fn last_words(moves: [Move]) -> List<Line> {

@@ -1,6 +1,8 @@
 // What the guests remember and say, and what the rooms give away. It all comes from the evening.
 import ./evidence/cast { Guest, Person, person_count }
-import ./evidence/facts { Earshot, Evening, Fact, clash, holds, is_claim_of_solitude }
+import ./evidence/facts {
+  Earshot, Evening, Fact, Trail, clash, holds, is_claim_of_solitude, trail_holds,
+}
 import ./evidence/house { Room, Slot }
 import ./mystery { Lie, Mystery, OpenDoor }
 
@@ -179,6 +181,33 @@ fn empty_room(case: Mystery, slot: Slot, room: Room) -> Fact? {
 
   is_empty = Person.all.all(person => case.evening.room_of(person, slot) != room)
   if is_empty { :company(slot, room, []) } else { none }
+}
+
+pub fn trail(case: Mystery, room: Room) -> Trail? {
+  claim trail_holds(result, room, case.evening)
+
+  // The killer can't have gone back through the locked door.
+  claim if room == case.scene() { result is none | some(:gone) }
+
+  match (room == case.weapon_home(), room == case.weapon_cache()) {
+    (true, true) => :put_back
+    (true, false) => :gone
+    (false, true) => :left_here
+    (false, false) => none
+  }
+}
+
+// Following the weapon never leads away from the killer, who owns up to being in both of its rooms.
+pub proof fn killer_admits_to_trail(case: Mystery, room: Room, times_caught: Size) {
+  claim if trail(case, room) is some(:gone | :put_back) {
+    story(case, case.killer, case.evening.death - 1, times_caught) is [:company(_, place, _), ..]
+      and place == room
+  }
+
+  claim if trail(case, room) is some(:left_here | :put_back) {
+    story(case, case.killer, case.evening.death + 1, times_caught) is [:company(_, place, _), ..]
+      and place == room
+  }
 }
 
 // The room in which a guest who's caught says that they really were.

@@ -55,6 +55,21 @@ pub spec fn died_in(room: Room, evening: Evening) -> Bool {
   }
 }
 
+// What a search shows of the weapon. It doesn't say who or when, so it can't go in the notebook.
+pub type Trail = gone | left_here | put_back
+
+// The meaning of what a room shows of the weapon, or of its showing nothing: whether the murderer
+// was there the half hour before the murder, and the half hour after.
+pub spec fn trail_holds(trail: Trail?, room: Room, evening: Evening) -> Bool {
+  0 < evening.death < slot_count - 1 and every guest: Guest {
+    if is_murderer(guest, evening) {
+      holds(:trace(evening.death - 1, room, guest), evening) == (trail is some(:gone | :put_back))
+        and holds(:trace(evening.death + 1, room, guest), evening)
+          == (trail is some(:left_here | :put_back))
+    }
+  }
+}
+
 // The slot that a fact is about. For the body, it's the first in which he could have died.
 pub fn Fact.slot(self) -> Slot {
   match self {
