@@ -139,6 +139,16 @@ pub fn Inquiry.play(edit self, move: Move) -> Outcome {
   claim if fails { identical(self, old self) }
   claim @case == old @case
 
+  // A save is made from the history, so it has to hold every move.
+  claim if succeeds {
+    @history == old @history + [Exchange { move, outcome: result }]
+  }
+
+  claim if succeeds {
+    is_repeat = (old @history).has(Exchange { move, outcome: result })
+    @minutes == old @minutes + if is_repeat { 0 } else { minutes_for(move, result) }
+  }
+
   // A challenge is accepted exactly when its two notes can't both be true.
   claim if succeeds and move is :challenge(a, b) {
     (result != :no_clash) == clash((old @notebook).notes[a].fact, (old @notebook).notes[b].fact)

@@ -130,3 +130,14 @@ test "in any game, a question gets its old answer, at no cost, until that guest 
     expect again.minutes == night.minutes and again.notebook == night.notebook
   }
 }
+
+test minutes_for {
+  :ask_time(:ashby, 0), :learned([])              => 5
+  :ask_about(:ashby, :vane), :learned([])         => 10
+  :search(:hall), :learned([])                    => 15
+  :challenge(1, 2), :stood_firm                   => 10
+  :challenge(1, 2), :already_withdrawn            => 10
+  :challenge(1, 2), :confessed(:drink, :hall, []) => 10
+  :challenge(1, 2), :fell_silent                  => 10
+  :challenge(1, 2), :no_clash                     => 20
+}

@@ -12,6 +12,8 @@ pub data Note { speaker: Guest?, fact: Fact, is_withdrawn: Bool = false }
 
 // A liar always claims to have been alone, so anything else can be believed.
 pub fn Note.is_trusted(self) -> Bool {
+  claim result != (@speaker is some(guest) and @fact is :company(_, _, [only]) and only == guest)
+
   not (@speaker is some(guest) and is_claim_of_solitude(@fact, guest))
 }
 
@@ -121,6 +123,12 @@ pub fn Notebook.positions(self, is_wanted: fn(Note) -> Bool) -> List<Size> {
 
 // Where somebody certainly was.
 pub fn Notebook.known_room(self, person: Person, slot: Slot) -> Room? {
+  claim if result is some(room) {
+    every evening: Evening {
+      if @fits(evening) { evening.room_of(person, slot) == room }
+    }
+  }
+
   for note in @notes {
     if note.is_trusted() and note.fact.room_of(person, slot) is some(room) { return room }
   }
