@@ -235,6 +235,75 @@ test "in any game, a search is true of the house, and gives away no secret that'
   }
 }
 
+// Reads a note, or a guest's statement, as a player would.
+fn read_back(sentence: Str, speaker: Guest?) -> Fact {
+  // What's shouted in a quarrel is only a motive.
+  words = sentence.cut_text("shouting").0
+  rooms = Room.all
+    .filter(room => words.contains(room.label))
+    .sorted_by(room => words.cut_text(room.label).0.size)
+  times =
+    List.filled_by(house.slot_count, slot => slot).filter(slot => words.contains(slot_time(slot)))
+  if words.contains("died") { return :body(rooms[0], times[0], times[1]) }
+
+  [slot] = times else panic("a statement is about one time")
+  if words.cut_text("heard").1 is some(sound) {
+    heard = Earshot {
+      slot,
+      listener: speaker else panic("clues can't hear"),
+      from: rooms[0],
+      source: rooms[1],
+    }
+
+    if sound.contains("the murder") or sound.contains("cry out") { return :cry(heard) }
+    return :voices(heard, Person.all.filter(person => sound.contains(person.surname)))
+  }
+
+  [room] = rooms else panic("a sighting is in one room")
+  if words.contains("empty") { return :company(slot, room, []) }
+  guest = speaker else {
+    named = cast.guests.first_where(guest => words.contains(guest.surname))
+    return :trace(slot, room, named else panic("a trace is somebody's"))
+  }
+
+  expect words.contains("alone") != words.contains(" with ")
+  party = words.cut_text(" with ").1 else ""
+  :company(
+    slot,
+    room,
+    Person.all.filter(person => person == guest or party.contains(person.surname)),
+  )
+}
+
+test "in any game, the notebook and the interviews say just what their facts do" (
+  seed: Int,
+  level: Level,
+) {
+  set_time_limit(120s)
+  var rng = random.new(seed)
+  var night = Inquiry.new(simulation.simulate_case(edit rng, level))
+  for position in 0..60 {
+    if night.is_morning() { break }
+    move = draw_move(edit rng, night)
+    :learned(told) | :confessed(_, _, told) = night.play(move) else continue
+    guest = interviewee(night.notebook, move) else continue
+    answers = script(night, position)
+      .filter(line => line is :answer(_))
+      .map(line => words_of(line))
+      .join(" ")
+    for at in told {
+      fact = night.notebook.notes[at].fact
+      words = statement(night.case, guest, fact)
+      expect answers.contains(words) and read_back(words, guest) == fact
+    }
+  }
+
+  for note in night.notebook.notes {
+    expect read_back(summary(note), note.speaker) == note.fact
+    if note.speaker is some(guest) { expect summary(note).starts_with("{guest.surname}: ") }
+  }
+}
+
 test "the longest note fits on a line of the notebook" {
   heard = Earshot { slot: 7, listener: :blythe, from: :orangery, source: :billiard }
   note = Note { speaker: :blythe, fact: :voices(heard, [:ashby, :crane, :dacre, :ellis]) }
