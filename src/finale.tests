@@ -1,6 +1,9 @@
+import random
 import ./dealer
 import ./evidence/moves { Move }
+import ./level { Level }
 import ./sample { sample_case }
+import ./simulation
 
 test "the verdict tells a proof from a guess" {
   fresh = Inquiry.new(sample_case())
@@ -25,6 +28,36 @@ test "the replay tells of the murder and of every secret" {
     :discovery("Ashby and Blythe steal a kiss in the Orangery."),
     :discovery("Ellis gets at the gin in the Kitchen."),
   ]
+}
+
+test "in any case, the replay's words name people who were together, in the room that they were in" (
+  seed: Int,
+  level: Level,
+) {
+  var rng = random.new(seed)
+  case = simulation.simulate_case(edit rng, level)
+  evening = case.evening
+  for slot in 0..slot_count {
+    said = narration(case, slot).map(line => "{line}")
+    for words in said {
+      named = cast.Person.all.filter(person => words.contains(person.surname))
+      room = evening.room_of(named.first() else continue, slot)
+      expect Room.all.all(other => other == room or not words.contains(other.label))
+      if words.contains(voices.weapon(evening.room_of(case.killer, evening.death - 1))) {
+        expect named == [case.killer] and (slot - evening.death).abs() == 1
+      } else {
+        expect named == evening.occupants(slot, room)
+      }
+    }
+
+    expect said.any(words => words.contains("strikes Vane down")) == (slot == evening.death)
+    for lie in case.lies {
+      if lie.slot != slot or lie.guest == case.killer { continue }
+      expect said.any(
+        words => words.contains(lie.guest.surname) and words.contains(secret_deed(lie.secret))
+      )
+    }
+  }
 }
 
 test "the replay runs by itself until it's stepped, and stops at the end" {

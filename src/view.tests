@@ -134,6 +134,7 @@ test "a case can be proved with the keys alone" (id: CaseId) {
   [suspect] = app.desk().night.notebook.suspects() else panic("one suspect is left")
   app.type_keys("a{suspect.initial()}y")
   expect app.screen is :finale(ending) and ending.verdict() == :proved
+  expect app.screen is :finale(ending) and ending.night.case == solved.case
   expect app.shelf.cases.is_empty()
 }
 

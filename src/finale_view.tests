@@ -1,0 +1,63 @@
+import random
+import ./evidence/house { Room }
+import ./inquiry { Inquiry }
+import ./level { Level }
+import ./simulation
+
+// The replay of one half hour, on the smallest screen.
+fn replay_rows(night: Inquiry, slot: Slot) -> List<Text> {
+  var frame = Frame.new((80, 24))
+  draw(edit frame, Finale { night, accused: night.case.killer, slot })
+  frame.text().lines().map(line => Text(line))
+}
+
+fn text_at(rows: [Text], column: Int, row: Int, width: Int) -> Text {
+  chars = rows[row].pad_end(80).char_list()[column..].first_items(width)
+  chars.map(char => "{char}").join("").trim_end()
+}
+
+// Who's drawn in a room, by surname or by initial. Each room is 12 by 4, with its walls and label.
+fn people_drawn_in(room: Room, rows: [Text]) -> List<Person> {
+  (left, top) = (Int(room) % 3 * 12 + 1, Int(room) / 3 * 4 + 2)
+  expect text_at(rows, left, top, 11).trim() == room.label
+  roster = text_at(rows, left, top + 1, 11) + text_at(rows, left, top + 2, 11)
+  Person.all.filter(person => roster.contains(person.initial()))
+}
+
+// A cell of the table of everybody's movements.
+fn movement_of(person: Person, slot: Slot, rows: [Text]) -> Text {
+  text_at(rows, name_width + 8 * slot, 15 + Int(person), 8)
+}
+
+test "in any case, the replay shows the real evening, and each lie as it was told" (
+  seed: Int,
+  level: Level,
+) {
+  set_time_limit(120s)
+  var rng = random.new(seed)
+  night = Inquiry.new(simulation.simulate_case(edit rng, level))
+  evening = night.case.evening
+  for now in 0..slot_count {
+    rows = replay_rows(night, now)
+    for room in Room.all {
+      expect people_drawn_in(room, rows) == evening.occupants(now, room)
+    }
+
+    for slot in 0..slot_count {
+      for person in Person.all {
+        room = evening.room_of(person, slot)
+        mark: Text = if Guest.of(person) is some(guest) {
+          [:company(_, said, _), ..] = night.story(guest, slot) else panic("nobody is silent yet")
+          if said == room { "" } else { "≠{said.label[..3]}" }
+        } else if slot >= evening.death {
+          " †"
+        } else {
+          ""
+        }
+
+        expect movement_of(person, slot, rows)
+          == if slot > now { "" } else { "{room.label[..3]}{mark}" }
+      }
+    }
+  }
+}
