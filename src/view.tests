@@ -2,8 +2,10 @@ import random
 import ./dealer { CaseId }
 import ./desk { Desk }
 import ./evidence/cast { Guest }
+import ./evidence/facts
 import ./evidence/house { Slot }
-import ./sample { desk_after }
+import ./inquiry { Inquiry }
+import ./sample { desk_after, draw_move }
 import ./saves { Shelf }
 
 fn screen_after(keys: Str, size: (Int, Int) = smallest) -> Text {
@@ -136,6 +138,32 @@ test "a case can be proved with the keys alone" (id: CaseId) {
   expect app.screen is :finale(ending) and ending.verdict() == :proved
   expect app.screen is :finale(ending) and ending.night.case == solved.case
   expect app.shelf.cases.is_empty()
+}
+
+test "any two notes can be put to either speaker with the keys, and a clash is accepted" (
+  id: CaseId,
+  seed: Int,
+) {
+  set_time_limit(120s)
+  var rng = random.new(seed), night = Inquiry.new(dealer.deal(id))
+  for _ in 0..20 { _ = night.play(draw_move(edit rng, night)) }
+
+  notes = night.notebook.notes
+  for a, first in notes {
+    speaker = first.speaker else continue
+    for b, second in notes {
+      is_clash = facts.clash(first.fact, second.fact)
+      if a == b or not (is_clash or rng.chance(0.05)) { continue }
+
+      var app = App { shelf: Shelf.new(), dice: random.new(1), screen: :desk(Desk.new(id, night)) }
+      is_picked_first = second.speaker == first.speaker or rng.chance(0.5)
+      for position in if is_picked_first { [a, b] } else { [b, a] } { app.pick_note(position) }
+      app.type_keys(speaker.initial())
+      [exchange] =
+        copy app.desk().night.history[night.history.size..] else panic("no move was made")
+      expect exchange.move == :challenge(a, b) and (exchange.outcome != :no_clash) == is_clash
+    }
+  }
 }
 
 test "no keys break the screen, at any size" (id: CaseId, seed: Int, columns: u8, rows: u8) {
