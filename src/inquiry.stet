@@ -100,6 +100,8 @@ pub fn Inquiry.times_caught(self, guest: Guest, slot: Slot) -> Size {
 }
 
 pub fn Inquiry.story(self, guest: Guest, slot: Slot) -> List<Fact> {
+  claim result == testimony.story(@case, guest, slot, @notebook.lies_withdrawn(guest, slot))
+
   testimony.story(@case, guest, slot, @times_caught(guest, slot))
 }
 
