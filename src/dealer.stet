@@ -32,7 +32,7 @@ pub fn solve(case: Mystery, level: Level) -> Inquiry? {
     solved.case == case and not solved.is_morning() and solved.notebook.suspects() == [case.killer]
   }
 
-  // The truth is only used to mark his answer. Every move is the detective's own, chosen from the
+  // The truth is only used to mark his answer. Every move is the detective's next, chosen from the
   // notebook and the interviews as they stand, in a night that begins as the player's does.
   claim Inquiry.new.calls.size <= 1
   claim before detective.groundwork(book) {
@@ -40,18 +40,24 @@ pub fn solve(case: Mystery, level: Level) -> Inquiry? {
   }
 
   claim before Inquiry.play(night, move) {
-    (last detective.groundwork returned plan and plan.has(move))
-      or detective.next_lead(night.notebook, night.history) == some(move)
+    last detective.groundwork returned plan
+      and some(move)
+        == (plan.get(night.history.size) else detective.next_lead(night.notebook, night.history))
   }
 
   var inquiry = Inquiry.new(case)
-  for move in detective.groundwork(inquiry.notebook) {
+  opening = detective.groundwork(inquiry.notebook)
+  for done, move in opening {
+    invariant inquiry.history.size == done
+
     if not try_move(edit inquiry, move) { return none }
   }
 
   if inquiry.notebook.suspects().size < level.doubts { return none }
 
   while detective.next_lead(inquiry.notebook, inquiry.history) is some(move) {
+    invariant inquiry.history.size >= opening.size
+
     if not try_move(edit inquiry, move) { return none }
   }
 
