@@ -14,8 +14,9 @@
 
 ## Other rules
 - A case is solved when the notebook's true statements leave just one guest who could have been alone with the victim as he died.
+- The notebook clears a guest from its trusted notes, all taken together. It draws nothing from the trail of the weapon, or from the scene's door having been locked, so a right accusation that rests on those counts as lucky.
 - Only statements in the notebook can be paired. They say where people were, what was overheard and when the victim died. Opinions, and the trail of the weapon, are only in the interview.
-- A liar lies about one half hour only, and keeps back whatever they overheard during it.
+- A liar lies about one half hour only, names a room that's neither the one they were in nor the scene, and keeps back whatever they overheard during it.
 - An innocent liar comes clean when caught. The killer gives a false confession, and falls silent if that's caught too.
 - Two guests who share a secret have to be caught one at a time.
 - An accepted challenge gets no confession if the guest was telling the truth, or if either note has already been withdrawn.
