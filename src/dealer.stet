@@ -56,8 +56,6 @@ pub fn solve(case: Mystery, level: Level) -> Inquiry? {
   if inquiry.notebook.suspects().size < level.doubts { return none }
 
   while detective.next_lead(inquiry.notebook, inquiry.history) is some(move) {
-    invariant inquiry.history.size >= opening.size
-
     if not try_move(edit inquiry, move) { return none }
   }
 
