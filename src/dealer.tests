@@ -1,7 +1,9 @@
 import ./evidence/cast { Guest, Person, guests, victim }
 import ./evidence/facts { Fact }
 import ./evidence/house { Room, Slot }
+import ./finale { Finale }
 import ./sample { sample_case }
+import ./testimony
 
 // A plain model of the player's reasoning, which doesn't use `clash` or the notebook's deductions.
 fn is_placed_away(fact: Fact, person: Person, slot: Slot, scene: Room) -> Bool {
@@ -78,4 +80,34 @@ test "a case is refused if an innocent guest can't be cleared" {
   var case = sample_case()
   case.lies[2].cover = :dining
   expect solve(case, :constable) is none
+}
+
+// Confronts a guest, and searches the room that any confession names.
+fn confront(edit night: Inquiry, challenge: Move) {
+  if night.play(challenge) is :confessed(secret, room, _) and not secret.is_shared {
+    _ = night.play(:search(room))
+  }
+}
+
+// Every challenge that would catch somebody out, in the order of the notebook.
+fn telling_challenges(night: Inquiry) -> List<Move> {
+  var found = List<Move>()
+  for a, note in night.notebook.notes {
+    guest = note.speaker else continue
+    if testimony.memories(night.case, guest, note.fact.slot()).has(note.fact) { continue }
+    for b in night.notebook.clashes_with(note) { found.push(:challenge(a, b)) }
+  }
+
+  found
+}
+
+test "a case can still be proved after the second of two liars who claim one room is caught" {
+  id = each(
+    CaseId { level: :superintendent, number: 55 },
+    CaseId { level: :inspector, number: 1122 },
+  )
+  var night = Inquiry.new(deal(id))
+  for move in detective.groundwork(night.notebook) { _ = night.play(move) }
+  while telling_challenges(night).last() is some(move) { confront(edit night, move) }
+  expect Finale { night, accused: night.case.killer }.verdict() == :proved
 }
