@@ -21,9 +21,11 @@ pub fn deal(id: CaseId) -> Mystery {
   var rng = random.stream(id.number, Int(id.level))
   loop {
     case = simulation.simulate_case(edit rng, id.level)
-    if solve(case, id.level) is not none { return case }
+    if is_fair(case, id.level) { return case }
   }
 }
+
+fn is_fair(case: Mystery, level: Level) -> Bool { solve(case, level) is not none }
 
 // Plays the detective's whole method, without stopping early, so that a player doesn't need his
 // luck in the order of the questions. Returns none if it fails, or if the case is too easy.

@@ -111,3 +111,51 @@ test "a case can still be proved after the second of two liars who claim one roo
   while telling_challenges(night).last() is some(move) { confront(edit night, move) }
   expect Finale { night, accused: night.case.killer }.verdict() == :proved
 }
+
+// Any evening, but leaning toward liars who get in each other's way.
+fn draw_case(edit rng: random.Rng, level: Level) -> Mystery {
+  loop {
+    case = simulation.simulate_case(edit rng, level)
+    is_tangled = case.lies.any(a => {
+      case.lies.any(b => a != b and a.slot == b.slot and a.cover == b.cover)
+        and not case.rounds.has((a.slot, a.cover))
+    })
+
+    if is_tangled or rng.chance(0.005) { return case }
+  }
+}
+
+// A player who asks and searches in any order, and confronts any liar at any point.
+fn play_in_any_order(edit rng: random.Rng, case: Mystery) -> Inquiry {
+  var night = Inquiry.new(case)
+  var to_do = detective.groundwork(night.notebook)
+  rng.shuffle(edit to_do)
+  for move in to_do {
+    _ = night.play(move)
+    if rng.chance(0.1) and rng.choice(telling_challenges(night)) is some(challenge) {
+      confront(edit night, challenge)
+    }
+  }
+
+  while not night.is_morning() and rng.choice(telling_challenges(night)) is some(challenge) {
+    confront(edit night, challenge)
+  }
+
+  night
+}
+
+test "any case that could be dealt is proved by morning, in any order of play" (seed: Int) {
+  set_time_limit(120s)
+  var rng = random.new(seed)
+  for level in Level.all {
+    for _ in 0..8 {
+      case = draw_case(edit rng, level)
+      if not is_fair(case, level) { continue }
+
+      for _ in 0..4 {
+        night = play_in_any_order(edit rng, case)
+        expect Finale { night, accused: case.killer }.verdict() == :proved
+      }
+    }
+  }
+}
