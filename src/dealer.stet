@@ -1,4 +1,5 @@
-// Deals cases that are fair, by simulating evenings until the detective can solve one.
+// Deals cases that are fair, by simulating evenings until the detective can solve one, and so can a
+// player who catches its liars in any other order.
 import random
 import ./evidence/detective
 import ./evidence/moves { Move }
@@ -17,6 +18,7 @@ pub fn deal(id: CaseId) -> Mystery {
     and solved.case == result
     and not solved.is_morning()
     and solved.notebook.suspects() == [result.killer]
+  claim is_proved_in_any_order(result)
 
   var rng = random.stream(id.number, Int(id.level))
   loop {
@@ -25,7 +27,63 @@ pub fn deal(id: CaseId) -> Mystery {
   }
 }
 
-fn is_fair(case: Mystery, level: Level) -> Bool { solve(case, level) is not none }
+// The evening that `is_wanted` picks, among those that a deal tries. An earlier version may have
+// dealt one that's now passed over.
+pub fn find_case(id: CaseId, is_wanted: fn(Mystery) -> Bool) -> Mystery? {
+  var rng = random.stream(id.number, Int(id.level))
+  loop {
+    case = simulation.simulate_case(edit rng, id.level)
+    if is_wanted(case) { return case }
+    if is_fair(case, id.level) { return none }
+  }
+}
+
+fn is_fair(case: Mystery, level: Level) -> Bool {
+  solve(case, level) is not none and is_proved_in_any_order(case)
+}
+
+// A lie that's caught is withdrawn, and may have been all that clashed with another. So the order
+// of the challenges matters, and the detective's is only one of those that a player may choose.
+fn is_proved_in_any_order(case: Mystery) -> Bool {
+  var night = Inquiry.new(case), seen = Set<List<Size>>()
+  for move in detective.groundwork(night.notebook) {
+    if not try_move(edit night, move) { return false }
+  }
+
+  var nights: List<Inquiry> = [night]
+  while nights.pop() is some(current) {
+    // Where a night can lead depends on who has been caught, and not on how it got there.
+    if not seen.add(case.lies.map(lie => current.times_caught(lie.guest, lie.slot))) { continue }
+    if current.is_morning() { return false }
+
+    following = after_each_catch(current)
+    if following.is_empty() and not current.is_proved() { return false }
+    nights += following
+  }
+
+  true
+}
+
+// The night after each lie that can be caught next, and the search that its confession calls for.
+fn after_each_catch(night: Inquiry) -> List<Inquiry> {
+  var nights = List<Inquiry>()
+  for position, note in night.notebook.notes {
+    if note.is_trusted() { continue }
+    other = night.notebook.clashes_with(note).first() else continue
+    var next = copy night
+    if not try_move(edit next, :challenge(position, other)) or next.caught == night.caught {
+      continue
+    }
+
+    if detective.check_on_confession(next.history) is some(search) {
+      _ = try_move(edit next, search)
+    }
+
+    nights.push(next)
+  }
+
+  nights
+}
 
 // Plays the detective's whole method, without stopping early, so that a player doesn't need his
 // luck in the order of the questions. Returns none if it fails, or if the case is too easy.

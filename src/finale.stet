@@ -41,10 +41,7 @@ pub fn Finale.verdict(self) -> Verdict {
   claim (result == :proved) == is_proof_against(@accused, @night.notebook)
 
   if @accused != @night.case.killer { return :wrong }
-
-  // Only the killer has a second story to be caught in.
-  is_broken = @night.times_caught(@accused, @night.case.evening.death) > 1
-  if is_broken or @night.notebook.suspects().size == 1 { :proved } else { :lucky }
+  if @night.is_proved() { :proved } else { :lucky }
 }
 
 // Moves the replay on by itself, until the player takes over.

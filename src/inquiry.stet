@@ -105,6 +105,11 @@ pub fn Inquiry.story(self, guest: Guest, slot: Slot) -> List<Fact> {
   testimony.story(@case, guest, slot, @times_caught(guest, slot))
 }
 
+// Whether the killer has been caught in a second story, or is the only suspect left.
+pub fn Inquiry.is_proved(self) -> Bool {
+  @times_caught(@case.killer, @case.evening.death) > 1 or @notebook.suspects().size == 1
+}
+
 pub fn Inquiry.has_played(self, move: Move) -> Bool { @history.any(past => past.move == move) }
 
 // The position of the lie that a move lays bare: a standing note that's false, put to its speaker

@@ -8,7 +8,7 @@ import ./evidence/moves { Move }
 import ./inquiry { Inquiry }
 import ./mystery { Mystery }
 
-// The fingerprint shows whether this version of the game still deals the same case for the id.
+// The fingerprint shows which of the id's evenings was dealt, if this version still simulates it.
 pub data Saved { id: CaseId, fingerprint: u32, moves: List<Move> }
 pub Saved is Json { is_saved = true }
 
@@ -25,8 +25,9 @@ pub table Problem | message: Str {
 }
 
 fn Saved.restore(self) -> Inquiry {
-  var night = Inquiry.new(dealer.deal(@id))
-  if fingerprint(night.case) != @fingerprint { fail Problem.other_version }
+  case = dealer.find_case(@id, tried => fingerprint(tried) == @fingerprint)
+    else fail Problem.other_version
+  var night = Inquiry.new(case)
   for move in @moves {
     _ = night.play(move) catch _ { fail Problem.impossible_move }
   }

@@ -137,6 +137,21 @@ test "a file that an earlier version wrote, with every kind of move, still opens
   expect night.minutes == 60 and night.notebook.notes.size == 10 and night.caught == [(:blythe, 2)]
 }
 
+test "a save of a case that its number no longer deals still opens" {
+  id = CaseId { level: :superintendent, number: 55 }
+  io.make_folders("saves")
+  io.save(
+    "saves/superintendent-55.json",
+    [
+      `{"id":{"level":"superintendent","number":55},"fingerprint":1174164834,"moves":[`,
+      `{"ask_time":["crane",6]},{"ask_time":["ellis",6]},{"challenge":[2,1]},{"challenge":[1,2]}]}`,
+    ].join(""),
+  )
+  night = Shelf.load("saves").open(id)
+  expect night.case != dealer.deal(id) and Saved.of(id, night).fingerprint == 1174164834
+  expect night.minutes == 30 and night.caught == [(:ellis, 6)]
+}
+
 test "games that save at the same time keep each other's cases, and leave a shared one whole" {
   run_as_written()
   shared_saves = [Room.study, :kitchen].list().map(room => {

@@ -23,9 +23,7 @@ pub fn groundwork(book: Notebook) -> List<Move> {
 // Checks up on each confession, and challenges each doubtful note once. Returns none when there's
 // nothing left to try.
 pub fn next_lead(book: Notebook, history: [Exchange]) -> Move? {
-  if history.last()?.outcome is some(:confessed(secret, room, _)) and not secret.is_shared {
-    return :search(room)
-  }
+  if check_on_confession(history) is some(search) { return search }
 
   for position, note in book.notes {
     if note.is_trusted() { continue }
@@ -34,4 +32,10 @@ pub fn next_lead(book: Notebook, history: [Exchange]) -> Move? {
   }
 
   none
+}
+
+// The search that would test a confession, if one has just been made that nobody can vouch for.
+pub fn check_on_confession(history: [Exchange]) -> Move? {
+  :confessed(secret, room, _) = try history.last()?.outcome else return none
+  if secret.is_shared { none } else { :search(room) }
 }
