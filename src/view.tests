@@ -200,3 +200,9 @@ test "the replay moves on by itself" {
     session.advance(replay_pace)
   }
 }
+
+test "q at the verdict begins the replay, and q in the replay goes to the menu" {
+  expect screen_after("afy").contains("Any key to replay the evening")
+  expect screen_after("afyq").contains("WHAT REALLY HAPPENED")
+  expect screen_after("afyqq").contains("> New: Constable")
+}
