@@ -206,3 +206,16 @@ test "q at the verdict begins the replay, and q in the replay goes to the menu" 
   expect screen_after("afyq").contains("WHAT REALLY HAPPENED")
   expect screen_after("afyqq").contains("> New: Constable")
 }
+
+test "at the verdict, however it's reached, every key does what the screen says" (any_key: Key) {
+  var app = App { shelf: Shelf.new(), dice: random.new(1), screen: :desk(desk_after("")) }
+  app.type_keys(each("afy", "aby", "afy llv"))
+  expect app.screen is :finale(verdict) and verdict.slot is none
+
+  typed = List.filled_by(95, at => Key.char(Char(u8(32 + at))))
+  for key in typed + [any_key] {
+    var after = copy app
+    after.press(key)
+    expect after.screen is :finale(replay) and replay.slot == 0 and not after.has_quit
+  }
+}
