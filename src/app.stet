@@ -31,7 +31,10 @@ pub fn App.open(edit self, id: CaseId) { @screen = :desk(Desk.new(id, @shelf.ope
 
 pub fn App.press(edit self, key: Key) {
   @warning = ""
-  if key == :char('q') {
+
+  // At the verdict any key begins the replay, since there's no coming back to it from the menu.
+  is_at_verdict = @screen is :finale(ending) and ending.slot is none
+  if key == :char('q') and not is_at_verdict {
     if @screen is :menu(_) { @has_quit = true } else { @screen = :menu(0) }
     return
   }

@@ -194,5 +194,8 @@ fn draw_help(edit frame: Frame, desk: Desk) {
       paint.faint,
     ),
   ])
-  frame.put_row(left - 1, frame.rows - 1, paint.keys([("Any key", "to the interviews")]))
+  frame.put_row(left - 1, frame.rows - 1, paint.keys([
+    ("Any key", "to the interviews"),
+    ("q", "menu"),
+  ]))
 }

@@ -28,7 +28,7 @@ test "a case is saved, resumed from the menu, and forgotten once it's over" {
   Stdin.after(1s, "\rs2qq")
   expect main() == 0 and saved_moves() == [[:search(:library), :search(:study)]]
 
-  Stdin.after(1s, "\raayqq")
+  Stdin.after(1s, "\raayqqq")
   expect main() == 0 and saved_moves().is_empty()
 }
 

@@ -73,7 +73,8 @@ test "at dawn there's only the accusation left" {
 test "the menu lists unfinished cases, and deals new ones" {
   expect screen_after("q").contains("> New: Constable")
     and screen_after("tq").contains("> Resume #1")
-  expect not screen_after("tafyq").contains("Resume")
+  expect screen_after("tafyqq").contains("> New: Constable")
+    and not screen_after("tafyqq").contains("Resume")
   expect screen_after("qj\r").contains("Inspector #")
 
   // The sample isn't the case that its number deals.
@@ -218,4 +219,9 @@ test "at the verdict, however it's reached, every key does what the screen says"
     after.press(key)
     expect after.screen is :finale(replay) and replay.slot == 0 and not after.has_quit
   }
+}
+
+test "q at the briefing goes to the menu, as the briefing says" {
+  expect screen_after("?").contains("Any key to the interviews  q menu")
+  expect screen_after("?q").contains("> New: Constable")
 }
