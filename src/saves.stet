@@ -24,7 +24,7 @@ pub table Problem | message: Str {
   unreadable      | "its file can't be read"
 }
 
-fn Saved.restore(self) -> Inquiry {
+pub fn Saved.restore(self) -> Inquiry {
   case = dealer.find_case(@id, tried => fingerprint(tried) == @fingerprint)
     else fail Problem.other_version
   var night = Inquiry.new(case)
