@@ -1,8 +1,12 @@
+import random
 import ./dealer { CaseId }
+import ./evidence/cast { Guest }
 import ./evidence/detective
 import ./evidence/house { Slot }
 import ./inquiry { Inquiry }
+import ./mystery { Lie }
 import ./saves { Saved }
+import ./simulation
 
 fn rows_of(desk: Desk, size: (Int, Int)) -> List<Text> {
   var frame = Frame.new(size)
@@ -28,4 +32,64 @@ test "the plan shows that three guests claim a room, and that it was empty" {
   var night = Saved { id, fingerprint: 2177570826, moves: [] }.restore()
   for move in detective.groundwork(night.notebook) { _ = night.play(move) }
   expect roster_in(:orangery, 5, night, (80, 24)) == "A? C? D? ∅"
+}
+
+// A night in which any number of guests, up to all six, have claimed one room at one time.
+fn draw_crowd(edit rng: random.Rng) -> (Inquiry, Slot) {
+  var case = simulation.simulate_case(edit rng, :constable)
+  evening = case.evening
+  slot: Slot = if rng.chance(0.5) { evening.death } else { rng.below(house.slot_count) }
+  cover = Room.all[rng.below(Room.all.size)]
+  case.lies.retain(lie => lie.guest == case.killer)
+  case.rounds.push_unique((slot, cover))
+  for guest in rng.sample(guests, min(rng.below(9), guests.size)) {
+    if cover == case.scene() or cover == evening.room_of(guest, slot) { continue }
+    if guest == case.killer {
+      case.lies[0].cover = cover
+    } else {
+      case.lies.push(Lie { guest, slot, cover, secret: :drink })
+    }
+  }
+
+  var night = Inquiry.new(case)
+  for guest in guests { _ = night.play(:ask_time(guest, slot)) }
+  if rng.chance(0.7) { _ = night.play(:search(cover)) }
+  (night, slot)
+}
+
+// Reads a room as a player would: who was there, who only claims it, and whether it was empty.
+fn read_roster(words: Str) -> (List<Person>, List<Person>, Bool) {
+  var rest = words.replace("empty", "∅")
+  for person in Person.all { rest = rest.replace(person.surname, person.initial()) }
+  expect rest.char_list().all(char => "ABCDEFV?[]∅ ".contains("{char}"))
+
+  grouped = rest.cut('[').1?.cut_text("]?").0 else ""
+  shown = Person.all.filter(person => rest.contains(person.initial()))
+  claimants = shown.filter(person => {
+    rest.contains("{person.initial()}?") or grouped.contains(person.initial())
+  })
+
+  (shown.filter(person => not claimants.has(person)), claimants, rest.contains("∅"))
+}
+
+test "at any size, each room of the plan shows all that the notebook says of it" (seed: Int) {
+  set_time_limit(120s)
+  var rng = random.new(seed)
+  for _ in 0..5 {
+    (night, slot) = draw_crowd(edit rng)
+    book = night.notebook
+    for size in [(80, 24), (80, 27), (rng.between(80, 128), rng.between(24, 36))] {
+      for room in Room.all {
+        present = Person.all.filter(person => book.known_room(person, slot) == room)
+        claimants = Person.all.filter(person => {
+          Guest.of(person) is some(guest)
+            and book.claimed_room(guest, slot) == room
+            and not present.has(person)
+        })
+
+        was_empty = book.notes.any(note => note.fact == :company(slot, room, []))
+        expect read_roster(roster_in(room, slot, night, size)) == (present, claimants, was_empty)
+      }
+    }
+  }
 }
