@@ -26,6 +26,7 @@
 - An accepted challenge gets no confession if the guest was telling the truth, or if either note has already been withdrawn.
 - At Constable, the notes that clash come first in their cell. The first is the one that's shown, and is selected when the cursor arrives. Tab reaches every note.
 - At Inspector and Superintendent, nothing in a cell's look or order depends on what clashes.
+- The plan shows everybody who claims a room, and that it was empty, with nothing cut. Where the word doesn't fit it's `∅`, and a crowd may share one `?`, as in `[ABCDEF]?`.
 - A pair of physical clues can't be put to anybody. They never clash.
 - What bears out or breaks a confession is only found by searching its room after the confession.
 - A search never calls a hiding place empty, or a room bare. It says that there's nothing of the false confessor's in the place, and gives whatever another guest has confessed to hiding there, and whose it is. Its words give away no secret that hasn't been confessed.

@@ -66,14 +66,12 @@ fn draw_plan(edit frame: Frame, desk: Desk) {
       run(room.label, if room == desk.night.notebook.scene { paint.blood } else { paint.faint }),
       run(if desk.night.has_played(:search(room)) { "✓" } else { "" }, paint.good),
     ]
-    var roster = plan.roster(tokens_in(desk, room), width, height - 1)
-    if desk.night.notebook.notes.any(note => note.fact == :company(desk.slot, room, [])) {
-      empty = run(" empty", paint.faint)
-      if roster.size < height - 1 {
-        roster.push([empty])
-      } else {
-        roster[roster.size - 1].push(empty)
-      }
+    tokens = tokens_in(desk, room)
+    was_empty = desk.night.notebook.notes.any(note => note.fact == :company(desk.slot, room, []))
+    roster = if was_empty {
+      plan.empty_roster(tokens, width, height - 1)
+    } else {
+      plan.roster(tokens, width, height - 1)
     }
 
     [label.list()] + roster
@@ -164,7 +162,7 @@ const help_keys: List<(Text, Text)> = [
 fn draw_help(edit frame: Frame, desk: Desk) {
   case = desk.night.case
   left = (frame.columns - 76) / 2
-  var row = paint.paragraph(edit frame, left, 2, [
+  var row = paint.paragraph(edit frame, left, 1, [
     run("At midnight they broke down the door of the {case.scene().title}, and found "),
     run(victim.title, paint.person(victim)),
     run(
@@ -190,9 +188,10 @@ fn draw_help(edit frame: Frame, desk: Desk) {
     run("Lib ✓: alone, and borne out.  (Lib): put there by others.  Lib -: empty.\n", paint.faint),
     run("Lib …: in the Library, and overheard something next door.\n", paint.faint),
     run(
-      "+: more notes.  †: the death.{if desk.id.level.has_hints { "  !: clashes with another note." } else { "" }}",
+      "+: more notes.  †: the death.{if desk.id.level.has_hints { "  !: clashes with another note." } else { "" }}\n",
       paint.faint,
     ),
+    run("On the plan, A? or [AB]?: they say that they were here.  ∅: it was empty.", paint.faint),
   ])
   frame.put_row(left - 1, frame.rows - 1, paint.keys([
     ("Any key", "to the interviews"),

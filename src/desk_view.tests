@@ -5,6 +5,7 @@ import ./evidence/detective
 import ./evidence/house { Slot }
 import ./inquiry { Inquiry }
 import ./mystery { Lie }
+import ./sample { sample_case }
 import ./saves { Saved }
 import ./simulation
 
@@ -32,6 +33,20 @@ test "the plan shows that three guests claim a room, and that it was empty" {
   var night = Saved { id, fingerprint: 2177570826, moves: [] }.restore()
   for move in detective.groundwork(night.notebook) { _ = night.play(move) }
   expect roster_in(:orangery, 5, night, (80, 24)) == "A? C? D? ∅"
+}
+
+test "a room has space for all six guests to claim it" {
+  var case = sample_case()
+  case.lies = guests.map(guest => Lie { guest, slot: 3, cover: :library, secret: :drink })
+  var night = Inquiry.new(case), rosters = List<Text>()
+  _ = night.play(:search(:library))
+  for guest in guests {
+    _ = night.play(:ask_time(guest, 3))
+    rosters.push(roster_in(:library, 3, night, (80, 24)))
+  }
+
+  expect rosters
+    == ["A? empty", "A? B? ∅", "A? B? C? ∅", "A?B?C?D? ∅", "A?B?C?D?E?∅", "[ABCDEF]? ∅"]
 }
 
 // A night in which any number of guests, up to all six, have claimed one room at one time.

@@ -48,13 +48,39 @@ pub fn roster(tokens: [Token], width: Int, height: Int) -> List<List<Run>> {
   )
   if height > 1 and named.size <= height { return named.map(row => [run(" ")] + row) }
 
-  gap = if tokens.sum(token => 2 + token.mark.char_count()) < width { " " } else { "" }
-  [
-    tokens.map(
-      token => run("{gap}{token.person.initial()}{token.mark}", paint.person(token.person))
-    ),
-  ]
+  [initials(tokens, width)]
 }
+
+// The lines that show who claims a room that was empty. A mark stands in where the word won't fit.
+pub fn empty_roster(tokens: [Token], width: Int, height: Int) -> List<List<Run>> {
+  word = run(" empty", paint.faint)
+  var rows = roster(tokens, width, height)
+  if rows.size < height { return rows + [[word]] }
+
+  rows[rows.size - 1].push(word)
+  if tui.row_width(rows[rows.size - 1]) <= width { return rows }
+  if height > 1 { return roster(tokens, width, height - 1) + [[word]] }
+
+  row = initials(tokens, width - 1)
+  [row + [run(if tui.row_width(row) + 2 <= width { " ∅" } else { "∅" }, paint.faint)]]
+}
+
+// In a crowd, the gaps go first, and then those who are marked share one mark, as in [ABC]?.
+fn initials(tokens: [Token], width: Int) -> List<Run> {
+  needed = tokens.sum(token => 1 + token.mark.char_count())
+  marked = tokens.filter(token => not token.mark.is_empty())
+  if needed > width and marked.first() is some(first) {
+    return tokens.filter(token => token.mark.is_empty()).map(token => initial(token.person))
+      + [run("[")]
+      + marked.map(token => initial(token.person))
+      + [run("]{first.mark}")]
+  }
+
+  gap = if needed + tokens.size < width { " " } else { "" }
+  tokens.map(token => run("{gap}{token.person.initial()}{token.mark}", paint.person(token.person)))
+}
+
+fn initial(person: Person) -> Run { run(person.initial(), paint.person(person)) }
 
 fn corner(room: Room, width: Int, height: Int) -> (Int, Int) {
   (Int(room) % 3 * width, Int(room) / 3 * height)

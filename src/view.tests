@@ -45,6 +45,7 @@ test "the briefing gives the scene, the times and the law of liars" {
 test "the briefing explains each mark, on the smallest screen" {
   screen = screen_after("?")
   expect screen.contains("Lib …: in the Library, and overheard something next door.")
+  expect screen.contains("A? or [AB]?: they say that they were here.  ∅: it was empty.")
   expect screen.contains("!: clashes with another note.") and screen.contains("Any key")
 }
 
