@@ -50,20 +50,20 @@ fn start(options: Options, folder: Path) -> App {
 }
 
 // Play goes on if a save fails, and the save is tried again.
-fn autosave(edit app: App, folder: Path) {
+fn autosave(edit app: App) {
   if app.shelf.needs_flush() and ui.every("save", save_interval) {
     app.warning = ""
-    app.shelf.flush(folder) catch e { app.warning = "Not saved: {e}" }
+    app.shelf.flush() catch e { app.warning = "Not saved: {e}" }
   }
 }
 
 // Takes over the terminal, runs the view until it ends, and then puts the terminal back.
-fn run_on_screen(edit app: App, folder: Path) -> ui.Ending {
+fn run_on_screen(edit app: App) -> ui.Ending {
   options = ui.Options { uses_mouse: false, uses_alt: false }
   (ending, received) = terminal.full_screen(time_to_stop, screen => with ScreenIo = screen.io() {
     ui.run(edit app, options, (edit draft, edit provider) => with ui.View = edit provider {
       view.show(edit draft)
-      autosave(edit draft, folder)
+      autosave(edit draft)
     })
   }) catch e {
     fail Failure { message: "can't use the terminal: {e}" }
@@ -80,8 +80,8 @@ fn play(options: Options) -> ui.Ending {
   }
 
   var app = start(options, folder)
-  ending = run_on_screen(edit app, folder)
-  app.shelf.flush(folder) catch e { fail Failure { message: "can't save your case: {e}" } }
+  ending = run_on_screen(edit app)
+  app.shelf.flush() catch e { fail Failure { message: "can't save your case: {e}" } }
   ending
 }
 

@@ -39,16 +39,17 @@ fn file_name(id: CaseId) -> Text { "{id.level.name}-{id.number}.json" }
 
 // The unfinished cases. Changes are made here at once, and reach the disk at the next `flush`.
 pub type Shelf {
+  folder: Path,
   pub readonly cases: List<Saved> = [],
   // The names of files that couldn't be read. They're never written over.
   pub readonly unreadable: List<Text> = [],
   unflushed: List<CaseId> = [],
 }
 
-pub fn Shelf.new() -> Shelf { Shelf {} }
+pub fn Shelf.new(take folder: Path) -> Shelf { Shelf { folder } }
 
 pub fn Shelf.load(folder: Path) -> Shelf {
-  var shelf = Shelf {}
+  var shelf = Shelf.new(folder)
   names = io.list_names(folder) catch io.Error { reason: :missing, .. } { return shelf }
   for name in names {
     if not name.ends_with(".json") { continue }
@@ -88,13 +89,13 @@ pub fn Shelf.remove(edit self, id: CaseId) {
 pub fn Shelf.needs_flush(self) -> Bool { not @unflushed.is_empty() }
 
 // If this fails, calling it again does what's left.
-pub fn Shelf.flush(edit self, folder: Path) {
+pub fn Shelf.flush(edit self) {
   while @unflushed.last() is some(id) {
     if @cases.first_where(each_case => each_case.id == id) is some(saved) {
-      io.make_folders(folder)
-      io.save("{folder}/{file_name(id)}", json.encode(saved))
+      io.make_folders(@folder)
+      io.save("{@folder}/{file_name(id)}", json.encode(saved))
     } else {
-      io.remove("{folder}/{file_name(id)}")
+      io.remove("{@folder}/{file_name(id)}")
     }
 
     _ = @unflushed.pop()

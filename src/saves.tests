@@ -10,7 +10,7 @@ with Fs, Disk, FileInfo, FileControl = FakeDisk.new()
 const first_case = CaseId { level: :constable, number: 1 }
 
 fn after_a_search(id: CaseId) -> Saved {
-  var night = Shelf.new().open(id)
+  var night = Shelf.new("saves").open(id)
   _ = night.play(:search(:hall))
   Saved.of(id, night)
 }
@@ -18,13 +18,13 @@ fn after_a_search(id: CaseId) -> Saved {
 test "a case comes back as it was left" (id: CaseId, moves_made: u8) {
   set_time_limit(120s)
   run_as_written()
-  var shelf = Shelf.new()
+  var shelf = Shelf.new("saves")
   var night = shelf.open(id)
   solved = dealer.solve(night.case, id.level) else panic("it was vetted")
   for past in solved.history.first_items(moves_made) { _ = night.play(past.move) }
 
   shelf.put(Saved.of(id, night))
-  shelf.flush("saves")
+  shelf.flush()
   restored = Shelf.load("saves").open(id)
   expect restored.case == night.case and restored.notebook == night.notebook
   expect restored.history == night.history and restored.caught == night.caught
@@ -37,7 +37,7 @@ test "a case comes back after any moves, even repeated, wasted or late ones" (
 ) {
   set_time_limit(120s)
   run_as_written()
-  var shelf = Shelf.new(), rng = random.new(seed)
+  var shelf = Shelf.new("saves"), rng = random.new(seed)
   var night = shelf.open(id)
   while not night.is_morning() {
     for _ in 0..10 {
@@ -48,7 +48,7 @@ test "a case comes back after any moves, even repeated, wasted or late ones" (
     }
 
     shelf.put(Saved.of(id, night))
-    shelf.flush("saves")
+    shelf.flush()
     restored = Shelf.load("saves").open(id)
     expect restored.notebook == night.notebook and restored.history == night.history
     expect restored.caught == night.caught and restored.minutes == night.minutes
@@ -59,33 +59,33 @@ test "a finished case leaves the disk, and the others stay" {
   var shelf = Shelf.load("saves")
   other = CaseId { level: :inspector, number: 1 }
   for id in [first_case, other] { shelf.put(after_a_search(id)) }
-  shelf.flush("saves")
+  shelf.flush()
   shelf.remove(first_case)
-  shelf.flush("saves")
+  shelf.flush()
   expect io.list_names("saves") == ["inspector-1.json"]
 }
 
 test "a save that fails is made at the next flush" {
-  var shelf = Shelf.new()
+  var shelf = Shelf.new("saves")
   shelf.put(after_a_search(first_case))
   Fs.free_bytes = 0
-  expect shelf.flush("saves") fails io.Error { reason: :full, .. }
+  expect shelf.flush() fails io.Error { reason: :full, .. }
 
   Fs.free_bytes = 1 << 20
-  shelf.flush("saves")
+  shelf.flush()
   expect not shelf.needs_flush() and Shelf.load("saves").cases == shelf.cases
 }
 
 test "a power cut leaves the old save or the new one" {
-  var shelf = Shelf.new()
+  var shelf = Shelf.new("saves")
   before = after_a_search(first_case)
   after = Saved { ..before, moves: before.moves + [:search(:study)] }
   shelf.put(before)
-  shelf.flush("saves")
+  shelf.flush()
 
   shelf.put(after)
   Disk.power_loss_after = each(0..10)
-  shelf.flush("saves") catch _ {}
+  shelf.flush() catch _ {}
   Disk.restart(each(0..10))
   loaded = Shelf.load("saves")
   expect loaded.unreadable.is_empty() and (loaded.cases == [before] or loaded.cases == [after])
@@ -159,10 +159,10 @@ test "games that save at the same time keep each other's cases, and leave a shar
   })
 
   _ = tasks.map([0, 1], game => {
-    var shelf = Shelf.new()
+    var shelf = Shelf.new("saves")
     shelf.put(after_a_search(CaseId { ..first_case, number: game + 2 }))
     shelf.put(shared_saves[game])
-    shelf.flush("saves")
+    shelf.flush()
   })
 
   loaded = Shelf.load("saves")

@@ -9,7 +9,7 @@ import ./sample { desk_after, draw_move }
 import ./saves { Shelf }
 
 fn screen_after(keys: Str, size: (Int, Int) = smallest) -> Text {
-  var app = App { shelf: Shelf.new(), dice: random.new(1), screen: :desk(desk_after("")) }
+  var app = App { shelf: Shelf.new("saves"), dice: random.new(1), screen: :desk(desk_after("")) }
   var session = ui.Session.new(size)
   session.send_keys(keys, uses_alt: false)
   frame = session.render((edit provider) => with ui.View = edit provider { show(edit app) })
@@ -87,7 +87,7 @@ test "the plan shows a room that was empty, beside whoever claims it" {
 }
 
 fn fresh_app(id: CaseId) -> App {
-  var app = App { shelf: Shelf.new(), dice: random.new(1) }
+  var app = App { shelf: Shelf.new("saves"), dice: random.new(1) }
   app.open(id)
   app.press(:enter)
   app
@@ -157,7 +157,12 @@ test "any two notes can be put to either speaker with the keys, and a clash is a
       is_clash = facts.clash(first.fact, second.fact)
       if a == b or not (is_clash or rng.chance(0.05)) { continue }
 
-      var app = App { shelf: Shelf.new(), dice: random.new(1), screen: :desk(Desk.new(id, night)) }
+      var app = App {
+        shelf: Shelf.new("saves"),
+        dice: random.new(1),
+        screen: :desk(Desk.new(id, night)),
+      }
+
       is_picked_first = second.speaker == first.speaker or rng.chance(0.5)
       for position in if is_picked_first { [a, b] } else { [b, a] } { app.pick_note(position) }
       app.type_keys(speaker.initial())
@@ -193,7 +198,7 @@ test "no keys break the screen, at any size" (id: CaseId, seed: Int, columns: u8
 }
 
 test "the replay moves on by itself" {
-  var app = App { shelf: Shelf.new(), dice: random.new(1), screen: :desk(desk_after("afy")) }
+  var app = App { shelf: Shelf.new("saves"), dice: random.new(1), screen: :desk(desk_after("afy")) }
   var session = ui.Session.new(smallest)
   session.send_keys("  ")
   for time in ["8:00 pm", "8:30 pm", "9:00 pm"] {
@@ -210,7 +215,7 @@ test "q at the verdict begins the replay, and q in the replay goes to the menu" 
 }
 
 test "at the verdict, however it's reached, every key does what the screen says" (any_key: Key) {
-  var app = App { shelf: Shelf.new(), dice: random.new(1), screen: :desk(desk_after("")) }
+  var app = App { shelf: Shelf.new("saves"), dice: random.new(1), screen: :desk(desk_after("")) }
   app.type_keys(each("afy", "aby", "afy llv"))
   expect app.screen is :finale(verdict) and verdict.slot is none
 
