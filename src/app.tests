@@ -2,6 +2,7 @@
 import io
 import random
 import system { FakeDisk }
+import ./evidence/moves { Move }
 
 with Fs, Disk, FileInfo, FileControl = FakeDisk.new()
 
@@ -40,4 +41,53 @@ test "Resume says so if another game has finished the case, and deals nothing" {
   expect game.warning.contains("finished") and game.screen is :menu(0)
   expect not game.menu().has(:resume(first_case)) and not game.shelf.needs_flush()
   expect io.list_names("saves").is_empty()
+}
+
+// A plain model of a case's save: its moves, or none if there's no save.
+data Record { moves: List<Move>? }
+
+test "however games take turns, a case opens with the game's unwritten moves, or else its file's" (
+  seed: Int,
+) {
+  set_time_limit(120s)
+  run_as_written()
+  var rng = random.new(seed), games = List.filled_by(3, _ => start_game())
+  var on_disk = Record { moves: none }, unwritten: [Record?; 3] = [none; 3]
+  for _ in 0..60 {
+    at = rng.below(games.size)
+    edit game = games[at]
+    if rng.chance(0.3) {
+      game.shelf.flush()
+      on_disk = unwritten[at].take() else on_disk
+    } else if rng.chance(0.05) {
+      game = start_game()
+      unwritten[at] = none
+    } else if game.screen is :menu(_) {
+      latest = (unwritten[at] else on_disk).moves
+      is_listed = game.menu()[0] == :resume(first_case)
+      if is_listed { game.press(:enter) } else { game.open(first_case) }
+      if is_listed and latest is none {
+        expect game.warning.contains("finished") and not game.menu().has(:resume(first_case))
+        expect game.screen is :menu(0)
+      } else {
+        expect moves_open_in(game) == (latest else [])
+        game.press(:escape)
+      }
+    } else if rng.chance(0.4) {
+      game.type_keys("q")
+    } else if rng.chance(0.2) {
+      game.type_keys("aayqq")
+      unwritten[at] = Record { moves: none }
+    } else {
+      game.type_keys("s{rng.between(1, 9)}")
+      unwritten[at] = Record { moves: moves_open_in(game) }
+    }
+
+    expect Shelf.load("saves").cases.first()?.moves == on_disk.moves
+  }
+}
+
+fn moves_open_in(game: App) -> List<Move> {
+  :desk(desk) = game.screen else panic("no case is open")
+  desk.night.history.map(past => past.move)
 }
