@@ -2,7 +2,6 @@
 
 ## Open questions
 - **Should the trail of the weapon count as proof?** It says where the killer was before and after the murder. With the trusted notes, that singles out the killer in about two cases of three before any lie is caught, but the verdict is then "right, but not proved". Counting it would let those cases be solved with no confession. Dealing only cases where it isn't enough would change what most numbers deal.
-- **Should a second running game be able to undo a case's progress?** A game reads the saves once, as it starts. If it's left at the menu while another plays on, and then resumes the same case, its first move replaces the longer save. It could read the save again on resuming, or refuse a case that's open elsewhere.
 
 ## Rules that must always hold
 1. I can solve every case before morning, with only what I can ask for or find, whichever liar I catch first.
@@ -36,6 +35,7 @@
 - After six, the notebook can still be read, but the only move is to accuse.
 - A right accusation counts as proved if the notebook clears everybody else, or if the killer was caught twice.
 - A case is saved from its first move, and its save is removed at the accusation. The cursor and the pin aren't saved.
-- If two running games play the same case, the last to save wins.
+- Opening a case takes its save as it is at that moment, unless this game has a move in it that's yet to be written.
+- If a case on the menu has been finished in another game, Resume says so, drops its line and deals nothing.
 - A save comes back with the evening that it began with, even if its number now deals another.
 - A save that's damaged, or whose evening this version can't find from its number, is reported and left alone.

@@ -43,6 +43,30 @@ test "Resume says so if another game has finished the case, and deals nothing" {
   expect io.list_names("saves").is_empty()
 }
 
+test "a save that's damaged while the game is at the menu is reported, and left alone" {
+  run_as_written()
+  play_elsewhere("t")
+  var game = start_game()
+  io.save("saves/constable-1.json", "damaged")
+  game.press(:enter)
+  game.shelf.flush()
+  expect game.warning.contains("can't be read") and game.menu().has(:resume(first_case))
+  expect io.read_text("saves/constable-1.json") == "damaged"
+}
+
+test "a new case doesn't take a number that another game has begun since" {
+  run_as_written()
+  var game = start_game(), other = start_game()
+  other.press(:enter)
+  other.type_keys(" t")
+  other.shelf.flush()
+
+  // The two games roll the same dice.
+  game.press(:enter)
+  expect game.screen is :desk(desk) and desk.id != other.shelf.cases[0].id
+  expect moves_open_in(game).is_empty()
+}
+
 // A plain model of a case's save: its moves, or none if there's no save.
 data Record { moves: List<Move>? }
 

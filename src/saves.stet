@@ -22,6 +22,7 @@ pub table Problem | message: Str {
   other_version   | "it was saved by another version of the game"
   impossible_move | "it has a move that can't have been made"
   unreadable      | "its file can't be read"
+  finished        | "it has been finished in another game"
 }
 
 pub fn Saved.restore(self) -> Inquiry {
@@ -37,7 +38,20 @@ pub fn Saved.restore(self) -> Inquiry {
 
 fn file_name(id: CaseId) -> Text { "{id.level.name}-{id.number}.json" }
 
-// The unfinished cases. Changes are made here at once, and reach the disk at the next `flush`.
+// Returns none if there's no such file.
+fn read_save(folder: Path, name: Str) -> Saved? {
+  contents = io.read("{folder}/{name}") catch e {
+    if e.reason is :missing { return none }
+    fail Problem.unreadable
+  }
+
+  saved = json.decode_saved<Saved>(contents) catch _ { fail Problem.unreadable }
+  if file_name(saved.id) != name { fail Problem.unreadable }
+  saved
+}
+
+// The unfinished cases that this game knows of. Its changes are made here at once, and reach the
+// disk at the next `flush`. Other games may change the files at any time.
 pub type Shelf {
   folder: Path,
   pub readonly cases: List<Saved> = [],
@@ -53,27 +67,30 @@ pub fn Shelf.load(folder: Path) -> Shelf {
   names = io.list_names(folder) catch io.Error { reason: :missing, .. } { return shelf }
   for name in names {
     if not name.ends_with(".json") { continue }
-    saved = json.decode_saved<Saved>(io.read("{folder}/{name}")) catch _ {
-      shelf.unreadable.push(name)
-      continue
-    }
-
-    if file_name(saved.id) == name { shelf.cases.push(saved) } else { shelf.unreadable.push(name) }
+    found = read_save(folder, name) catch _ { none }
+    if found is some(saved) { shelf.cases.push(saved) } else { shelf.unreadable.push(name) }
   }
 
   shelf
 }
 
+// Whether the number is taken, in this game or another. If the disk can't say, `open` reports that.
 pub fn Shelf.has(self, id: CaseId) -> Bool {
-  @cases.any(saved => saved.id == id) or @unreadable.has(file_name(id))
+  if @listed(id) is not none or @unreadable.has(file_name(id)) { return true }
+  io.exists("{@folder}/{file_name(id)}") catch _ { false }
 }
 
-// Picks a case up where it was left, or else deals it afresh.
-pub fn Shelf.open(self, id: CaseId) -> Inquiry {
-  if @unreadable.has(file_name(id)) { fail Problem.unreadable }
-  saved =
-    @cases.first_where(each_case => each_case.id == id) else return Inquiry.new(dealer.deal(id))
-  saved.restore()
+fn Shelf.listed(self, id: CaseId) -> read Saved? { @cases.first_where(saved => saved.id == id) }
+
+// Picks a case up from its save as it is now, or deals it afresh if it has none. A case that's
+// listed and has no save was finished by another game, and leaves the list.
+pub fn Shelf.open(edit self, id: CaseId) -> Inquiry {
+  latest: Saved? = if @unflushed.has(id) { @listed(id) } else { read_save(@folder, file_name(id)) }
+  if latest is some(saved) { return saved.restore() }
+  if @listed(id) is none { return Inquiry.new(dealer.deal(id)) }
+
+  @cases.retain(saved => saved.id != id)
+  fail Problem.finished
 }
 
 pub fn Shelf.put(edit self, take saved: Saved) {
@@ -91,7 +108,7 @@ pub fn Shelf.needs_flush(self) -> Bool { not @unflushed.is_empty() }
 // If this fails, calling it again does what's left.
 pub fn Shelf.flush(edit self) {
   while @unflushed.last() is some(id) {
-    if @cases.first_where(each_case => each_case.id == id) is some(saved) {
+    if @listed(id) is some(saved) {
       io.make_folders(@folder)
       io.save("{@folder}/{file_name(id)}", json.encode(saved))
     } else {

@@ -95,7 +95,7 @@ test "a damaged or misnamed file is reported, and its case isn't dealt over it" 
   contents = each("", `{"id":`, json.encode(after_a_search(CaseId { ..first_case, number: 2 })))
   io.make_folders("saves")
   io.save("saves/constable-1.json", contents)
-  shelf = Shelf.load("saves")
+  var shelf = Shelf.load("saves")
   expect shelf.unreadable == ["constable-1.json"] and shelf.has(first_case)
   expect shelf.open(first_case) fails :unreadable
 }

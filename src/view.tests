@@ -1,4 +1,5 @@
 import random
+import system { FakeDisk }
 import ./dealer { CaseId }
 import ./desk { Desk }
 import ./evidence/cast { Guest }
@@ -7,6 +8,8 @@ import ./evidence/house { Slot }
 import ./inquiry { Inquiry }
 import ./sample { desk_after, draw_move }
 import ./saves { Shelf }
+
+with Fs, Disk, FileInfo, FileControl = FakeDisk.new()
 
 fn screen_after(keys: Str, size: (Int, Int) = smallest) -> Text {
   var app = App { shelf: Shelf.new("saves"), dice: random.new(1), screen: :desk(desk_after("")) }

@@ -1,5 +1,5 @@
 #!/usr/bin/env python3
-"""Plays the built game on a real terminal: begins a case, is killed, resumes it and accuses."""
+"""Plays the built game on real terminals: one game begins a case and is killed, and three resume it."""
 import fcntl, os, pty, select, struct, subprocess, termios, time
 
 STATE = os.path.abspath("state")
@@ -39,18 +39,31 @@ class Game:
         os.write(self.terminal, keys.encode())
         self.wait_until(lambda output: expected.encode() in output)
 
+    def quit(self, keys):
+        os.write(self.terminal, keys.encode())
+        self.wait_until(lambda _: self.process.poll() is not None)
+        assert self.process.returncode == 0
+
 
 with Game("--level", "superintendent", "--case", "7") as game:
     game.press("", "At midnight")
     game.press(" \r", "Where were you at")
     game.wait_until(lambda _: os.path.exists(SAVE))
 
-with Game() as game:
+with Game() as game, Game() as latecomer:
     game.press("", "Resume #7")
-    game.press("\r", "12:05 am")
+    latecomer.press("", "Resume #7")
+    with Game() as other:
+        other.press("", "Resume #7")
+        other.press("\r", "12:05 am")
+        other.quit("jtjtjtjtjtqq")
+
+    game.press("\r", "12:30 am")
     game.press("aay", "You accuse Colonel Ashby")
-    game.press(" ", "WHAT REALLY HAPPENED")
-    os.write(game.terminal, b"qq")
-    game.wait_until(lambda _: game.process.poll() is not None)
-    assert game.process.returncode == 0
+    game.press("q", "WHAT REALLY HAPPENED")
+    game.quit("qq")
+    assert not os.path.exists(SAVE)
+
+    latecomer.press("\r", "finished in another game")
+    latecomer.quit("q")
     assert not os.path.exists(SAVE)
