@@ -1,3 +1,4 @@
+import io
 import random
 import system { FakeDisk }
 import ./dealer { CaseId }
@@ -233,4 +234,63 @@ test "at the verdict, however it's reached, every key does what the screen says"
 test "q at the briefing goes to the menu, as the briefing says" {
   expect screen_after("?").contains("Any key to the interviews  q menu")
   expect screen_after("?q").contains("> New: Constable")
+}
+
+// Writes a Constable's save as the version before the weapon counted did.
+fn write_old_save(number: Int, fingerprint: Int, questions: [(Guest, Slot)]) {
+  moves = questions.map(((guest, slot)) => "\{\"ask_time\":[\"{guest.name}\",{slot}]}").join(",")
+  io.make_folders("saves")
+  io.save(
+    "saves/constable-{number}.json",
+    "\{\"id\":\{\"level\":\"constable\",\"number\":{number}},\"fingerprint\":{fingerprint},\"moves\":[{moves}]}",
+  )
+}
+
+// Starts a game, resumes the saved case, presses these keys and quits. Returns the last screen.
+fn screen_on_resuming(keys: Str) -> Text {
+  var app = App { shelf: Shelf.load("saves"), dice: random.new(1) }
+  var session = ui.Session.new(smallest)
+  session.send_keys("\r{keys}", uses_alt: false)
+  frame = session.render((edit provider) => with ui.View = edit provider { show(edit app) })
+  app.shelf.flush()
+  frame.text()
+}
+
+fn ticked(screen: Str) -> List<Guest> {
+  cast.guests.filter(guest => screen.contains("✓ {guest.title}"))
+}
+
+test "a weapon that was put back clears whoever was elsewhere, and proves the case" {
+  run_as_written()
+  write_old_save(1, 1590943093, [(:ashby, 4)])
+  expect ticked(screen_on_resuming("")).is_empty()
+
+  screen = screen_on_resuming("s7")
+  expect screen.contains("12:20 am") and screen.contains("back in its place")
+  expect ticked(screen) == [:ashby, :blythe, :crane, :ellis, :frost]
+  expect screen_on_resuming("ady").contains("CASE CLOSED")
+}
+
+test "a weapon that hasn't been found proves nothing" {
+  run_as_written()
+  write_old_save(1, 1590943093, [(:ashby, 4)])
+  expect screen_on_resuming("ady").contains("RIGHT, BUT NOT PROVED")
+}
+
+fn write_constable_13() {
+  write_old_save(13, 117117130, cast.guests.flat_map(guest => [(guest, 3), (guest, 4)]))
+}
+
+test "a weapon that was moved counts from each search, but not along with a claim of solitude" {
+  run_as_written()
+  write_constable_13()
+  expect ticked(screen_on_resuming("")) == [:blythe, :dacre]
+  for keys in ["s1", "s5", ""] {
+    expect ticked(screen_on_resuming(keys)) == [:ashby, :blythe, :crane, :dacre]
+  }
+
+  screen = screen_on_resuming("jjjjllt")
+  expect screen.contains("Ellis: 10:30, alone in the Billiard Room.")
+  expect ticked(screen) == [:ashby, :blythe, :crane, :dacre]
+  expect screen_on_resuming("afy").contains("RIGHT, BUT NOT PROVED")
 }
