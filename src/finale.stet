@@ -2,7 +2,7 @@
 import extra/tui { Key }
 import ./dialogue { Line, names }
 import ./evidence/cast { Guest, victim }
-import ./evidence/facts { Evening, is_murderer }
+import ./evidence/facts { Evening }
 import ./evidence/house { Room, Slot, slot_count, slot_time }
 import ./evidence/moves { Secret }
 import ./evidence/notebook { Notebook }
@@ -31,7 +31,7 @@ spec fn is_proof_against(accused: Guest, book: Notebook) -> Bool {
 }
 
 spec fn could_have_done_it(guest: Guest, book: Notebook) -> Bool {
-  any evening: Evening { book.fits(evening) and is_murderer(guest, evening) }
+  any evening: Evening { book.fits_killer(guest, evening) }
 }
 
 pub fn Finale.verdict(self) -> Verdict {

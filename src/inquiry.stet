@@ -1,6 +1,6 @@
 // The night's work: the player's moves, what comes of them, and the clock.
 import ./evidence/cast { Guest, Person }
-import ./evidence/facts { Fact, clash, holds }
+import ./evidence/facts { Fact, Find, clash, holds }
 import ./evidence/house { Room, Slot, slot_count }
 import ./evidence/moves { Exchange, Move, Outcome }
 import ./evidence/notebook { Note, Notebook }
@@ -29,7 +29,7 @@ pub type Inquiry {
   pub readonly minutes: Size = 0,
 }
   // Whatever the player is told to trust is true.
-  claim @notebook.fits(@case.evening)
+  claim @notebook.fits_killer(@case.killer, @case.evening)
 
   // A guest would still say each of their notes that stands.
   claim every note in @notebook.notes {
@@ -191,6 +191,15 @@ pub fn Inquiry.play(edit self, move: Move) -> Outcome {
   claim if succeeds and move is :ask_about(guest, person) {
     result is :learned(told)
       and @notebook.records(told, guest, (old self).sightings(guest, person, slot_count))
+  }
+
+  // The notebook has a find from the search that makes it, and no other move adds or loses one.
+  claim if succeeds {
+    every find: Find {
+      @notebook.finds.has(find)
+        == ((old @notebook).finds.has(find)
+          or (move == :search(find.room) and testimony.trail(@case, find.room) == some(find.trail)))
+    }
   }
 
   // A confession is the guest's new story.

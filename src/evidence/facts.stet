@@ -55,11 +55,26 @@ pub spec fn died_in(room: Room, evening: Evening) -> Bool {
   }
 }
 
-// What a search shows of the weapon. It doesn't say who or when, so it can't go in the notebook.
+// What a search shows of the weapon. It doesn't say who or when, so it isn't a Fact.
 pub type Trail = gone | left_here | put_back
 
-// The meaning of what a room shows of the weapon, or of its showing nothing: whether the murderer
-// was there the half hour before the murder, and the half hour after.
+pub data Find { room: Room, trail: Trail }
+
+// The meaning of a find, which is just what its words say: the killer was in the room the half hour
+// before the murder, the half hour after, or both. It doesn't say where the killer wasn't.
+pub spec fn find_holds(find: Find, killer: Guest, evening: Evening) -> Bool {
+  was_there_before = evening.death > 0 and evening.room_of(killer, evening.death - 1) == find.room
+  was_there_after =
+    evening.death < slot_count - 1 and evening.room_of(killer, evening.death + 1) == find.room
+  match find.trail {
+    :gone => was_there_before
+    :left_here => was_there_after
+    :put_back => was_there_before and was_there_after
+  }
+}
+
+// What a room should show of the weapon, if anything, from whether the murderer was there the half
+// hour before the murder, and the half hour after.
 pub spec fn trail_holds(trail: Trail?, room: Room, evening: Evening) -> Bool {
   0 < evening.death < slot_count - 1 and every guest: Guest {
     if is_murderer(guest, evening) {

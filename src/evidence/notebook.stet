@@ -3,7 +3,8 @@ pub module
 
 import ./cast { Guest, Person, guests, victim }
 import ./facts {
-  Evening, Fact, can_all_hold, clash, died_in, holds, is_claim_of_solitude, is_murderer,
+  Evening, Fact, Find, can_all_hold, clash, died_in, find_holds, holds, is_claim_of_solitude,
+  is_murderer,
 }
 import ./house { Room, Slot, slot_count }
 
@@ -17,13 +18,21 @@ pub fn Note.is_trusted(self) -> Bool {
   not (@speaker is some(guest) and is_claim_of_solitude(@fact, guest))
 }
 
-// A note is known by its position, so notes are never removed or reordered.
-pub data Notebook { scene: Room, notes: List<Note> }
+// A note is known by its position, so notes are never removed or reordered. Finds of the weapon
+// are kept apart, since they can't be paired.
+pub data Notebook { scene: Room, notes: List<Note>, finds: List<Find> = [] }
 
-// Whether the evening could have gone this way, for all that the notebook can be trusted to say.
+// Whether the evening could have gone this way, for all that the notes can be trusted to say.
 pub spec fn Notebook.fits(self, evening: Evening) -> Bool {
   died_in(@scene, evening)
     and every note in @notes { not note.is_trusted() or holds(note.fact, evening) }
+}
+
+// Whether this guest is the killer in an evening that fits the trusted notes and all of the finds.
+pub spec fn Notebook.fits_killer(self, guest: Guest, evening: Evening) -> Bool {
+  @fits(evening)
+    and is_murderer(guest, evening)
+    and every find in @finds { find_holds(find, guest, evening) }
 }
 
 pub spec fn Notebook.has_no_repeats(self) -> Bool {
@@ -81,7 +90,7 @@ pub fn Notebook.could_have_died_at(self, slot: Slot) -> Bool {
 
 pub fn Notebook.is_suspect(self, guest: Guest) -> Bool {
   // A guest is cleared exactly when there's no way that they could have done it.
-  claim result == any evening: Evening { @fits(evening) and is_murderer(guest, evening) }
+  claim result == any evening: Evening { @fits_killer(guest, evening) }
 
   for slot in 0..slot_count {
     if @leaves_open([:body(@scene, slot, slot), :company(slot, @scene, [guest, victim])]) {
