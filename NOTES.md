@@ -1,11 +1,11 @@
 # Notes
 
 ## Open questions
-- **Should the trail of the weapon count as proof?** It says where the killer was before and after the murder. With the trusted notes, that singles out the killer in about two cases of three before any lie is caught, but the verdict is then "right, but not proved". Counting it would let those cases be solved with no confession. Dealing only cases where it isn't enough would change what most numbers deal.
+None.
 
 ## Rules that must always hold
 1. I can solve every case before morning, with only what I can ask for or find, whichever liar I catch first.
-2. That evidence points to one guest, and it's the killer. Nothing that I'm told to trust ever clears the killer.
+2. That evidence points to one guest, and it's the killer. The notebook clears a guest exactly when what I've been told to trust, the weapon included, rules them out. It never clears the killer.
 3. If two statements can't both be true, my challenge is accepted, whatever they're about. If they can, it isn't.
 4. Guests remember only what they saw in their own room or overheard from the next.
 5. Guests keep their stories straight until I catch them.
@@ -16,9 +16,12 @@
 10. A liar always claims to have been alone, and I'm told so. Everything else in the notebook is true.
 
 ## Other rules
-- A case is solved when the notebook's true statements leave just one guest who could have been alone with the victim as he died.
-- The notebook clears a guest from its trusted notes, all taken together. It draws nothing from the trail of the weapon, or from the scene's door having been locked, so a right accusation that rests on those counts as lucky.
-- Only statements in the notebook can be paired. They say where people were, what was overheard and when the victim died. Opinions, and the trail of the weapon, are only in the interview.
+- A case is solved when the notebook's true statements and finds leave just one guest who could have been alone with the victim as he died.
+- The notebook clears a guest from its trusted notes and my finds of the weapon, all taken together. A find counts from the search that makes it, in an old save too.
+- A find means just what its words say. The notebook draws nothing from a room with no sign of the weapon, or from the scene's door having been locked, so a right accusation that rests on those counts as lucky.
+- Finds rule out no time of death, and put nobody on the plan.
+- A dealt case can be solved without the weapon. Each level's fewest suspects are counted without it too.
+- Only statements in the notebook can be paired. They say where people were, what was overheard and when the victim died. Opinions and finds of the weapon can't be paired.
 - A liar lies about one half hour only, names a room that's neither the one they were in nor the scene, and keeps back whatever they overheard during it.
 - An innocent liar comes clean when caught. The killer gives a false confession, and falls silent if that's caught too.
 - Two guests who share a secret have to be caught one at a time.

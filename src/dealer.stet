@@ -1,6 +1,7 @@
 // Deals cases that are fair, by simulating evenings until the detective can solve one, and so can a
 // player who catches its liars in any other order.
 import random
+import ./evidence/cast { Guest }
 import ./evidence/detective
 import ./evidence/moves { Move }
 import ./inquiry { Inquiry }
@@ -17,7 +18,8 @@ pub fn deal(id: CaseId) -> Mystery {
   claim solve(result, id.level) is some(solved)
     and solved.case == result
     and not solved.is_morning()
-    and solved.notebook.suspects() == [result.killer]
+    and suspects_by_notes(solved) == [result.killer]
+    and solved.notebook.points_to(result.killer)
   claim is_proved_in_any_order(result)
 
   var rng = random.stream(id.number, Int(id.level))
@@ -38,6 +40,10 @@ pub fn find_case(id: CaseId, is_wanted: fn(Mystery) -> Bool) -> Mystery? {
   }
 }
 
+// Who's left without the weapon's help. Cases are vetted by this, so each can be solved without the
+// weapon, and an evening that an earlier version passed over is still passed over, as saves need.
+fn suspects_by_notes(night: Inquiry) -> List<Guest> { night.notebook.without_finds().suspects() }
+
 fn is_fair(case: Mystery, level: Level) -> Bool {
   solve(case, level) is not none and is_proved_in_any_order(case)
 }
@@ -57,7 +63,12 @@ fn is_proved_in_any_order(case: Mystery) -> Bool {
     if current.is_morning() { return false }
 
     following = after_each_catch(current)
-    if following.is_empty() and not current.is_proved() { return false }
+    if following.is_empty()
+        and not current.is_caught_twice()
+        and suspects_by_notes(current).size > 1 {
+      return false
+    }
+
     nights += following
   }
 
@@ -89,7 +100,10 @@ fn after_each_catch(night: Inquiry) -> List<Inquiry> {
 // luck in the order of the questions. Returns none if it fails, or if the case is too easy.
 pub fn solve(case: Mystery, level: Level) -> Inquiry? {
   claim if result is some(solved) {
-    solved.case == case and not solved.is_morning() and solved.notebook.suspects() == [case.killer]
+    solved.case == case
+      and not solved.is_morning()
+      and suspects_by_notes(solved) == [case.killer]
+      and solved.notebook.points_to(case.killer)
   }
 
   // The truth is only used to mark his answer. Every move is the detective's next, chosen from the
@@ -113,14 +127,21 @@ pub fn solve(case: Mystery, level: Level) -> Inquiry? {
     if not try_move(edit inquiry, move) { return none }
   }
 
-  if inquiry.notebook.suspects().size < level.doubts { return none }
+  if suspects_by_notes(inquiry).size < level.doubts { return none }
 
   while detective.next_lead(inquiry.notebook, inquiry.history) is some(move) {
     if not try_move(edit inquiry, move) { return none }
   }
 
-  if inquiry.is_morning() or inquiry.notebook.suspects() != [case.killer] { return none }
+  if inquiry.is_morning() or suspects_by_notes(inquiry) != [case.killer] { return none }
+  proof weapon_keeps_solution(inquiry)
   inquiry
+}
+
+proof fn weapon_keeps_solution(night: Inquiry) {
+  require night.notebook.without_finds().points_to(night.case.killer)
+
+  claim night.notebook.points_to(night.case.killer)
 }
 
 // Returns false if it's already morning.

@@ -1,4 +1,4 @@
-import ./evidence/cast { Guest, Person, guests, victim }
+import ./evidence/cast { Person, guests, victim }
 import ./evidence/facts { Fact }
 import ./evidence/house { Room, Slot }
 import ./finale { Finale }

@@ -2,7 +2,6 @@
 import extra/tui { Key }
 import ./dialogue { Line, names }
 import ./evidence/cast { Guest, victim }
-import ./evidence/facts { Evening }
 import ./evidence/house { Room, Slot, slot_count, slot_time }
 import ./evidence/moves { Secret }
 import ./evidence/notebook { Notebook }
@@ -26,12 +25,8 @@ pub data Finale {
 
 // Nobody else could have done it, or the accused was caught in two lies about one half hour.
 spec fn is_proof_against(accused: Guest, book: Notebook) -> Bool {
-  (every other: Guest { other == accused or not could_have_done_it(other, book) })
+  (every other: Guest { other == accused or not book.could_have_done_it(other) })
     or any slot: Slot { book.lies_withdrawn(accused, slot) >= 2 }
-}
-
-spec fn could_have_done_it(guest: Guest, book: Notebook) -> Bool {
-  any evening: Evening { book.fits_killer(guest, evening) }
 }
 
 pub fn Finale.verdict(self) -> Verdict {

@@ -106,8 +106,10 @@ pub fn Inquiry.story(self, guest: Guest, slot: Slot) -> List<Fact> {
 }
 
 // Whether the killer has been caught in a second story, or is the only suspect left.
-pub fn Inquiry.is_proved(self) -> Bool {
-  @times_caught(@case.killer, @case.evening.death) > 1 or @notebook.suspects().size == 1
+pub fn Inquiry.is_proved(self) -> Bool { @is_caught_twice() or @notebook.suspects().size == 1 }
+
+pub fn Inquiry.is_caught_twice(self) -> Bool {
+  @times_caught(@case.killer, @case.evening.death) > 1
 }
 
 pub fn Inquiry.has_played(self, move: Move) -> Bool { @history.any(past => past.move == move) }
@@ -267,6 +269,10 @@ fn Inquiry.ask_about(edit self, guest: Guest, person: Person) -> List<Size> {
 }
 
 fn Inquiry.search(edit self, room: Room) -> List<Size> {
+  if testimony.trail(@case, room) is some(trail) {
+    @notebook.finds.push_unique(Find { room, trail })
+  }
+
   var found = testimony.clues(@case, room)
   for lie in @case.lies {
     is_confessed = @times_caught(lie.guest, lie.slot) > 0

@@ -35,6 +35,15 @@ pub spec fn Notebook.fits_killer(self, guest: Guest, evening: Evening) -> Bool {
     and every find in @finds { find_holds(find, guest, evening) }
 }
 
+pub spec fn Notebook.could_have_done_it(self, guest: Guest) -> Bool {
+  any evening: Evening { @fits_killer(guest, evening) }
+}
+
+// Whether this guest could have done it, and nobody else.
+pub spec fn Notebook.points_to(self, only: Guest) -> Bool {
+  every guest: Guest { @could_have_done_it(guest) == (guest == only) }
+}
+
 pub spec fn Notebook.has_no_repeats(self) -> Bool {
   every i, first in @notes {
     every j, second in @notes { i == j or first != second or first.is_withdrawn }
@@ -82,6 +91,30 @@ fn Notebook.leaves_open(self, supposed: [Fact]) -> Bool {
   can_all_hold(@notes.filter(note => note.is_trusted()).map(note => note.fact) + supposed)
 }
 
+// Where the finds would put this guest, had they killed him at this time. Returns none if a find is
+// about a half hour that would then be outside the evening.
+fn Notebook.movements_if_guilty(self, guest: Guest, death: Slot) -> List<Fact>? {
+  claim every evening: Evening {
+    if evening.death == death {
+      (every find in @finds { find_holds(find, guest, evening) })
+        == (result is some(movements) and every fact in movements { holds(fact, evening) })
+    }
+  }
+
+  var traces = List<Fact>()
+  for find in @finds {
+    if find.trail != :left_here {
+      traces.push(:trace(try Slot.of(death - 1), find.room, guest))
+    }
+
+    if find.trail != :gone {
+      traces.push(:trace(try Slot.of(death + 1), find.room, guest))
+    }
+  }
+
+  traces
+}
+
 pub fn Notebook.could_have_died_at(self, slot: Slot) -> Bool {
   claim result == any evening: Evening { @fits(evening) and evening.death == slot }
 
@@ -90,22 +123,29 @@ pub fn Notebook.could_have_died_at(self, slot: Slot) -> Bool {
 
 pub fn Notebook.is_suspect(self, guest: Guest) -> Bool {
   // A guest is cleared exactly when there's no way that they could have done it.
-  claim result == any evening: Evening { @fits_killer(guest, evening) }
+  claim result == @could_have_done_it(guest)
 
   for slot in 0..slot_count {
-    if @leaves_open([:body(@scene, slot, slot), :company(slot, @scene, [guest, victim])]) {
-      return true
+    invariant every evening: Evening {
+      if @fits_killer(guest, evening) { evening.death >= slot }
     }
+
+    murder: List<Fact> = [:body(@scene, slot, slot), :company(slot, @scene, [guest, victim])]
+    movements = @movements_if_guilty(guest, slot) else continue
+    if @leaves_open(murder + movements) { return true }
   }
 
   false
 }
 
 pub fn Notebook.suspects(self) -> List<Guest> {
-  claim every guest: Guest { result.has(guest) == @is_suspect(guest) }
+  claim every guest: Guest { result.has(guest) == @could_have_done_it(guest) }
 
   guests.filter(guest => @is_suspect(guest))
 }
+
+// The notebook as it would be if the weapon had never been found.
+pub fn Notebook.without_finds(self) -> Notebook { Notebook { ..self, finds: [] } }
 
 // Whether the note at this position stands, and so does another that can't be true along with it.
 pub spec fn Notebook.is_contradicted(self, position: Size) -> Bool {

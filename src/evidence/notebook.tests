@@ -1,4 +1,4 @@
-import ./facts { Earshot }
+import ./facts { Earshot, Trail }
 
 fn fresh_notebook() -> Notebook {
   Notebook { scene: :study, notes: [Note { speaker: none, fact: :body(:study, 3, 4) }] }
@@ -56,4 +56,42 @@ test "notes can rule out a time together that none rules out alone" {
   }
 
   expect book.suspects() == [:frost]
+}
+
+test "a find clears whoever was elsewhere, or missing from the room, at each time that's left" {
+  var book = fresh_notebook()
+  book.finds.push(Find { room: :library, trail: :gone })
+  _ = book.write(:ashby, :company(2, :library, [:ashby, :blythe]))
+  expect book.suspects() == guests
+
+  _ = book.write(:crane, :company(3, :hall, [:crane, :dacre]))
+  _ = book.write(:ellis, :company(3, :kitchen, [:ellis]))
+  expect book.suspects() == [:ashby, :blythe, :ellis, :frost]
+  expect book.without_finds().suspects() == guests
+}
+
+test "a find says nothing of the other half hour" {
+  var book = fresh_notebook()
+  for slot in [2, 4] { _ = book.write(none, :trace(slot, :library, :ashby)) }
+  book.finds = [Find { room: :library, trail: each(Trail.gone, :left_here) }]
+  expect book.is_suspect(:ashby)
+}
+
+test "two finds have to fit the same time of death" {
+  var book = fresh_notebook()
+  _ = book.write(none, :trace(2, :kitchen, :ashby))
+  _ = book.write(none, :trace(5, :kitchen, :ashby))
+  finds: List<Find> = [
+    Find { room: :library, trail: :gone },
+    Find { room: :hall, trail: :left_here },
+  ]
+  for find in finds { expect Notebook { ..book, finds: [find] }.is_suspect(:ashby) }
+  expect Notebook { ..book, finds }.suspects() == [:blythe, :crane, :dacre, :ellis, :frost]
+}
+
+test "a find rules out no time of death" {
+  var book = fresh_notebook()
+  book.finds.push(Find { room: :library, trail: :gone })
+  _ = book.write(none, :company(2, :library, []))
+  expect book.could_have_died_at(3) and book.could_have_died_at(4)
 }
