@@ -19,6 +19,7 @@ None.
 - A case is solved when the notebook's true statements and finds leave just one guest who could have been alone with the victim as he died.
 - The notebook clears a guest from its trusted notes and my finds of the weapon, all taken together. A find counts from the search that makes it, in an old save too.
 - A find means just what its words say. The notebook draws nothing from a room with no sign of the weapon, or from the scene's door having been locked, so a right accusation that rests on those counts as lucky.
+- At every level, my finds stay in view below the interview: the room, and whether the killer was there before, after or both. The briefing says that they count.
 - Finds rule out no time of death, and put nobody on the plan.
 - A dealt case can be solved without the weapon. Each level's fewest suspects are counted without it too.
 - Only statements in the notebook can be paired. They say where people were, what was overheard and when the victim died. Opinions and finds of the weapon can't be paired.

@@ -11,8 +11,12 @@ import ./plan { Token }
 import ./timeline
 
 // What's left after the notebook, a row above for the clock and two below for prompts and keys.
-pub fn interview_size(columns: Int, rows: Int) -> (Int, Int) {
-  (columns - plan.width_within(columns) - 2, rows - timeline.height - 3)
+fn plan_height(rows: Int) -> Int { rows - timeline.height - 3 }
+
+// The interview is beside the plan. It gives up its last row once the weapon has been found.
+pub fn interview_size(desk: Desk, columns: Int, rows: Int) -> (Int, Int) {
+  finds_rows = if desk.night.notebook.finds.is_empty() { 0 } else { 1 }
+  (columns - plan.width_within(columns) - 2, plan_height(rows) - finds_rows)
 }
 
 pub fn draw(edit frame: Frame, desk: Desk) {
@@ -20,16 +24,21 @@ pub fn draw(edit frame: Frame, desk: Desk) {
   if desk.mode == :reading_help { return draw_help(edit frame, desk) }
 
   (columns, rows) = (frame.columns, frame.rows)
-  (width, height) = interview_size(columns, rows)
+  height = plan_height(rows)
   paint.pane(
     edit frame,
     (0, 1),
     (plan.width_within(columns), height),
     (edit pane) => draw_plan(edit pane, desk),
   )
-  paint.pane(edit frame, (plan.width_within(columns) + 1, 1), (width, height), (edit pane) => {
+  left = plan.width_within(columns) + 1
+  paint.pane(edit frame, (left, 1), interview_size(desk, columns, rows), (edit pane) => {
     interview.draw(edit pane, desk)
   })
+
+  if dialogue.trail_summary(desk.night.notebook.finds) is some(words) {
+    frame.put(left, height, words, paint.bold(paint.blood))
+  }
 
   paint.pane(edit frame, (0, height + 1), (columns, timeline.height), (edit pane) => {
     timeline.draw(edit pane, desk)
@@ -173,7 +182,7 @@ fn draw_help(edit frame: Frame, desk: Desk) {
     run("The killer will lie, and so will others with something to hide. But "),
     run("a liar always claims to have been alone,", paint.bold(paint.gold)),
     run(
-      " and all else is true. Catch the liars out, and find the one guest who is left without an alibi."
+      " and all else is true. Finds of the weapon count too: they show where the killer was, the half hour before or after. Catch the liars out, and find the one guest who is left without an alibi."
     ),
   ])
   for offset, (key, action) in help_keys {
@@ -183,7 +192,7 @@ fn draw_help(edit frame: Frame, desk: Desk) {
     ])
   }
 
-  _ = paint.paragraph(edit frame, left, row + help_keys.size + 2, [
+  _ = paint.paragraph(edit frame, left, row + help_keys.size + 1, [
     run("Lib BC: in the Library with Blythe and Crane.  Lib ?: alone, they say.\n", paint.faint),
     run("Lib ✓: alone, and borne out.  (Lib): put there by others.  Lib -: empty.\n", paint.faint),
     run("Lib …: in the Library, and overheard something next door.\n", paint.faint),

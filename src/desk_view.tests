@@ -4,6 +4,7 @@ import ./evidence/cast { Guest }
 import ./evidence/detective
 import ./evidence/house { Slot }
 import ./inquiry { Inquiry }
+import ./level { Level }
 import ./mystery { Lie }
 import ./sample { sample_case }
 import ./saves { Saved }
@@ -18,8 +19,7 @@ fn rows_of(desk: Desk, size: (Int, Int)) -> List<Text> {
 // What's written in a room of the plan below its label, at a time.
 fn roster_in(room: Room, slot: Slot, night: Inquiry, size: (Int, Int)) -> Text {
   desk = Desk { id: CaseId { level: :superintendent, number: 1 }, night, guest: none, slot }
-  (width, height) =
-    ((plan.width_within(size.0) - 1) / 3, (interview_size(size.0, size.1).1 - 1) / 3)
+  (width, height) = ((plan.width_within(size.0) - 1) / 3, (plan_height(size.1) - 1) / 3)
   (left, top) = (Int(room) % 3 * width + 1, Int(room) / 3 * height + 3)
   lines = rows_of(desk, size)[top..top + height - 2].map(row => {
     row.pad_end(size.0).char_list()[left..left + width - 1].map(char => "{char}").join("")
@@ -107,4 +107,40 @@ test "at any size, each room of the plan shows all that the notebook says of it"
       }
     }
   }
+}
+
+test "at every level, the smallest screen shows just what the searches have said of the weapon" (
+  seed: Int,
+  level: Level,
+) {
+  var rng = random.new(seed)
+  var night = Inquiry.new(simulation.simulate_case(edit rng, level))
+  var before = List<Room>(), after = List<Room>()
+  for position, room in rng.sample(Room.all, Room.all.size) {
+    _ = night.play(:search(room))
+    words = "{dialogue.script(night, position)}"
+    if words.contains("half hour before") { before.push(room) }
+    if words.contains("half hour after") { after.push(room) }
+
+    expected: Text? = match (before.first(), after.first()) {
+      (none, none) => none
+      (some(from), none) => "{from.label} before"
+      (none, some(to)) => "{to.label} after"
+      (some(from), some(to)) if from == to => "{from.label} before and after"
+      (some(from), some(to)) => "{from.label} before, {to.label} after"
+    }
+
+    rows = rows_of(Desk.new(CaseId { level, number: 1 }, night), (80, 24))
+    expect rows[10].cut_text("┛ Killer: ").1 == expected
+  }
+}
+
+test "the whole briefing fits the smallest screen, whatever the scene and the times" (
+  seed: Int,
+  level: Level,
+) {
+  var rng = random.new(seed)
+  night = Inquiry.new(simulation.simulate_case(edit rng, level))
+  rows = rows_of(Desk.new(CaseId { level, number: 1 }, night), (80, 24))
+  expect rows[22].ends_with("∅: it was empty.") and rows[23].contains("Any key")
 }

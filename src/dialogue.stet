@@ -1,6 +1,6 @@
 // Puts facts and exchanges into words.
 import ./evidence/cast { Guest, Person, victim }
-import ./evidence/facts { Fact }
+import ./evidence/facts { Fact, Find, Trail }
 import ./evidence/house { Room, slot_time }
 import ./evidence/moves { Exchange, Move }
 import ./evidence/notebook { Note, Notebook }
@@ -38,6 +38,22 @@ pub fn summary(note: Note) -> Text {
     :body(room, _, last) =>
       "Surgeon: Vane died in the {room.title}, from {time} to {slot_time(last)}."
   }
+}
+
+// All that's been found of the weapon, in one short line.
+pub fn trail_summary(finds: [Find]) -> Text? {
+  if finds.is_empty() { return none }
+  places = finds
+    .sorted_by(find => find.trail == :left_here)
+    .map(find => { "{find.room.label} {half_hours(find.trail)}" })
+
+  "Killer: {places.join(", ")}"
+}
+
+table half_hours(trail: Trail) -> Str {
+  :gone      => "before"
+  :left_here => "after"
+  :put_back  => "before and after"
 }
 
 pub fn others(people: [Person], speaker: Guest?) -> List<Person> {

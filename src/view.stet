@@ -60,7 +60,7 @@ fn press(edit app: App, key: Key, size: (Int, Int)) {
   :desk(desk) = edit app.screen else return app.press(key)
   if desk.mode != :browsing { return app.press(key) }
 
-  pane = desk_view.interview_size(size.0, size.1)
+  pane = desk_view.interview_size(desk, size.0, size.1)
   match key {
     :char('[') | :page_up => interview.scroll(edit desk, pane, -1)
     :char(']') | :page_down => interview.scroll(edit desk, pane, 1)

@@ -44,6 +44,7 @@ test "the briefing gives the scene, the times and the law of liars" {
   screen = screen_after("?")
   expect screen.contains("door of the Study") and screen.contains("9:00 and 10:00")
   expect screen.contains("claims to have been alone")
+  expect screen.contains("Finds of the weapon") and screen.contains("count too")
 }
 
 test "the briefing explains each mark, on the smallest screen" {
@@ -293,4 +294,26 @@ test "a weapon that was moved counts from each search, but not along with a clai
   expect screen.contains("Ellis: 10:30, alone in the Billiard Room.")
   expect ticked(screen) == [:ashby, :blythe, :crane, :dacre]
   expect screen_on_resuming("afy").contains("RIGHT, BUT NOT PROVED")
+}
+
+test "finds stay in view with the cursor on anybody, and after quitting" {
+  run_as_written()
+  write_constable_13()
+  expect not screen_on_resuming("").contains("Killer:")
+  expect screen_on_resuming("s1").contains("Killer: Library before\n")
+  expect screen_on_resuming("s5").contains("Killer: Library before, Hall after\n")
+  for row in 0..=cast.guests.size {
+    expect screen_on_resuming("j".repeat(row)).contains("Killer: Library before, Hall after\n")
+  }
+}
+
+test "finds stay in view beside a pin, a prompt, a notice and the dawn" {
+  keys = each(" ", "s", "t", "a", "jt[", "j{"papbpcpdpepfpvj".repeat(6)}")
+  expect screen_after("s6s3{keys}").contains("Killer: Billiard before, Dining after\n")
+}
+
+test "the finds hide no line of an interview" {
+  screen = screen_after("s3jtltltlt")
+  expect screen.contains("Killer: Billiard before") and not screen.contains("] more")
+  expect screen.contains("quite alone.”")
 }
