@@ -159,3 +159,14 @@ test "any case that could be dealt is proved by morning, in any order of play" (
     }
   }
 }
+
+test "questions and searches leave two suspects in Constable 1" {
+  var night = Inquiry.new(deal(CaseId { level: :constable, number: 1 }))
+  for slot in night.case.earliest - 1..=night.case.latest + 1 {
+    for guest in guests { _ = night.play(:ask_time(guest, slot)) }
+  }
+
+  for room in Room.all { _ = night.play(:search(room)) }
+  expect night.notebook.suspects().size >= 2
+  expect Finale { night, accused: night.case.killer }.verdict() == :lucky
+}
