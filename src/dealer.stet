@@ -21,11 +21,23 @@ pub fn deal(id: CaseId) -> Mystery {
     and suspects_by_notes(solved) == [result.killer]
     and solved.notebook.points_to(result.killer)
   claim is_proved_in_any_order(result)
+  claim takes_a_catch(result)
 
   var rng = random.stream(id.number, Int(id.level))
   loop {
     case = simulation.simulate_case(edit rng, id.level)
     if is_fair(case, id.level) { return case }
+  }
+}
+
+// Whatever has been asked or searched, two guests could have done it until a lie is caught.
+spec fn takes_a_catch(case: Mystery) -> Bool {
+  every night: Inquiry {
+    if night.case == case and night.caught.is_empty() {
+      night.notebook.could_have_done_it(case.killer) and any other: Guest {
+        other != case.killer and night.notebook.could_have_done_it(other)
+      }
+    }
   }
 }
 

@@ -170,3 +170,22 @@ test "questions and searches leave two suspects in Constable 1" {
   expect night.notebook.suspects().size >= 2
   expect Finale { night, accused: night.case.killer }.verdict() == :lucky
 }
+
+// The clock doesn't leave time for quite everything, so each game leaves out something else.
+test "a dealt case isn't proved by any night of questions and searches" (id: CaseId, seed: Int) {
+  set_time_limit(120s)
+  var rng = random.new(seed), moves = Room.all.map(room => Move.search(room))
+  for guest in guests {
+    for slot in 0..house.slot_count { moves.push(:ask_time(guest, slot)) }
+    moves.push(:ask_about(guest, Person.all[rng.below(Person.all.size)]))
+  }
+
+  rng.shuffle(edit moves)
+  var night = Inquiry.new(deal(id))
+  for move in moves {
+    _ = night.play(move) catch :too_late { break }
+  }
+
+  expect night.notebook.suspects().size >= 2
+  expect Finale { night, accused: night.case.killer }.verdict() == :lucky
+}
