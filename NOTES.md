@@ -10,10 +10,11 @@ None.
 4. Guests remember only what they saw in their own room or overheard from the next.
 5. Guests keep their stories straight until I catch them.
 6. The replay shows the evening that the testimony came from.
-7. A saved case comes back with its notebook, its interviews and its clock as I left them.
+7. A saved case comes back with its notebook, its interviews and its clock as I left them, whichever version saved it.
 8. If the notebook shows me a note with a `!`, there's a standing note that it clashes with.
 9. What my searches tell me is true of the house, and never contradicts itself.
 10. A liar always claims to have been alone, and I'm told so. Everything else in the notebook is true.
+11. No newly dealt case can be proved without catching a lie. At least two suspects remain until then, whatever I ask or search.
 
 ## Other rules
 - A case is solved when the notebook's true statements and finds leave just one guest who could have been alone with the victim as he died.
@@ -41,5 +42,5 @@ None.
 - A case is saved from its first move, and its save is removed at the accusation. The cursor and the pin aren't saved.
 - Opening a case takes its save as it is at that moment, unless this game has a move in it that's yet to be written.
 - If a case on the menu has been finished in another game, Resume says so, drops its line and deals nothing.
-- A save comes back with the evening that it began with, even if its number now deals another.
+- A save comes back with the evening that it began with, even if its number now deals another. An old save's evening may be one that the weapon proves with no lie caught.
 - A save that's damaged, or whose evening this version can't find from its number, is reported and left alone.

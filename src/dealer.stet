@@ -1,13 +1,17 @@
 // Deals cases that are fair, by simulating evenings until the detective can solve one, and so can a
 // player who catches its liars in any other order.
 import random
-import ./evidence/cast { Guest }
+import ./evidence/cast { Guest, guests }
 import ./evidence/detective
+import ./evidence/facts { Fact, Find }
+import ./evidence/house { Room, slot_count }
 import ./evidence/moves { Move }
+import ./evidence/notebook { Note, Notebook }
 import ./inquiry { Inquiry }
 import ./level { Level }
 import ./mystery { Mystery }
 import ./simulation
+import ./testimony
 
 pub type CaseNumber = Int where 1 <= it
 
@@ -57,7 +61,98 @@ pub fn find_case(id: CaseId, is_wanted: fn(Mystery) -> Bool) -> Mystery? {
 fn suspects_by_notes(night: Inquiry) -> List<Guest> { night.notebook.without_finds().suspects() }
 
 fn is_fair(case: Mystery, level: Level) -> Bool {
+  keeps_a_second_suspect(case) and is_solvable(case, level)
+}
+
+fn is_solvable(case: Mystery, level: Level) -> Bool {
   solve(case, level) is not none and is_proved_in_any_order(case)
+}
+
+// Whether an innocent guest is still a suspect after every question and search. No night is quite
+// long enough for them all, but a player who knows less can only have more suspects.
+fn keeps_a_second_suspect(case: Mystery) -> Bool {
+  claim if result { takes_a_catch(case) }
+
+  book = all_before_a_catch(case)
+  other =
+    guests.first_where(guest => guest != case.killer and book.is_suspect(guest)) else return false
+  prove every night: Inquiry {
+    if night.case == case and night.caught.is_empty() { night.notebook.could_have_done_it(other) }
+  } by {
+    knowing_less_clears_nobody(night.notebook, book, other)
+  }
+
+  true
+}
+
+proof fn knowing_less_clears_nobody(less: Notebook, more: Notebook, guest: Guest) {
+  require less.scene == more.scene and more.could_have_done_it(guest)
+  require every note in less.notes { more.notes.has(Note { ..note, is_withdrawn: false }) }
+  require every find in less.finds { more.finds.has(find) }
+
+  claim less.could_have_done_it(guest)
+}
+
+// A notebook with all that can be learned without catching a lie.
+fn all_before_a_catch(case: Mystery) -> Notebook {
+  claim result.scene == case.scene()
+  claim every note: Note {
+    if inquiry.is_there_for_the_asking(note, case) {
+      result.notes.has(Note { ..note, is_withdrawn: false })
+    }
+  }
+
+  claim every find: Find {
+    if testimony.trail(case, find.room) == some(find.trail) { result.finds.has(find) }
+  }
+
+  Notebook {
+    scene: case.scene(),
+    notes: first_stories(case) + physical_evidence(case).map(fact => Note { speaker: none, fact }),
+    finds: Room.all.filter_map(room => testimony.trail(case, room)
+      .map(trail => Find { room, trail })),
+  }
+}
+
+fn first_stories(case: Mystery) -> List<Note> {
+  claim every guest: Guest { has_first_story(result, case, guest, slot_count) }
+
+  var notes = List<Note>()
+  for done, guest in guests {
+    invariant every earlier in guests[..done] { has_first_story(notes, case, earlier, slot_count) }
+
+    for slot in 0..slot_count {
+      invariant every earlier in guests[..done] {
+        has_first_story(notes, case, earlier, slot_count)
+      }
+
+      invariant has_first_story(notes, case, guest, slot)
+
+      notes += testimony.story(case, guest, slot, 0).map(fact => Note { speaker: guest, fact })
+    }
+  }
+
+  notes
+}
+
+// Whether the notes have all that a guest first says of the first `count` half hours.
+spec fn has_first_story(notes: [Note], case: Mystery, guest: Guest, count: Int) -> Bool {
+  every fact: Fact {
+    if fact.slot() < count and testimony.story(case, guest, fact.slot(), 0).has(fact) {
+      notes.has(Note { speaker: guest, fact })
+    }
+  }
+}
+
+fn physical_evidence(case: Mystery) -> List<Fact> {
+  claim result.has(testimony.surgeon_report(case))
+  claim every room: Room {
+    every fact: Fact {
+      if testimony.is_clue_in(room, fact, case) { result.has(fact) }
+    }
+  }
+
+  Room.all.flat_map(room => testimony.clues(case, room)) + [testimony.surgeon_report(case)]
 }
 
 // A lie that's caught is withdrawn, and may have been all that clashed with another. So the order

@@ -1,9 +1,7 @@
-import ./evidence/cast { Person, guests, victim }
-import ./evidence/facts { Fact }
-import ./evidence/house { Room, Slot }
+import ./evidence/cast { Person, victim }
+import ./evidence/house { Slot }
 import ./finale { Finale }
 import ./sample { sample_case }
-import ./testimony
 
 // A plain model of the player's reasoning, which doesn't use `clash` or the notebook's deductions.
 fn is_placed_away(fact: Fact, person: Person, slot: Slot, scene: Room) -> Bool {
@@ -106,7 +104,8 @@ test "a case can still be proved after the second of two liars who claim one roo
     CaseId { level: :superintendent, number: 55 },
     CaseId { level: :inspector, number: 1122 },
   )
-  var night = Inquiry.new(deal(id))
+  case = find_case(id, tried => is_solvable(tried, id.level)) else panic("a dealt case is solvable")
+  var night = Inquiry.new(each(case, deal(id)))
   for move in detective.groundwork(night.notebook) { _ = night.play(move) }
   while telling_challenges(night).last() is some(move) { confront(edit night, move) }
   expect Finale { night, accused: night.case.killer }.verdict() == :proved
@@ -150,7 +149,7 @@ test "any case that could be dealt is proved by morning, in any order of play" (
   for level in Level.all {
     for _ in 0..8 {
       case = draw_case(edit rng, level)
-      if not is_fair(case, level) { continue }
+      if not is_solvable(case, level) { continue }
 
       for _ in 0..4 {
         night = play_in_any_order(edit rng, case)

@@ -38,6 +38,13 @@ pub type Inquiry {
     }
   }
 
+  // Until a lie is caught, the notebook has only what was there for the asking.
+  claim if @caught.is_empty() {
+    every note in @notebook.notes { is_there_for_the_asking(note, @case) }
+  }
+
+  claim every find in @notebook.finds { testimony.trail(@case, find.room) == some(find.trail) }
+
   // Only a false note is ever withdrawn.
   claim every note in @notebook.notes {
     if note.is_withdrawn { not holds(note.fact, @case.evening) }
@@ -67,6 +74,17 @@ pub type Inquiry {
 spec fn stands_by(case: Mystery, caught: [(Guest, Slot)], guest: Guest, fact: Fact) -> Bool {
   slot = fact.slot()
   testimony.story(case, guest, slot, caught.count(lie => lie == (guest, slot))).has(fact)
+}
+
+// Whether a note is part of a guest's first story, the surgeon's report or a clue that any search
+// finds.
+pub spec fn is_there_for_the_asking(note: Note, case: Mystery) -> Bool {
+  if note.speaker is some(guest) {
+    testimony.story(case, guest, note.fact.slot(), 0).has(note.fact)
+  } else {
+    note.fact == testimony.surgeon_report(case)
+      or any room: Room { testimony.is_clue_in(room, note.fact, case) }
+  }
 }
 
 pub fn Inquiry.new(take case: Mystery) -> Inquiry {
@@ -236,6 +254,10 @@ fn Inquiry.write_down(edit self, speaker: Guest?, told: [Fact]) -> List<Size> {
 
   proved require if speaker is some(guest) {
     every fact in told { stands_by(@case, @caught, guest, fact) }
+  }
+
+  proved require if @caught.is_empty() {
+    every fact in told { is_there_for_the_asking(Note { speaker, fact }, @case) }
   }
 
   claim @notebook.records(result, speaker, told)

@@ -54,9 +54,11 @@ pub fn desk_after(keys: Str) -> Desk {
   desk
 }
 
-// The case that a level and a number deal, after these moves.
+// The first of a number's evenings that the detective can solve, after these moves. The dealer may
+// pass it over, but a save can still hold it.
 pub fn night_after(id: CaseId, moves: [Move]) -> Inquiry {
-  var night = Inquiry.new(dealer.deal(id))
+  case = dealer.find_case(id, tried => dealer.solve(tried, id.level) is not none)
+  var night = Inquiry.new(case else panic("he can solve the one that's dealt"))
   for move in moves { _ = night.play(move) }
   night
 }

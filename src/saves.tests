@@ -106,21 +106,54 @@ test "a save that doesn't match its case is refused" {
   expect Saved { ..saved, moves: [:challenge(0, 9)] }.restore() fails :impossible_move
 }
 
-// If this fails, the simulation has changed, and players' saves will be refused.
-test "the numbers deal the cases that they always have" {
+// If this fails, the simulation or the dealer has changed, and players' saves may be refused.
+test "the numbers still deal the same cases" {
   expect Level.all.list().map(level => fingerprint(dealer.deal(CaseId { level, number: 1 })))
-    == [1590943093, 391238013, 2177570826]
+    == [2739712573, 1375860391, 782388875]
 }
 
-test "the first thirty numbers of each level deal the cases that they always have" {
+test "the first thirty numbers of each level still deal the same cases" {
   set_time_limit(120s)
   (level, digest) = each(
-    (Level.constable, 2322816883),
-    (Level.inspector, 2287855144),
-    (Level.superintendent, 2466149569),
+    (Level.constable, 2606244261),
+    (Level.inspector, 3829605697),
+    (Level.superintendent, 682589223),
   )
   cases = List.filled_by(30, at => dealer.deal(CaseId { level, number: at + 1 }))
   expect Int(crc.crc32(0, json.encode(cases.map(case => fingerprint(case))))) == digest
+}
+
+test "the evenings that the first thirty numbers dealt before the weapon counted are still found" {
+  set_time_limit(120s)
+  level = each(Level.all)
+  fingerprints: List<u32> = match level {
+    :constable => [
+      1590943093, 465991529, 155876476, 258983546, 2875463819, 1107177351, 2407229700,
+      1971971506, 4038026654, 2266601448, 801539861, 885587469, 117117130, 2277704699,
+      2710049369, 946120668, 3164688341, 3867328520, 2005958899, 4086354944, 324620819,
+      729274842, 2552836041, 2946939690, 4070435623, 1662726579, 3931373243, 1280779187,
+      1312976744, 4154066251,
+    ]
+    :inspector => [
+      391238013, 1258593754, 2470264153, 1201243222, 2338818170, 2139032162, 3202635972,
+      2308987415, 2724687840, 2600199628, 2162165405, 3636803263, 1089807822, 2481151862,
+      959011484, 2897939070, 2113320523, 3661402996, 3652279805, 1347486327, 3420013692,
+      3577535281, 1285549310, 2051485412, 2757291282, 2446222721, 1047621614, 1946308340,
+      1207634743, 784698664,
+    ]
+    :superintendent => [
+      2177570826, 3349201789, 3438800472, 1188884123, 2660827936, 1871248717, 3234501230,
+      1192936511, 816636903, 390041883, 2342473392, 1174766911, 703328140, 1656911833,
+      1320412806, 2968635079, 3515415366, 3463970050, 4265595958, 2911763747, 1876227974,
+      1863261806, 2425131031, 1716144499, 2878138937, 2886887396, 2368413346, 4150337711,
+      1828182660, 1730998799,
+    ]
+  }
+
+  for at, wanted in fingerprints {
+    saved = Saved { id: CaseId { level, number: at + 1 }, fingerprint: wanted, moves: [] }
+    expect Saved.of(saved.id, saved.restore()) == saved
+  }
 }
 
 test "a file that an earlier version wrote, with every kind of move, still opens" {

@@ -160,9 +160,18 @@ pub fn surgeon_report(case: Mystery) -> Fact {
   :body(case.scene(), case.earliest, case.latest)
 }
 
+// Whether a fact is a guest's trace in this room, or a servant's note that it was empty.
+pub spec fn is_clue_in(room: Room, fact: Fact, case: Mystery) -> Bool {
+  holds(fact, case.evening) and match fact {
+    :trace(slot, place, guest) => place == room and case.traces.has((guest, slot))
+    :company(slot, place, []) => place == room and case.rounds.has((slot, room))
+    else => false
+  }
+}
+
 // What any search of a room turns up.
 pub fn clues(case: Mystery, room: Room) -> List<Fact> {
-  claim every fact in result { holds(fact, case.evening) }
+  claim every fact: Fact { result.has(fact) == is_clue_in(room, fact, case) }
 
   var found = List<Fact>()
   for (guest, slot) in case.traces {
