@@ -130,6 +130,20 @@ fn Fact.allows(self, person: Person, slot: Slot, room: Room) -> Bool {
   }
 }
 
+// Whether the fact may say anything of where people were at this time.
+fn Fact.bears_on(self, slot: Slot) -> Bool {
+  claim if not result {
+    every person: Person {
+      every room: Room { @allows(person, slot, room) }
+    }
+  }
+
+  match self {
+    :company(_, _, _) | :trace(_, _, _) | :voices(_, _) => @slot() == slot
+    :cry(_) | :body(_, _, _) => @latest_death() <= slot
+  }
+}
+
 fn Earshot.allows(self, person: Person, slot: Slot, room: Room) -> Bool {
   slot != @slot or person != @listener or room == @from
 }
@@ -159,6 +173,7 @@ pub fn clash(a: Fact, b: Fact) -> Bool {
   }
 
   for slot in 0..slot_count {
+    if not a.bears_on(slot) and not b.bears_on(slot) { continue }
     if Person.all.any(person => room_for(a, b, person, slot) is none) { return true }
   }
 
@@ -195,7 +210,8 @@ pub fn can_all_hold(facts: [Fact]) -> Bool {
   if facts.any(fact => fact.earliest_death() > deadline.latest_death()) { return false }
 
   for slot in 0..slot_count {
-    if Person.all.any(person => room_for_all(facts, person, slot) is none) { return false }
+    relevant = facts.filter(fact => fact.bears_on(slot))
+    if Person.all.any(person => room_for_all(relevant, person, slot) is none) { return false }
   }
 
   proof all_hold(facts, deadline)
