@@ -1,5 +1,5 @@
-// Deals cases that are fair, by simulating evenings until the detective can solve one, and so can a
-// player who catches its liars in any other order.
+// Deals cases that are fair, by simulating evenings until one can't be proved without catching a
+// lie, and can be by the detective and by a player who catches its liars in any other order.
 import random
 import ./evidence/cast { Guest, guests }
 import ./evidence/detective
