@@ -122,10 +122,6 @@ fn first_stories(case: Mystery) -> List<Note> {
     invariant every earlier in guests[..done] { has_first_story(notes, case, earlier, slot_count) }
 
     for slot in 0..slot_count {
-      invariant every earlier in guests[..done] {
-        has_first_story(notes, case, earlier, slot_count)
-      }
-
       invariant has_first_story(notes, case, guest, slot)
 
       notes += testimony.story(case, guest, slot, 0).map(fact => Note { speaker: guest, fact })
