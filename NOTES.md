@@ -1,20 +1,22 @@
 # Notes
 
 ## Open questions
-None.
+- At Inspector and Superintendent, does a quarrel "by itself" strike its grudge out for the other five guests? I've taken it that it doesn't: it strikes out the rest of that guest's row, and the player works out the column.
 
 ## Rules that must always hold
-1. I can solve every case before morning, with only what I can ask for or find, whichever liar I catch first.
+1. I can solve every case before morning, with only what I can ask for or find, whichever liar I catch first. In a newly dealt case, that includes settling the killer's grudge.
 2. That evidence points to one guest, and it's the killer. The notebook clears a guest exactly when what I've been told to trust, the weapon included, rules them out. It never clears the killer.
 3. If two statements can't both be true, my challenge is accepted, whatever they're about. If they can, it isn't.
 4. Guests remember only what they saw in their own room or overheard from the next.
 5. Guests keep their stories straight until I catch them.
 6. The replay shows the evening that the testimony came from.
-7. A saved case comes back with its notebook, its interviews and its clock as I left them, whichever version saved it.
+7. A saved case comes back with its notebook, its interviews, its clock, its evidence of the grudges and its pencil marks as I left them, whichever version saved it.
 8. If the notebook shows me a note with a `!`, there's a standing note that it clashes with.
 9. What my searches tell me is true of the house, and never contradicts itself.
 10. A liar always claims to have been alone, and I'm told so. Everything else in the notebook is true.
 11. No newly dealt case can be proved without catching a lie. At least two suspects remain until then, whatever I ask or search.
+12. Each guest has one of the six grudges, and no two share. All that I learn of them is true, even from the killer, and none of it hints at who the killer is.
+13. Any guest's grudge can be settled, an innocent's as readily as the killer's.
 
 ## Other rules
 - A case is solved when the notebook's true statements and finds leave just one guest who could have been alone with the victim as he died.
@@ -23,7 +25,7 @@ None.
 - At every level, my finds stay in view below the interview: the room, and whether the killer was there before, after or both. The briefing says that they count.
 - Finds rule out no time of death, and put nobody on the plan.
 - A dealt case can be solved without the weapon. Each level's fewest suspects are counted without it too.
-- Only statements in the notebook can be paired. They say where people were, what was overheard and when the victim died. Opinions and finds of the weapon can't be paired.
+- Only statements in the notebook can be paired. They say where people were, what was overheard and when the victim died. Opinions, finds of the weapon and evidence of the grudges can't be paired.
 - A liar lies about one half hour only, names a room that's neither the one they were in nor the scene, and keeps back whatever they overheard during it.
 - An innocent liar comes clean when caught. The killer gives a false confession, and falls silent if that's caught too.
 - Two guests who share a secret have to be caught one at a time.
@@ -37,10 +39,22 @@ None.
 - The weapon is gone from the room that the killer was in the half hour before the murder, and turns up in the one after. If that's the same room, there's one find: the weapon is back in its place, and the killer was there both times.
 - Whoever is seen or heard is alive. The body isn't moved, and nobody enters its room before midnight.
 - Repeating a move that gives the same result takes no time. A move that's begun before six is finished.
-- After six, the notebook can still be read, but the only move is to accuse.
+- After six, the notebook and the page of grudges can still be read, and the page pencilled, but the only move is to accuse.
 - A right accusation counts as proved if the notebook clears everybody else, or if the killer was caught twice.
-- A case is saved from its first move, and its save is removed at the accusation. The cursor and the pin aren't saved.
+- A case is saved from its first move or pencil mark, and its save is removed at the accusation. The cursor and the pin aren't saved.
 - Opening a case takes its save as it is at that moment, unless this game has a move in it that's yet to be written.
 - If a case on the menu has been finished in another game, Resume says so, drops its line and deals nothing.
 - A save comes back with the evening that it began with, even if its number now deals another. An old save's evening may be one that the weapon proves with no lie caught.
 - A save that's damaged, or whose evening this version can't find from its number, is reported and left alone.
+
+### The grudges
+- Asked about Lord Vane, a guest neither admits nor denies a grudge. Asked about themselves, they don't gossip.
+- Gossip narrows another guest's grudge to between two and four. At Constable, the gossip about a guest settles their grudge. At the other levels it never does by itself.
+- A paper narrows one grudge to two or three guests. The first search of its room finds it. Papers alone never settle anybody's grudge.
+- A quarrel with Vane settles that guest's grudge, once somebody tells me that they overheard it, in any answer or confession. The note of who was heard where is an ordinary note, and can be paired.
+- The evidence places nobody and clears nobody. A repeated move gives the same evidence.
+- At Constable, the page strikes out a cell exactly when no sharing-out that fits all my evidence gives that guest that grudge. At the other levels, it strikes out only what each piece says by itself.
+- Only an open cell can be pencilled. Once evidence strikes a cell out, that shows in place of its pencil mark. Pencil takes no time, and counts for nothing.
+- A proved killer closes the case only if I name the one grudge that all my evidence, taken together, leaves them, at any level. Otherwise it's "CAUGHT, BUT WHY?", and my grudge was wrong if it wasn't theirs, and a lucky guess if it was.
+- Any key that doesn't answer a step of the accusation cancels it. `q` also goes to the menu, as it does at any prompt.
+- A case that an earlier version saved has no grudges to find or to name, however often it's saved again. Its guests still admit their grudges, and its briefing is the old one.
