@@ -2,11 +2,9 @@
 import json { Json }
 import ./evidence/cast { Guest, victim }
 import ./evidence/facts { Evening, is_murderer }
+import ./evidence/motives { Grudge, Sharing }
 import ./evidence/house { Room, Slot, slot_count }
 import ./evidence/moves { Secret }
-
-// Every guest has a reason to want the victim dead.
-pub type Grudge = will | swindle | letters | brother | eviction | scandal
 
 // A guest says that they were alone in `cover`. The killer's `secret` is only a second story.
 pub data Lie { guest: Guest, slot: Slot, cover: Room, secret: Secret }
@@ -29,7 +27,7 @@ pub data Mystery {
   traces: List<(Guest, Slot)>,
   // The servants' visits to rooms, which they note down if nobody is there.
   rounds: List<(Slot, Room)>,
-  grudges: [Grudge; 6],
+  grudges: Sharing,
 }
   where earliest <= evening.death <= latest
     and 0 < evening.death < slot_count - 1

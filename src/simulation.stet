@@ -3,10 +3,11 @@
 import random { Rng }
 import ./evidence/cast { Guest, Person, guests, person_count, victim }
 import ./evidence/facts { Evening }
+import ./evidence/motives { Grudge }
 import ./evidence/house { Room, Slot, slot_count }
 import ./evidence/moves { Secret }
 import ./level { Level }
-import ./mystery { Grudge, Lie, Mystery, OpenDoor }
+import ./mystery { Lie, Mystery, OpenDoor }
 
 // Nobody joins a party of this size, so any party fits in a cell of the notebook.
 const largest_party = 4

@@ -1,8 +1,8 @@
 // The writing: each guest's manner, and the stock of motives, secrets and clues.
 import ./evidence/cast { Guest, Person }
+import ./evidence/motives { Grudge }
 import ./evidence/house { Room }
 import ./evidence/moves { Secret }
-import ./mystery { Grudge }
 
 pub data Manner {
   sketch: Str,
