@@ -1,7 +1,8 @@
 // Puts facts and exchanges into words.
-import ./evidence/cast { Guest, Person, victim }
-import ./evidence/facts { Fact, Find, Trail }
+import ./evidence/cast { Guest, Person }
+import ./evidence/facts { Fact, Find, Trail, quarreler }
 import ./evidence/house { Room, slot_time }
+import ./evidence/motives { Grudge }
 import ./evidence/moves { Exchange, Move }
 import ./evidence/notebook { Note, Notebook }
 import ./inquiry { Inquiry, challenged_note }
@@ -13,13 +14,15 @@ pub type Line = question(Text) | answer(Text) | remark(Text) | finding(Text) | d
 
 pub fn names(people: [Person]) -> Text { listed(people.map(person => Text(person.surname))) }
 
-fn listed(items: [Text]) -> Text {
+fn listed(items: [Text], conjunction: Str = "and") -> Text {
   match items {
     [] => ""
     [only] => only
-    [.., last] => "{items[..items.size - 1].join(", ")} and {last}"
+    [.., last] => "{items[..items.size - 1].join(", ")} {conjunction} {last}"
   }
 }
+
+fn one_of(grudges: [Grudge]) -> Text { listed(grudges.map(grudge => "the {grudge.label}"), "or") }
 
 // A note in one line of the notebook.
 pub fn summary(note: Note) -> Text {
@@ -112,25 +115,39 @@ fn statement(case: Mystery, speaker: Guest, fact: Fact) -> Text {
   }
 }
 
-// Any guest who's left alone with the victim has it out with him.
-pub fn quarreler(people: [Person]) -> Guest? {
-  if people is [person, other] and other == victim { Guest.of(person) } else { none }
-}
-
 fn about_person(case: Mystery, guest: Guest, person: Person, told: [Fact]) -> List<Line> {
   view = if Guest.of(person) is some(other) {
     voices.opinion(guest, other)
+  } else if case.has_grudges_to_find() {
+    voices.manner(guest).evasion
   } else {
     voices.motive(case.grudge(guest)).admission
   }
 
   var lines: List<Line> = [:question("Tell me about {person.title}."), :answer(view)]
+  lines += from_dossier(case, :ask_about(guest, person))
   for fact in told { lines.push(:answer(statement(case, guest, fact))) }
   if told.is_empty() and person != guest {
     lines.push(:answer(voices.manner(guest).nothing_to_add))
   }
 
   lines
+}
+
+// The gossip or the paper that a move turns up.
+fn from_dossier(case: Mystery, move: Move) -> List<Line> {
+  dossier = case.dossier else return []
+  dossier.filter(piece => testimony.move_for(piece) == move).map(piece => match piece {
+    :gossip(speaker, subject, grudges) =>
+      Line.answer(voices.gossip(speaker, subject.surname, one_of(grudges)))
+    :paper(_, grudge, holders) => {
+      who = listed(holders.map(guest => Text(guest.surname)), "or")
+      :discovery(
+        "{voices.motive(grudge).paper} The grudge over the {grudge.label} belongs to {who}."
+      )
+    }
+    :quarrel(_, _, _) => panic("a quarrel is told as part of a story")
+  })
 }
 
 // No place is ever called empty, since it may hold the secret of a guest who has yet to confess.
@@ -152,6 +169,7 @@ fn search(night: Inquiry, room: Room, found: [Fact], earlier: [Exchange]) -> Lis
   }
 
   if weapon_find(case, room) is some(words) { lines.push(:discovery(words)) }
+  lines += from_dossier(case, :search(room))
   lines += clues(case, room, found.sorted_by(fact => fact.slot()))
   if lines.size == 1 {
     lines.push(:remark("Cold ashes and good furniture. Nothing catches your eye."))

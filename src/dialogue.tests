@@ -1,13 +1,15 @@
 import random
 import ./dealer { CaseId }
+import ./evidence/cast { victim }
 import ./evidence/facts { Earshot }
+import ./evidence/motives { Piece }
 import ./level { Level }
-import ./sample { draw_move, night_after, sample_case }
+import ./sample { draw_move, draw_new_case, night_after, sample_case, sample_with }
 import ./simulation
 
 // The words of the last of these moves in the sample case.
-fn last_words(moves: [Move]) -> List<Line> {
-  var night = Inquiry.new(sample_case())
+fn last_words(moves: [Move], case: Mystery = sample_case()) -> List<Line> {
+  var night = Inquiry.new(case)
   for move in moves { _ = night.play(move) }
   script(night, moves.size - 1)
 }
@@ -327,4 +329,71 @@ test "the servants' records are gathered into a line each" {
     :finding("Cook's slate: cocoa for Crane, who came in at 8:00 and 9:00."),
     :finding("The maids' rota has the room empty at 8:30 and 10:30."),
   ]
+}
+
+test "a guest gossips in their own voice, and a search quotes a paper" {
+  case = sample_with([
+    :gossip(:ashby, :blythe, [:will, :swindle, :eviction]),
+    :paper(:kitchen, :letters, [:crane, :frost]),
+  ])
+  expect last_words([:ask_about(:ashby, :blythe)], case)[1..=2] == [
+    :answer("Fine woman. Buried two husbands without a tremor."),
+    :answer(
+      "Word in the mess is that Blythe fell out with Vane over the will, the mine or the house."
+    ),
+  ]
+  expect last_words([:search(:kitchen)], case)[1..] == [
+    :discovery(
+      "Vane's tally of hush money, half in cipher. The grudge over the letters belongs to Crane or Frost."
+    ),
+  ]
+}
+
+test "asked about the victim, a guest says where they saw him, and nothing of their grudge" {
+  expect last_words([:ask_about(:crane, :vane)], sample_with([]))[1..=2] == [
+    :answer("My opinion of him is confidential."),
+    :answer("At 8:00 I was in the Library with Vane."),
+  ]
+}
+
+// Reads what an exchange says of the grudges, as a player would.
+fn pieces_in(lines: [Line], move: Move, speaker: Guest?) -> List<Piece> {
+  var pieces = List<Piece>()
+  for line in lines[1..] {
+    words = words_of(line)
+    grudges = Grudge.all.filter(grudge => words.contains("the {grudge.label}"))
+    named = cast.guests.filter(guest => words.contains(guest.surname))
+    if words.cut_text(" and Vane in the").1 is some(rest) and rest.contains("shouting") {
+      quarrelsome = cast.guests.first_where(guest => words.contains("heard {guest.surname} and"))
+      shouted = Grudge.all.first_where(grudge => rest.contains(voices.motive(grudge).quarrel))
+      (some(listener), some(guest), some(grudge)) =
+        (speaker, quarrelsome, shouted) else panic("a quarrel is somebody's, and about something")
+      pieces.push(:quarrel(listener, guest, grudge))
+    } else if move is :search(room) and grudges is [grudge] {
+      pieces.push(:paper(room, grudge, named))
+    } else if not grudges.is_empty() {
+      (some(teller), [subject]) = (speaker, named) else panic("gossip is about one guest")
+      pieces.push(:gossip(teller, subject, grudges))
+    }
+  }
+
+  pieces
+}
+
+test "in any game, the evidence is just what the interviews and searches have said" (
+  seed: Int,
+  level: Level,
+) {
+  set_time_limit(120s)
+  var rng = random.new(seed), said = Set<Piece>()
+  var night = Inquiry.new(draw_new_case(edit rng, level))
+  for position in 0..60 {
+    if night.is_morning() { break }
+    move = draw_move(edit rng, night)
+    _ = night.play(move)
+    lines = script(night, position)
+    said.extend(pieces_in(lines, move, interviewee(night.notebook, move)))
+    expect said == Set.of(night.evidence())
+    expect not Grudge.all.any(grudge => "{lines}".contains(voices.motive(grudge).admission))
+  }
 }

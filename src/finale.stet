@@ -2,6 +2,7 @@
 import extra/tui { Key }
 import ./dialogue { Line, names }
 import ./evidence/cast { Guest, victim }
+import ./evidence/facts
 import ./evidence/house { Room, Slot, slot_count, slot_time }
 import ./evidence/moves { Secret }
 import ./evidence/notebook { Notebook }
@@ -94,7 +95,7 @@ pub fn narration(case: Mystery, slot: Slot) -> List<Line> {
     if room == case.scene() and slot >= case.evening.death { continue }
     if case.lies.first_where(lie => lie.slot == slot and people.has(lie.guest)) is some(lie) {
       lines.push(:discovery("{names(people)} {secret_deed(lie.secret)} in the {room.title}."))
-    } else if dialogue.quarreler(people) is some(guest) {
+    } else if facts.quarreler(people) is some(guest) {
       lines.push(:remark("{guest.surname} quarrels with Vane in the {room.title}."))
     } else if people.size > 1 {
       lines.push(:remark("{names(people)} {pastime(room)}."))

@@ -2,6 +2,7 @@
 import ./evidence/cast { Guest, Person }
 import ./evidence/facts { Fact, Find, clash, holds }
 import ./evidence/house { Room, Slot, slot_count }
+import ./evidence/motives { Piece, fits }
 import ./evidence/moves { Exchange, Move, Outcome }
 import ./evidence/notebook { Note, Notebook }
 import ./mystery { Mystery }
@@ -131,6 +132,35 @@ pub fn Inquiry.is_caught_twice(self) -> Bool {
 }
 
 pub fn Inquiry.has_played(self, move: Move) -> Bool { @history.any(past => past.move == move) }
+
+// All that has been learned of the grudges.
+pub fn Inquiry.evidence(self) -> List<Piece> {
+  // It's all true.
+  claim fits(@case.grudges, result)
+
+  claim every piece: Piece {
+    result.has(piece)
+      == (@case.dossier is some(dossier) and match piece {
+        :gossip(speaker, subject, _) =>
+          dossier.has(piece) and @has_played(:ask_about(speaker, subject))
+        :paper(room, _, _) => dossier.has(piece) and @has_played(:search(room))
+        :quarrel(listener, guest, grudge) => grudge == @case.grudge(guest)
+          and any note in @notebook.notes {
+            note.fact is :voices(heard, [person, :vane])
+              and heard.listener == listener
+              and person == guest
+          }
+      })
+  }
+
+  dossier = @case.dossier else return []
+  var found = dossier.filter(piece => testimony.move_for(piece) is some(move) and @has_played(move))
+  for note in @notebook.notes {
+    if testimony.quarrel_in(note.fact, @case) is some(quarrel) { found.push_unique(quarrel) }
+  }
+
+  found
+}
 
 // The position of the lie that a move lays bare: a standing note that's false, put to its speaker
 // along with a standing note that it clashes with.

@@ -1,6 +1,7 @@
 import random
+import ./evidence/motives
 import ./level { Level }
-import ./sample { draw_move, sample_case }
+import ./sample { draw_move, draw_new_case, sample_case, sample_with }
 import ./simulation
 
 // Plays a move, and returns the position of the first note that it gives.
@@ -140,4 +141,52 @@ test minutes_for {
   :challenge(1, 2), :confessed(:drink, :hall, []) => 10
   :challenge(1, 2), :fell_silent                  => 10
   :challenge(1, 2), :no_clash                     => 20
+}
+
+test "gossip comes from asking that guest about that guest, and a paper from searching its room" {
+  gossip: Piece = :gossip(:ashby, :blythe, [:will, :swindle])
+  paper: Piece = :paper(:hall, :letters, [:crane, :frost])
+  var night = Inquiry.new(sample_with([gossip, paper]))
+  for move in [Move.ask_about(:blythe, :ashby), :ask_about(:ashby, :ashby), :search(:study)] {
+    _ = night.play(move)
+  }
+
+  expect night.evidence() == []
+  for _ in 0..2 {
+    _ = night.play(:ask_about(:ashby, :blythe))
+    _ = night.play(:search(:hall))
+    expect night.evidence() == [gossip, paper] and night.minutes == 60
+  }
+}
+
+test "a quarrel counts once somebody tells of overhearing it, but not in an old case" {
+  move = each(Move.ask_time(:dacre, 1), :ask_about(:dacre, :vane), :ask_about(:dacre, :crane))
+  var night = Inquiry.new(sample_with([])), old_night = Inquiry.new(sample_case())
+
+  // Crane only says that she was with him.
+  _ = night.play(:ask_time(:crane, 1))
+  expect night.evidence() == []
+
+  _ = night.play(move)
+  _ = old_night.play(move)
+  expect night.evidence() == [:quarrel(:dacre, :crane, :letters)] and old_night.evidence() == []
+}
+
+test "in any game, the evidence is true and is never lost, and changes neither notebook nor clock" (
+  seed: Int,
+  level: Level,
+) {
+  var rng = random.new(seed)
+  case = draw_new_case(edit rng, level)
+  var night = Inquiry.new(case), without = Inquiry.new(Mystery { ..case, dossier: none })
+  for _ in 0..60 {
+    if night.is_morning() { break }
+    (move, before) = (draw_move(edit rng, night), night.evidence())
+    expect night.play(move) == without.play(move)
+    expect night.notebook == without.notebook and night.minutes == without.minutes
+
+    evidence = night.evidence()
+    expect before.all(piece => evidence.has(piece))
+    expect cast.guests.all(guest => motives.is_left(guest, case.grudge(guest), evidence))
+  }
 }

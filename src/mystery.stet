@@ -2,7 +2,7 @@
 import json { Json }
 import ./evidence/cast { Guest, victim }
 import ./evidence/facts { Evening, is_murderer }
-import ./evidence/motives { Grudge, Sharing }
+import ./evidence/motives { Grudge, Piece, Sharing, is_fitting }
 import ./evidence/house { Room, Slot, slot_count }
 import ./evidence/moves { Secret }
 
@@ -28,11 +28,15 @@ pub data Mystery {
   // The servants' visits to rooms, which they note down if nobody is there.
   rounds: List<(Slot, Room)>,
   grudges: Sharing,
+  // The gossip and papers that can be had. A case from before the grudges were a puzzle has none,
+  // and its guests admit to theirs.
+  dossier: List<Piece>? = none,
 }
   where earliest <= evening.death <= latest
     and 0 < evening.death < slot_count - 1
     and is_murderer(killer, evening)
     and is_scene_locked(evening)
+    and is_fitting(grudges, dossier else [])
     and (every lie in lies { is_cover(lie.cover, lie, evening) })
     and (every a in lies {
       every b in lies { a.guest != b.guest or a == b }
@@ -67,6 +71,8 @@ pub fn Mystery.weapon_home(self) -> Room { @evening.room_of(@killer, @evening.de
 pub fn Mystery.weapon_cache(self) -> Room { @evening.room_of(@killer, @evening.death + 1) }
 
 pub fn Mystery.grudge(self, guest: Guest) -> Grudge { @grudges[Int(guest)] }
+
+pub fn Mystery.has_grudges_to_find(self) -> Bool { @dossier is not none }
 
 pub fn Mystery.lie_at(self, guest: Guest, slot: Slot) -> Lie? {
   @lies.first_where(lie => lie.guest == guest and lie.slot == slot)

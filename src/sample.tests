@@ -6,12 +6,16 @@
 import random { Rng }
 import ./dealer { CaseId }
 import ./desk { Desk }
+import ./dossier
 import ./evidence/cast { Person, guests }
 import ./evidence/facts { Evening }
 import ./evidence/house { Room }
+import ./evidence/motives { Piece }
 import ./evidence/moves { Move }
 import ./inquiry { Inquiry }
+import ./level { Level }
 import ./mystery { Lie, Mystery, OpenDoor }
+import ./simulation
 import ./testimony
 
 pub fn sample_case() -> Mystery {
@@ -44,6 +48,18 @@ pub fn sample_case() -> Mystery {
     rounds: [(3, :library), (4, :library)],
     grudges: [:will, :swindle, :letters, :brother, :eviction, :scandal],
   }
+}
+
+// The sample as a case with grudges to find. Ashby's is the will, Blythe's the mine, Crane's the
+// letters, Dacre's the brother, Ellis's the house and Frost's the memoirs.
+pub fn sample_with(pieces: [Piece]) -> Mystery {
+  Mystery { ..sample_case(), dossier: pieces.list() }
+}
+
+// Any evening, with grudges to find.
+pub fn draw_new_case(edit rng: Rng, level: Level) -> Mystery {
+  case = simulation.simulate_case(edit rng, level)
+  Mystery { ..case, dossier: dossier.compile(edit rng, case.grudges, level) }
 }
 
 // The sample case on the desk, after its briefing and then these keys.

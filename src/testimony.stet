@@ -4,6 +4,8 @@ import ./evidence/facts {
   Earshot, Evening, Fact, Trail, clash, holds, is_claim_of_solitude, trail_holds,
 }
 import ./evidence/house { Room, Slot }
+import ./evidence/motives { Piece }
+import ./evidence/moves { Move }
 import ./mystery { Lie, Mystery, OpenDoor }
 
 // Whether a guest was placed to know a fact: it's about their own room, or came through its door.
@@ -240,4 +242,20 @@ pub fn follow_up(case: Mystery, lie: Lie) -> Fact? {
   } else {
     :trace(lie.slot, room, lie.guest)
   }
+}
+
+// The move that turns up a piece of the dossier.
+pub fn move_for(piece: Piece) -> Move? {
+  match piece {
+    :gossip(speaker, subject, _) => :ask_about(speaker, subject)
+    :paper(room, _, _) => :search(room)
+    :quarrel(_, _, _) => none
+  }
+}
+
+// What a fact gives away of the grudges, if it's an overheard quarrel.
+pub fn quarrel_in(fact: Fact, case: Mystery) -> Piece? {
+  :voices(heard, people) = fact else return none
+  guest = try facts.quarreler(people)
+  :quarrel(heard.listener, guest, case.grudge(guest))
 }

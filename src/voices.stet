@@ -11,6 +11,8 @@ pub data Manner {
   no_clash: Str,
   stands_firm: Str,
   is_caught: Str,
+  // What they say of the victim, which neither admits nor denies a grudge.
+  evasion: Str,
 }
 
 pub fn manner(guest: Guest) -> Manner {
@@ -22,6 +24,7 @@ pub fn manner(guest: Guest) -> Manner {
       no_clash: "And? Both perfectly possible. I've cashiered men for less.",
       stands_firm: "They don't tally, I grant you. But mine's the true bill.",
       is_caught: "Outflanked, by George.",
+      evasion: "How I stood with Vane is not for discussion.",
     }
     :blythe => Manner {
       sketch: "Twice widowed, and richer each time. She is already in black.",
@@ -30,6 +33,7 @@ pub fn manner(guest: Guest) -> Manner {
       no_clash: "But darling, why shouldn't both be true? Do have a lie-down.",
       stands_firm: "How thrilling, somebody's fibbing! It isn't me, dear.",
       is_caught: "Oh, you horrid, clever creature.",
+      evasion: "What I felt about him? One never tells, darling.",
     }
     :crane => Manner {
       sketch: "The family physician. She watches you as if you were a symptom.",
@@ -38,6 +42,7 @@ pub fn manner(guest: Guest) -> Manner {
       no_clash: "Those are quite compatible. When did you last sleep?",
       stands_firm: "A real discrepancy. The error is in the other account.",
       is_caught: "A correct diagnosis, I'm afraid.",
+      evasion: "My opinion of him is confidential.",
     }
     :dacre => Manner {
       sketch: "Lord Vane's niece. She drives too fast, and hasn't shed a tear.",
@@ -46,6 +51,7 @@ pub fn manner(guest: Guest) -> Manner {
       no_clash: "Is that meant to be a trap? It hasn't any teeth.",
       stands_firm: "Well spotted! Now go and bully the one who's lying.",
       is_caught: "Oh, blast.",
+      evasion: "Did I hate him? Wouldn't you like to know.",
     }
     :ellis => Manner {
       sketch: "Rector of the parish. His teacup rattles in its saucer.",
@@ -54,6 +60,7 @@ pub fn manner(guest: Guest) -> Manner {
       no_clash: "Forgive me, but I see no conflict. I shall pray for you.",
       stands_firm: "Then someone bears false witness. It is not I.",
       is_caught: "Be sure your sin will find you out.",
+      evasion: "What lay between us is for a higher court.",
     }
     :frost => Manner {
       sketch: "Something in the City. He keeps looking at his watch.",
@@ -62,6 +69,7 @@ pub fn manner(guest: Guest) -> Manner {
       no_clash: "Those books balance. You're wasting my time, and yours.",
       stands_firm: "It doesn't add up, agreed. Audit the other party.",
       is_caught: "All right. I'll cut my losses.",
+      evasion: "My dealings with him? No comment.",
     }
     :vane => panic("the victim isn't a guest")
   }
@@ -101,39 +109,59 @@ pub table opinion(guest: Guest, of: Guest) -> Str {
   _       | _       => "You have me in front of you. Judge for yourself."
 }
 
-// What a guest admits about the victim, what's overheard when they quarrel, and the whole truth.
-pub data Motive { admission: Str, quarrel: Str, truth: Str }
+// `grudges` lists those that the subject may have.
+pub fn gossip(speaker: Guest, subject: Str, grudges: Str) -> Text {
+  match speaker {
+    :ashby => "Word in the mess is that {subject} fell out with Vane over {grudges}."
+    :blythe => "You didn't hear it from me, dear, but with {subject} it was {grudges}."
+    :crane => "I have narrowed the cause of {subject}'s grudge to {grudges}."
+    :dacre => "Too killing, how {subject} loathed Uncle. It was over {grudges}."
+    :ellis => "One hears things in the vestry. {subject}'s grievance was {grudges}."
+    :frost => "A free tip: {subject} had a score to settle, over {grudges}."
+    :vane => panic("the victim isn't a guest")
+  }
+}
+
+// What a guest admits about the victim in an old case, what's overheard when they quarrel, what
+// he left in writing, and the whole truth.
+pub data Motive { admission: Str, quarrel: Str, paper: Str, truth: Str }
 
 pub fn motive(grudge: Grudge) -> Motive {
   match grudge {
     :will => Motive {
       admission: "He was seeing his lawyer tomorrow. I was in the old will.",
       quarrel: "Not a penny, after tomorrow!",
+      paper: "Vane's note to his lawyer, much blotted.",
       truth: "to stop him from signing a new will",
     }
     :swindle => Motive {
       admission: "He sold me shares in a silver mine. There was no mine.",
       quarrel: "You knew that mine was worthless!",
+      paper: "Vane's list of shareholders, torn across.",
       truth: "for a fortune lost in a mine that never was",
     }
     :letters => Motive {
       admission: "He had some letters of mine. He liked to quote them.",
       quarrel: "Give me back those letters!",
+      paper: "Vane's tally of hush money, half in cipher.",
       truth: "to end six years of blackmail",
     }
     :brother => Motive {
       admission: "He was at the wheel when my brother died. It was hushed up.",
       quarrel: "You left my brother in that ditch!",
+      paper: "Vane's cuttings from an inquest, with his notes.",
       truth: "to avenge a brother left to die in a ditch",
     }
     :eviction => Motive {
       admission: "He owned my house, and he had given me until Easter.",
       quarrel: "You'll be out by Easter!",
+      paper: "Vane's draft of a notice to quit, half burned.",
       truth: "to keep a home that he meant to pull down",
     }
     :scandal => Motive {
       admission: "He was writing his memoirs. I gather I'm chapter nine.",
       quarrel: "Print that and you'll regret it!",
+      paper: "Vane's notes for chapter nine, with the names disguised.",
       truth: "to keep chapter nine of his memoirs out of print",
     }
   }

@@ -98,6 +98,11 @@ pub fn is_claim_of_solitude(fact: Fact, guest: Guest) -> Bool {
   fact is :company(_, _, people) and people.size == 1 and people[0] == guest
 }
 
+// Any guest who's left alone with the victim has it out with him.
+pub fn quarreler(people: [Person]) -> Guest? {
+  if people is [person, other] and other == victim { Guest.of(person) } else { none }
+}
+
 // The room that the fact puts this person in at this time, if it does.
 pub fn Fact.room_of(self, person: Person, slot: Slot) -> Room? {
   claim if result is some(room) {

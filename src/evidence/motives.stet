@@ -63,6 +63,18 @@ pub fn Piece.rules_out(self, guest: Guest, grudge: Grudge) -> Bool {
   }
 }
 
+pub fn is_fitting(sharing: Sharing, evidence: [Piece]) -> Bool {
+  claim result == fits(sharing, evidence)
+
+  proof sound_is_fitting(sharing, evidence)
+  guests.all(guest => is_free_for(guest, sharing[Int(guest)], sharing, evidence))
+}
+
+// Whether no earlier guest has the grudge, and no piece rules it out.
+fn is_free_for(guest: Guest, grudge: Grudge, begun: Sharing, evidence: [Piece]) -> Bool {
+  not begun[..Int(guest)].has(grudge) and not evidence.any(piece => piece.rules_out(guest, grudge))
+}
+
 // The grudges that all of the evidence, taken together, leaves this guest.
 pub fn grudges_left(guest: Guest, evidence: [Piece]) -> List<Grudge> {
   claim every grudge: Grudge { result.has(grudge) == could_have(guest, grudge, evidence) }
@@ -115,9 +127,7 @@ fn share_out(evidence: [Piece], begun: Sharing, done: Size) -> Sharing? {
       }
     }
 
-    if begun[..done].has(grudge) or evidence.any(piece => piece.rules_out(guest, grudge)) {
-      continue
-    }
+    if not is_free_for(guest, grudge, begun, evidence) { continue }
 
     var next = begun
     next[done] = grudge
