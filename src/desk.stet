@@ -4,14 +4,21 @@ import ./dealer { CaseId }
 import ./dialogue
 import ./evidence/cast { Guest, Person, guests }
 import ./evidence/house { Room, Slot, slot_count }
+import ./evidence/motives { Grudge, could_have }
 import ./evidence/moves { Move }
 import ./evidence/notebook { Note }
 import ./inquiry { Inquiry }
+
+// The cursor on the page of grudges, and the first piece of evidence in view.
+pub data GrudgePage { guest: Guest, grudge: Grudge = :will, top: Size = 0 }
+
+pub const no_grudges = "This case was saved by an earlier version, and has no grudges to find."
 
 // What the next key will answer.
 pub type Mode =
   | browsing
   | reading_help
+  | weighing_grudges(GrudgePage)
   | choosing_person(Guest)
   | choosing_room
   | choosing_target(Size, Size)
@@ -69,6 +76,21 @@ pub fn Desk.is_flagged(self, position: Size) -> Bool {
     and not @night.notebook.clashes_with(@night.notebook.notes[position]).is_empty()
 }
 
+// Whether the page of grudges strikes this cell out.
+pub fn Desk.is_struck(self, guest: Guest, grudge: Grudge) -> Bool {
+  claim if @id.level.has_hints { result == not could_have(guest, grudge, @night.evidence()) }
+  claim if not @id.level.has_hints {
+    result == any piece in @night.evidence() { piece.rules_out(guest, grudge) }
+  }
+
+  // The truth is never struck out.
+  claim if result { grudge != @night.case.grudge(guest) }
+
+  evidence = @night.evidence()
+  if @id.level.has_hints { return not motives.is_left(guest, grudge, evidence) }
+  evidence.any(piece => piece.rules_out(guest, grudge))
+}
+
 fn is_about(note: Note, slot: Slot) -> Bool {
   if note.fact is :body(_, first, last) { first <= slot <= last } else { note.fact.slot() == slot }
 }
@@ -82,6 +104,7 @@ pub fn Desk.press(edit self, key: Key) {
   match replace(edit @mode, :browsing) {
     :browsing => @browse(key)
     :reading_help => {}
+    :weighing_grudges(page) => @weigh_grudges(key, page)
     :choosing_person(guest) => if person_for(key) is some(person) {
       @play(:ask_about(guest, person))
     }
@@ -116,6 +139,7 @@ fn Desk.browse(edit self, key: Key) {
     :char('s') => @mode = :choosing_room
     :char(' ') => @pair()
     :char('a') => @mode = :choosing_accused
+    :char('m') => @open_grudges()
     :escape => @pinned = none
     :char('?') => @mode = :reading_help
     else => {}
@@ -129,6 +153,34 @@ fn Desk.step(edit self, rows: Int, columns: Int) {
   @slot = (@slot + columns).floor_mod(slot_count)
   @choice = 0
   if rows != 0 { @scroll = none }
+}
+
+fn Desk.open_grudges(edit self) {
+  if @night.case.has_grudges_to_find() {
+    @mode = :weighing_grudges(GrudgePage { guest: @guest else guests[0] })
+  } else {
+    @notice = no_grudges
+  }
+}
+
+fn Desk.weigh_grudges(edit self, key: Key, page: GrudgePage) {
+  @mode = match key {
+    :up | :char('k') => :weighing_grudges(page.stepped(-1, 0))
+    :down | :char('j') => :weighing_grudges(page.stepped(1, 0))
+    :left | :char('h') => :weighing_grudges(page.stepped(0, -1))
+    :right | :char('l') => :weighing_grudges(page.stepped(0, 1))
+    :char('m') | :escape => :browsing
+    :char('a') => :choosing_accused
+    else => :weighing_grudges(page)
+  }
+}
+
+fn GrudgePage.stepped(self, rows: Int, columns: Int) -> GrudgePage {
+  GrudgePage {
+    guest: guests[(Int(@guest) + rows).floor_mod(guests.size)],
+    grudge: Grudge.all[(Int(@grudge) + columns).floor_mod(Grudge.all.size)],
+    top: if rows == 0 { @top } else { 0 },
+  }
 }
 
 fn Desk.witness(edit self) -> Guest? {

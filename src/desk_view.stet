@@ -4,6 +4,7 @@ import ./desk { Desk }
 import ./dialogue
 import ./evidence/cast { Person, guests, victim }
 import ./evidence/house { Room, slot_time }
+import ./grudge_view
 import ./inquiry { night_minutes }
 import ./interview
 import ./paint { run }
@@ -19,10 +20,26 @@ pub fn interview_size(desk: Desk, columns: Int, rows: Int) -> (Int, Int) {
   (columns - plan.width_within(columns) - 2, plan_height(rows) - finds_rows)
 }
 
+// The page of grudges takes the place of the plan, the interview and the notebook.
+pub fn page_height(rows: Int) -> Int { rows - 3 }
+
 pub fn draw(edit frame: Frame, desk: Desk) {
   paint.band(edit frame, 0, header(desk))
   if desk.mode == :reading_help { return draw_help(edit frame, desk) }
 
+  if desk.mode is :weighing_grudges(page) {
+    paint.pane(edit frame, (0, 1), (frame.columns, page_height(frame.rows)), (edit pane) => {
+      grudge_view.draw(edit pane, desk, page)
+    })
+  } else {
+    draw_panes(edit frame, desk)
+  }
+
+  frame.put_row(0, frame.rows - 2, status(desk))
+  frame.put_row(0, frame.rows - 1, key_row(desk))
+}
+
+fn draw_panes(edit frame: Frame, desk: Desk) {
   (columns, rows) = (frame.columns, frame.rows)
   height = plan_height(rows)
   paint.pane(
@@ -43,9 +60,6 @@ pub fn draw(edit frame: Frame, desk: Desk) {
   paint.pane(edit frame, (0, height + 1), (columns, timeline.height), (edit pane) => {
     timeline.draw(edit pane, desk)
   })
-
-  frame.put_row(0, rows - 2, status(desk))
-  frame.put_row(0, rows - 1, key_row(desk))
 }
 
 // The candle burns down through the night.
@@ -127,10 +141,11 @@ fn key_row(desk: Desk) -> List<Run> {
       ("p", "person"),
       ("s", "search"),
       ("Space", "pair"),
-      ("a", "accuse"),
-      ("?", "help"),
-      ("q", "menu"),
     ])
+      + (if desk.night.case.has_grudges_to_find() { paint.keys([("m", "grudges")]) } else { [] })
+      + paint.keys([("a", "accuse"), ("?", "help"), ("q", "menu")])
+    :weighing_grudges(_) =>
+      paint.keys([("Arrows", "choose"), ("a", "accuse"), ("m", "close"), ("q", "menu")])
     :choosing_person(guest) => choices("Ask about", Person.all.filter(person => person != guest))
     :choosing_room => [run(" Search which room?", paint.bold(paint.gold))]
       + paint.keys([("1-9", "as on the plan"), ("Esc", "cancel")])

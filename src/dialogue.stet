@@ -2,7 +2,7 @@
 import ./evidence/cast { Guest, Person }
 import ./evidence/facts { Fact, Find, Trail, quarreler }
 import ./evidence/house { Room, slot_time }
-import ./evidence/motives { Grudge }
+import ./evidence/motives { Grudge, Piece }
 import ./evidence/moves { Exchange, Move }
 import ./evidence/notebook { Note, Notebook }
 import ./inquiry { Inquiry, challenged_note }
@@ -22,7 +22,11 @@ fn listed(items: [Text], conjunction: Str = "and") -> Text {
   }
 }
 
-fn one_of(grudges: [Grudge]) -> Text { listed(grudges.map(grudge => "the {grudge.label}"), "or") }
+fn one_of_grudges(grudges: [Grudge]) -> Text {
+  listed(grudges.map(grudge => "the {grudge.label}"), "or")
+}
+
+fn one_of_guests(guests: [Guest]) -> Text { listed(guests.map(guest => Text(guest.surname)), "or") }
 
 // A note in one line of the notebook.
 pub fn summary(note: Note) -> Text {
@@ -40,6 +44,18 @@ pub fn summary(note: Note) -> Text {
       "{source}: {time}, in {heard.from.label} heard the murder in {heard.source.label}."
     :body(room, _, last) =>
       "Surgeon: Vane died in the {room.title}, from {time} to {slot_time(last)}."
+  }
+}
+
+// A piece of evidence in one line, with who or what gave it.
+pub fn piece_summary(piece: Piece) -> Text {
+  match piece {
+    :gossip(speaker, subject, grudges) =>
+      "{speaker.surname} says of {subject.surname}: {one_of_grudges(grudges)}."
+    :paper(room, grudge, holders) =>
+      "A paper in the {room.title} ties the {grudge.label} to {one_of_guests(holders)}."
+    :quarrel(listener, guest, grudge) =>
+      "{listener.surname} overheard {guest.surname} quarrel with Vane about the {grudge.label}."
   }
 }
 
@@ -139,9 +155,9 @@ fn from_dossier(case: Mystery, move: Move) -> List<Line> {
   dossier = case.dossier else return []
   dossier.filter(piece => testimony.move_for(piece) == move).map(piece => match piece {
     :gossip(speaker, subject, grudges) =>
-      Line.answer(voices.gossip(speaker, subject.surname, one_of(grudges)))
+      Line.answer(voices.gossip(speaker, subject.surname, one_of_grudges(grudges)))
     :paper(_, grudge, holders) => {
-      who = listed(holders.map(guest => Text(guest.surname)), "or")
+      who = one_of_guests(holders)
       :discovery(
         "{voices.motive(grudge).paper} The grudge over the {grudge.label} belongs to {who}."
       )

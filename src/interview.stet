@@ -54,9 +54,5 @@ pub fn draw(edit frame: Frame, desk: Desk) {
     run("SEARCHES", paint.bold(paint.gold))
   }
 
-  frame.put_row(0, 0, [heading, run(" {"─".repeat(frame.columns)}", paint.wall)])
-  if top > 0 { frame.put(frame.columns - 18, 0, " [ back ", paint.faint) }
-  if rows.size - top >= frame.rows {
-    frame.put(frame.columns - 9, 0, " ] more ▼", Style { ..paint.gold, reverse: true })
-  }
+  paint.heading(edit frame, 0, heading, top > 0, rows.size - top >= frame.rows)
 }

@@ -38,6 +38,15 @@ pub fn band(edit frame: Frame, row: Int, runs: [Run]) {
   }))
 }
 
+// Rules off a pane that scrolls, and says whether there's more of it above and below.
+pub fn heading(edit frame: Frame, row: Int, title: Run, has_earlier: Bool, has_more: Bool) {
+  frame.put_row(0, row, [title, run(" {"─".repeat(frame.columns)}", wall)])
+  if has_earlier { frame.put(frame.columns - 18, row, " [ back ", faint) }
+  if has_more {
+    frame.put(frame.columns - 9, row, " ] more ▼", Style { ..gold, reverse: true })
+  }
+}
+
 pub fn clear(edit frame: Frame) {
   for row in 0..frame.rows { frame.put(0, row, " ".repeat(frame.columns), plain) }
 }

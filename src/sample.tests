@@ -4,8 +4,10 @@
 // Blythe are together in the Orangery, and Ellis is at the bottle in the Kitchen. Crane is with
 // Dacre.
 import random { Rng }
+import extra/tui { Frame }
 import ./dealer { CaseId }
 import ./desk { Desk }
+import ./desk_view
 import ./dossier
 import ./evidence/cast { Person, guests }
 import ./evidence/facts { Evening }
@@ -100,4 +102,32 @@ pub fn draw_move(edit rng: Rng, night: Inquiry) -> Move {
       :challenge(doubted, other)
     }
   }
+}
+
+// The page of grudges as it's drawn: a word for each guest, with a letter for each grudge. An open
+// cell is `.`, and one that's struck out is `x`.
+pub fn grid_in(screen: Str) -> Text {
+  rows = screen.lines()[3..9].map(row => {
+    cells = row.cut_text("  ").1 else ""
+    cells.replace("·", ".").replace("✗", "x").replace(" ", "")
+  })
+
+  rows.join(" ")
+}
+
+pub fn screen_of(desk: Desk) -> Text {
+  var frame = Frame.new((80, 24))
+  desk_view.draw(edit frame, desk)
+  frame.text()
+}
+
+// A case on the desk, past its briefing.
+pub fn desk_with(case: Mystery, level: Level) -> Desk {
+  var desk = Desk.new(CaseId { level, number: 1 }, Inquiry.new(case))
+  desk.press(:escape)
+  desk
+}
+
+pub fn type_keys(edit desk: Desk, keys: Str) {
+  for key in keys.chars { desk.press(:char(key)) }
 }

@@ -32,7 +32,7 @@ pub fn draw(edit frame: Frame, desk: Desk) {
   draw_details(edit frame, desk)
 }
 
-fn highlighted(piece: Run) -> Run { run(piece.text, Style { ..paint.gold, reverse: true }) }
+pub fn highlighted(piece: Run) -> Run { run(piece.text, Style { ..paint.gold, reverse: true }) }
 
 // A dagger marks each time at which he could have died. Only the hints narrow that down.
 fn heading(desk: Desk, width: Size) -> List<Run> {

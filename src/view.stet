@@ -4,6 +4,7 @@ import extra/tui { Frame, Key }
 import ./app { App }
 import ./desk_view
 import ./finale_view
+import ./grudge_view
 import ./interview
 import ./menu_view
 import ./paint { run }
@@ -58,12 +59,19 @@ fn ask_for_space(edit frame: Frame) {
 // Scrolling is handled here, since it depends on the size of the screen.
 fn press(edit app: App, key: Key, size: (Int, Int)) {
   :desk(desk) = edit app.screen else return app.press(key)
-  if desk.mode != :browsing { return app.press(key) }
+  direction = match key {
+    :char('[') | :page_up => -1
+    :char(']') | :page_down => 1
+    else => return app.press(key)
+  }
 
-  pane = desk_view.interview_size(desk, size.0, size.1)
-  match key {
-    :char('[') | :page_up => interview.scroll(edit desk, pane, -1)
-    :char(']') | :page_down => interview.scroll(edit desk, pane, 1)
+  match desk.mode {
+    :browsing =>
+      interview.scroll(edit desk, desk_view.interview_size(desk, size.0, size.1), direction)
+    :weighing_grudges(page) => {
+      rows = desk_view.page_height(size.1)
+      desk.mode = :weighing_grudges(grudge_view.scrolled(desk, page, rows, direction))
+    }
     else => app.press(key)
   }
 }

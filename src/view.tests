@@ -3,11 +3,12 @@ import random
 import system { FakeDisk }
 import ./dealer { CaseId }
 import ./desk { Desk }
+import ./dialogue
 import ./evidence/cast { Guest }
 import ./evidence/facts
 import ./evidence/house { Slot }
 import ./inquiry { Inquiry }
-import ./sample { desk_after, draw_move }
+import ./sample { desk_after, desk_with, draw_move, draw_new_case, type_keys }
 import ./saves { Shelf }
 
 with Fs, Disk, FileInfo, FileControl = FakeDisk.new()
@@ -316,4 +317,28 @@ test "the finds hide no line of an interview" {
   screen = screen_after("s3jtltltlt")
   expect screen.contains("Killer: Billiard before") and not screen.contains("] more")
   expect screen.contains("quite alone.”")
+}
+
+test "every piece of evidence can be reread whole on the smallest screen, even after six" (
+  seed: Int,
+) {
+  set_time_limit(120s)
+  var rng = random.new(seed), session = ui.Session.new(smallest)
+  var desk = desk_with(draw_new_case(edit rng, :constable), :constable)
+  type_keys(edit desk, "s1s2s3s4s5s6s7s8s9j{"papbpcpdpepfj".repeat(6)}")
+  var unseen = desk.night.evidence().map(piece => dialogue.piece_summary(piece))
+  expect desk.night.is_morning() and unseen.size > 20
+
+  var app = App { shelf: Shelf.new("saves"), dice: random.new(1), screen: :desk(desk) }
+  var screens = List<Text>()
+  for keys in ["m", "]", "]", "]", "]", "]]]]", "[", "[[[[[["] {
+    session.send_keys(keys, uses_alt: false)
+    frame = session.render((edit provider) => with ui.View = edit provider { show(edit app) })
+    screens.push(frame.text())
+    unseen.retain(words => not frame.text().contains(words))
+  }
+
+  expect unseen == [] and screens[7] == screens[0]
+  expect screens[0].contains("] more") and not screens[0].contains("[ back")
+  expect not screens[5].contains("] more") and screens[6].contains("] more")
 }

@@ -1,0 +1,90 @@
+// Draws the page of grudges: a grid of guests against grudges, and below it the evidence.
+import extra/tui { Frame, Run, Style }
+import ./desk { Desk, GrudgePage }
+import ./dialogue
+import ./evidence/cast { Guest, guests }
+import ./evidence/motives { Grudge, Piece }
+import ./paint { run }
+import ./timeline { name_width }
+
+const cell_width = 10
+
+// The row of the first piece of evidence.
+const list_top = 10
+
+// `rows` is the height of the page.
+fn last_top(desk: Desk, rows: Int) -> Size {
+  max(desk.night.evidence().size - (rows - list_top), 0)
+}
+
+// Turns the evidence forward or back by half of what's in view.
+pub fn scrolled(desk: Desk, page: GrudgePage, rows: Int, direction: Int) -> GrudgePage {
+  last = last_top(desk, rows)
+  top = min(page.top, last) + direction * ((rows - list_top) / 2)
+  GrudgePage { ..page, top: top.clamp(0, last) }
+}
+
+pub fn draw(edit frame: Frame, desk: Desk, page: GrudgePage) {
+  frame.put(0, 0, "Each guest has one grudge, and no two share.", paint.faint)
+  var heading = paint.fit([run("GRUDGES", paint.bold(paint.gold))], name_width)
+  for grudge in Grudge.all {
+    style = if grudge == page.grudge { paint.bold(paint.gold) } else { paint.plain }
+    heading += paint.fit([run("{grudge.number()} {grudge.label}", style)], cell_width)
+  }
+
+  paint.band(edit frame, 1, heading)
+  for row, guest in guests { frame.put_row(0, row + 2, grid_row(desk, guest, page)) }
+
+  frame.put(name_width, guests.size + 2, "·: open.  ✗: struck out by evidence.", paint.faint)
+  draw_evidence(edit frame, desk, page)
+}
+
+fn grid_row(desk: Desk, guest: Guest, page: GrudgePage) -> List<Run> {
+  name: List<Run> = [run("{guest.initial()} ", paint.person(guest)), run(guest.title)]
+  var runs = paint.fit(name, name_width)
+  for grudge in Grudge.all {
+    is_cursor = guest == page.guest and grudge == page.grudge
+    cell_runs = paint.fit([run("  "), cell(desk, guest, grudge)], cell_width)
+    runs += if is_cursor { cell_runs.map(piece => timeline.highlighted(piece)) } else { cell_runs }
+  }
+
+  runs
+}
+
+fn cell(desk: Desk, guest: Guest, grudge: Grudge) -> Run {
+  if desk.is_struck(guest, grudge) { run("✗", paint.blood) } else { run("·") }
+}
+
+// What's about the cursor's guest comes first, then the papers, and then the rest.
+fn draw_evidence(edit frame: Frame, desk: Desk, page: GrudgePage) {
+  pieces = desk.night.evidence().sorted_by(piece => {
+    subject = subject_of(piece)
+    (subject != page.guest, if subject is some(guest) { Int(guest) } else { -1 })
+  })
+
+  (top, last) = (min(page.top, last_top(desk, frame.rows)), last_top(desk, frame.rows))
+  paint.heading(
+    edit frame,
+    list_top - 1,
+    run("EVIDENCE", paint.bold(paint.gold)),
+    top > 0,
+    top < last,
+  )
+  if pieces.is_empty() {
+    hint = "None yet. Ask guests about each other, search rooms, and listen for quarrels."
+    frame.put(1, list_top, hint, paint.faint)
+  }
+
+  for row, piece in pieces[top..].first_items(frame.rows - list_top) {
+    is_relevant = (subject_of(piece) else page.guest) == page.guest
+    style = if is_relevant { paint.plain } else { paint.faint }
+    frame.put(1, list_top + row, dialogue.piece_summary(piece), style)
+  }
+}
+
+fn subject_of(piece: Piece) -> Guest? {
+  match piece {
+    :gossip(_, guest, _) | :quarrel(_, guest, _) => guest
+    :paper(_, _, _) => none
+  }
+}
