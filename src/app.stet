@@ -44,11 +44,12 @@ pub fn App.press(edit self, key: Key) {
     :finale(ending) => ending.press(key)
     :desk(current) => {
       moves_before = current.night.history.size
+      pencil_before = copy current.night.pencil
       current.press(key)
       if current.accused is some(accused) {
         @shelf.remove(current.id)
         @screen = :finale(Finale { night: current.night, accused })
-      } else if current.night.history.size > moves_before {
+      } else if current.night.history.size > moves_before or current.night.pencil != pencil_before {
         @shelf.put(Saved.of(current.id, current.night))
       }
     }

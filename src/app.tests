@@ -3,6 +3,8 @@ import io
 import random
 import system { FakeDisk }
 import ./evidence/moves { Move }
+import ./inquiry { PencilMark }
+import ./sample { desk_with, sample_with }
 
 with Fs, Disk, FileInfo, FileControl = FakeDisk.new()
 
@@ -65,6 +67,20 @@ test "a new case doesn't take a number that another game has begun since" {
   game.press(:enter)
   expect game.screen is :desk(desk) and desk.id != other.shelf.cases[0].id
   expect moves_open_in(game).is_empty()
+}
+
+test "a pencil mark is saved like a move, and so is rubbing it out" {
+  run_as_written()
+  var game = App { ..start_game(), screen: :desk(desk_with(sample_with([]), :constable)) }
+  game.type_keys("mj")
+  expect not game.shelf.needs_flush()
+
+  mark = PencilMark { guest: :blythe, grudge: :will, is_in: true }
+  for marks in [[mark].list(), [PencilMark { ..mark, is_in: false }], []] {
+    game.type_keys(" ")
+    game.shelf.flush()
+    expect Shelf.load("saves").cases[0].pencil == marks
+  }
 }
 
 // A plain model of a case's save: its moves, or none if there's no save.

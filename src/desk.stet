@@ -7,7 +7,7 @@ import ./evidence/house { Room, Slot, slot_count }
 import ./evidence/motives { Grudge, could_have }
 import ./evidence/moves { Move }
 import ./evidence/notebook { Note }
-import ./inquiry { Inquiry }
+import ./inquiry { Inquiry, PencilMark }
 
 // The cursor on the page of grudges, and the first piece of evidence in view.
 pub data GrudgePage { guest: Guest, grudge: Grudge = :will, top: Size = 0 }
@@ -44,7 +44,8 @@ pub data Desk {
 }
 
 pub fn Desk.new(id: CaseId, take night: Inquiry) -> Desk {
-  mode: Mode = if night.history.is_empty() { :reading_help } else { :browsing }
+  is_fresh = night.history.is_empty() and night.pencil.is_empty()
+  mode: Mode = if is_fresh { :reading_help } else { :browsing }
   Desk { id, guest: guests[0], slot: night.case.earliest, mode, night }
 }
 
@@ -164,6 +165,8 @@ fn Desk.open_grudges(edit self) {
 }
 
 fn Desk.weigh_grudges(edit self, key: Key, page: GrudgePage) {
+  if key == :char(' ') { @pencil(page.guest, page.grudge) }
+
   @mode = match key {
     :up | :char('k') => :weighing_grudges(page.stepped(-1, 0))
     :down | :char('j') => :weighing_grudges(page.stepped(1, 0))
@@ -172,6 +175,21 @@ fn Desk.weigh_grudges(edit self, key: Key, page: GrudgePage) {
     :char('m') | :escape => :browsing
     :char('a') => :choosing_accused
     else => :weighing_grudges(page)
+  }
+}
+
+// Pencils an open cell in, then out, and then rubs it out.
+fn Desk.pencil(edit self, guest: Guest, grudge: Grudge) {
+  if @is_struck(guest, grudge) {
+    @notice = "The evidence has struck that out already."
+    return
+  }
+
+  edit marks = @night.pencil
+  match marks.find_where(mark => mark.guest == guest and mark.grudge == grudge) {
+    none => marks.push(PencilMark { guest, grudge, is_in: true })
+    some(at) if marks[at].is_in => marks[at].is_in = false
+    some(at) => _ = marks.remove(at)
   }
 }
 

@@ -144,8 +144,13 @@ fn key_row(desk: Desk) -> List<Run> {
     ])
       + (if desk.night.case.has_grudges_to_find() { paint.keys([("m", "grudges")]) } else { [] })
       + paint.keys([("a", "accuse"), ("?", "help"), ("q", "menu")])
-    :weighing_grudges(_) =>
-      paint.keys([("Arrows", "choose"), ("a", "accuse"), ("m", "close"), ("q", "menu")])
+    :weighing_grudges(_) => paint.keys([
+      ("Arrows", "choose"),
+      ("Space", "pencil in, out, rub out"),
+      ("a", "accuse"),
+      ("m", "close"),
+      ("q", "menu"),
+    ])
     :choosing_person(guest) => choices("Ask about", Person.all.filter(person => person != guest))
     :choosing_room => [run(" Search which room?", paint.bold(paint.gold))]
       + paint.keys([("1-9", "as on the plan"), ("Esc", "cancel")])

@@ -35,7 +35,8 @@ pub fn draw(edit frame: Frame, desk: Desk, page: GrudgePage) {
   paint.band(edit frame, 1, heading)
   for row, guest in guests { frame.put_row(0, row + 2, grid_row(desk, guest, page)) }
 
-  frame.put(name_width, guests.size + 2, "·: open.  ✗: struck out by evidence.", paint.faint)
+  legend = "·: open.  ✗: struck out by evidence.  yes, no: in pencil."
+  frame.put(name_width, guests.size + 2, legend, paint.faint)
   draw_evidence(edit frame, desk, page)
 }
 
@@ -52,7 +53,10 @@ fn grid_row(desk: Desk, guest: Guest, page: GrudgePage) -> List<Run> {
 }
 
 fn cell(desk: Desk, guest: Guest, grudge: Grudge) -> Run {
-  if desk.is_struck(guest, grudge) { run("✗", paint.blood) } else { run("·") }
+  if desk.is_struck(guest, grudge) { return run("✗", paint.blood) }
+  mark = desk.night.pencil.first_where(made => made.guest == guest and made.grudge == grudge)
+    else return run("·")
+  run(if mark.is_in { "yes" } else { "no" }, Style { ..paint.gold, italic: true })
 }
 
 // What's about the cursor's guest comes first, then the papers, and then the rest.

@@ -92,3 +92,30 @@ test "in an old case, m says that there are no grudges to find" {
   expect screen_of(desk_after("m")).contains("has no grudges to find")
   expect desk_after("m").mode == :browsing and not screen_of(desk_after("")).contains("grudges")
 }
+
+test "Space pencils a cell in, then out, and then rubs it out, in no time" (level: Level) {
+  var desk = desk_with(sample_with([]), level)
+  type_keys(edit desk, "mkh ")
+  for corner in ["Y", "N", ".", "Y"] {
+    expect grid_in(screen_of(desk)) == "...... ...... ...... ...... ...... .....{corner}"
+    type_keys(edit desk, " ")
+  }
+
+  expect desk.night.minutes == 0 and desk.night.history.is_empty()
+}
+
+test "evidence shows in place of pencil, and a struck cell can't be pencilled" {
+  var desk = desk_with(sample_with([:gossip(:ashby, :blythe, [:swindle, :letters])]), :inspector)
+  type_keys(edit desk, "mj l  mpbmj")
+  expect grid_in(screen_of(desk)) == "...... xN.xxx ...... ...... ...... ......"
+
+  pencil = copy desk.night.pencil
+  type_keys(edit desk, "h ")
+  expect desk.night.pencil == pencil and screen_of(desk).contains("struck that out already")
+}
+
+test "pencil still works after six" {
+  var desk = desk_with(sample_with([]), :constable)
+  type_keys(edit desk, "{"papbpcpdpepfpvj".repeat(6)}m ")
+  expect desk.night.is_morning() and grid_in(screen_of(desk)).count("Y") == 1
+}

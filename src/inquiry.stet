@@ -2,7 +2,7 @@
 import ./evidence/cast { Guest, Person }
 import ./evidence/facts { Fact, Find, clash, holds }
 import ./evidence/house { Room, Slot, slot_count }
-import ./evidence/motives { Piece, fits }
+import ./evidence/motives { Grudge, Piece, fits }
 import ./evidence/moves { Exchange, Move, Outcome }
 import ./evidence/notebook { Note, Notebook }
 import ./mystery { Mystery }
@@ -21,6 +21,9 @@ pub table minutes_for(move: Move, outcome: Outcome) -> Size {
   :challenge(_, _) | _         => 10
 }
 
+// The player's own guess that a guest has a grudge, or hasn't.
+pub data PencilMark { guest: Guest, grudge: Grudge, is_in: Bool }
+
 pub type Inquiry {
   pub readonly case: Mystery,
   pub readonly notebook: Notebook,
@@ -28,6 +31,8 @@ pub type Inquiry {
   pub readonly caught: List<(Guest, Slot)> = [],
   pub readonly history: List<Exchange> = [],
   pub readonly minutes: Size = 0,
+  // Pencil isn't a move, so it takes no time and can go on after six. Nothing follows from it.
+  pub pencil: List<PencilMark> = [],
 }
   // Whatever the player is told to trust is true.
   claim @notebook.fits_killer(@case.killer, @case.evening)

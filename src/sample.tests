@@ -105,11 +105,16 @@ pub fn draw_move(edit rng: Rng, night: Inquiry) -> Move {
 }
 
 // The page of grudges as it's drawn: a word for each guest, with a letter for each grudge. An open
-// cell is `.`, and one that's struck out is `x`.
+// cell is `.`, one that's struck out is `x`, and pencil is `Y` or `N`.
 pub fn grid_in(screen: Str) -> Text {
   rows = screen.lines()[3..9].map(row => {
     cells = row.cut_text("  ").1 else ""
-    cells.replace("·", ".").replace("✗", "x").replace(" ", "")
+    cells
+      .replace("·", ".")
+      .replace("✗", "x")
+      .replace("yes", "Y")
+      .replace("no", "N")
+      .replace(" ", "")
   })
 
   rows.join(" ")

@@ -1,21 +1,26 @@
-// Unfinished cases on disk. A save holds a case's number and the player's moves, so reading the
-// file gives nothing away.
+// Unfinished cases on disk. A save holds a case's number and the player's moves and pencil marks,
+// so reading the file gives nothing away.
 import crc
 import io
 import json { Json }
 import ./dealer { CaseId }
 import ./evidence/moves { Move }
-import ./inquiry { Inquiry }
+import ./inquiry { Inquiry, PencilMark }
 import ./mystery { Mystery }
 
 // The fingerprint shows which of the id's evenings was dealt, if this version still simulates it.
-pub data Saved { id: CaseId, fingerprint: u32, moves: List<Move> }
+pub data Saved { id: CaseId, fingerprint: u32, moves: List<Move>, pencil: List<PencilMark> = [] }
 pub Saved is Json { is_saved = true }
 
 fn fingerprint(case: Mystery) -> u32 { crc.crc32(0, json.encode(case)) }
 
 pub fn Saved.of(id: CaseId, night: Inquiry) -> Saved {
-  Saved { id, fingerprint: fingerprint(night.case), moves: night.history.map(past => past.move) }
+  Saved {
+    id,
+    fingerprint: fingerprint(night.case),
+    moves: night.history.map(past => past.move),
+    pencil: night.pencil,
+  }
 }
 
 pub table Problem | message: Str {
@@ -29,6 +34,7 @@ pub fn Saved.restore(self) -> Inquiry {
   case = dealer.find_case(@id, tried => fingerprint(tried) == @fingerprint)
     else fail Problem.other_version
   var night = Inquiry.new(case)
+  night.pencil = @pencil
   for move in @moves {
     _ = night.play(move) catch _ { fail Problem.impossible_move }
   }
