@@ -46,9 +46,9 @@ pub fn App.press(edit self, key: Key) {
       moves_before = current.night.history.size
       pencil_before = copy current.night.pencil
       current.press(key)
-      if current.accused is some(accused) {
+      if current.accusation is some((accused, grudge)) {
         @shelf.remove(current.id)
-        @screen = :finale(Finale { night: current.night, accused })
+        @screen = :finale(Finale { night: current.night, accused, grudge })
       } else if current.night.history.size > moves_before or current.night.pencil != pencil_before {
         @shelf.put(Saved.of(current.id, current.night))
       }

@@ -23,7 +23,8 @@ pub type Mode =
   | choosing_room
   | choosing_target(Size, Size)
   | choosing_accused
-  | confirming(Guest)
+  | choosing_grudge(Guest)
+  | confirming(Guest, Grudge?)
 
 pub data Desk {
   id: CaseId,
@@ -39,8 +40,8 @@ pub data Desk {
   // The interview's top row, or none to show the latest exchange.
   scroll: Size? = none,
   notice: Text = "",
-  // Setting this ends the case.
-  accused: Guest? = none,
+  // Setting this ends the case. It has a grudge if the case has grudges to find.
+  accusation: (Guest, Grudge?)? = none,
 }
 
 pub fn Desk.new(id: CaseId, take night: Inquiry) -> Desk {
@@ -111,8 +112,17 @@ pub fn Desk.press(edit self, key: Key) {
     }
     :choosing_room => if room_for(key) is some(room) { @play(:search(room)) }
     :choosing_target(a, b) => @confront(key, a, b)
-    :choosing_accused => if guest_for(key) is some(guest) { @mode = :confirming(guest) }
-    :confirming(guest) => if key == :char('y') { @accused = guest }
+    :choosing_accused => if guest_for(key) is some(guest) {
+      @mode = if @night.case.has_grudges_to_find() {
+        :choosing_grudge(guest)
+      } else {
+        :confirming(guest, none)
+      }
+    }
+    :choosing_grudge(guest) => if grudge_for(key) is some(grudge) {
+      @mode = :confirming(guest, grudge)
+    }
+    :confirming(guest, grudge) => if key == :char('y') { @accusation = (guest, grudge) }
   }
 }
 
@@ -126,6 +136,11 @@ fn guest_for(key: Key) -> Guest? { Guest.of(try person_for(key)) }
 fn room_for(key: Key) -> Room? {
   :char(digit) = key else return none
   Room.all.first_where(room => "{room.number()}" == "{digit}")
+}
+
+fn grudge_for(key: Key) -> Grudge? {
+  :char(digit) = key else return none
+  Grudge.all.first_where(grudge => "{grudge.number()}" == "{digit}")
 }
 
 fn Desk.browse(edit self, key: Key) {

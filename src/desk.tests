@@ -1,4 +1,4 @@
-import ./sample { desk_after }
+import ./sample { desk_after, desk_with, sample_with, screen_of, type_keys }
 
 fn moves_after(keys: Str) -> List<Move> { desk_after(keys).night.history.map(past => past.move) }
 
@@ -38,4 +38,34 @@ test "a pin comes off, and two clues can't be paired" {
 
   desk = desk_after("s1 l ")
   expect desk.notice.contains("nobody to confront") and desk.mode == :browsing
+}
+
+test "an accusation is a, an initial, a grudge's number from the list, and y" {
+  var desk = desk_with(sample_with([]), :inspector)
+  type_keys(edit desk, each("ab", "mab"))
+  expect screen_of(desk).lines()[23].trim()
+    == "Blythe's grudge: 1 will  2 mine  3 letters  4 brother  5 house  6 memoirs  Esc"
+
+  type_keys(edit desk, "6")
+  expect screen_of(desk).lines()[23].trim()
+    == "Accuse Mrs Blythe, over the memoirs? This ends the case. y yes  n no"
+  expect desk.accusation is none
+
+  type_keys(edit desk, "y")
+  expect desk.accusation is some((:blythe, some(:scandal)))
+}
+
+test "any other key cancels an accusation" {
+  var desk = desk_with(sample_with([]), :inspector)
+  (keys, last) = each(
+    ("ab", Key.escape),
+    ("ab", :char('y')),
+    ("ab", :char('0')),
+    ("ab", :char('7')),
+    ("ab1", :char('2')),
+    ("ab1", :char('m')),
+  )
+  type_keys(edit desk, keys)
+  desk.press(last)
+  expect desk.mode == :browsing and desk.accusation is none
 }

@@ -4,6 +4,7 @@ import ./desk { Desk }
 import ./dialogue
 import ./evidence/cast { Person, guests, victim }
 import ./evidence/house { Room, slot_time }
+import ./evidence/motives { Grudge }
 import ./grudge_view
 import ./inquiry { night_minutes }
 import ./interview
@@ -155,9 +156,14 @@ fn key_row(desk: Desk) -> List<Run> {
     :choosing_room => [run(" Search which room?", paint.bold(paint.gold))]
       + paint.keys([("1-9", "as on the plan"), ("Esc", "cancel")])
     :choosing_accused => choices("Accuse", Person.all.filter(person => person != victim))
-    :confirming(guest) => [
-      run(" Accuse {guest.title} of murder? This ends the case.", paint.bold(paint.blood)),
-    ] + paint.keys([("y", "yes"), ("n", "no")])
+    :choosing_grudge(guest) => [run(" {guest.surname}'s grudge:", paint.bold(paint.gold))]
+      + Grudge.all.flat_map(grudge => paint.keys([("{grudge.number()}", grudge.label)]))
+      + paint.keys([("Esc", "")])
+    :confirming(guest, grudge) => {
+      charge: Text = if grudge is some(named) { ", over the {named.label}" } else { " of murder" }
+      [run(" Accuse {guest.title}{charge}? This ends the case.", paint.bold(paint.blood))]
+        + paint.keys([("y", "yes"), ("n", "no")])
+    }
     :choosing_target(a, b) => {
       speakers = desk.speakers(a, b)
       choices("Confront", Person.all.filter(person => speakers.any(speaker => speaker == person)))

@@ -22,7 +22,7 @@ fn listed(items: [Text], conjunction: Str = "and") -> Text {
   }
 }
 
-fn one_of_grudges(grudges: [Grudge]) -> Text {
+pub fn one_of_grudges(grudges: [Grudge]) -> Text {
   listed(grudges.map(grudge => "the {grudge.label}"), "or")
 }
 

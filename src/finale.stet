@@ -4,6 +4,7 @@ import ./dialogue { Line, names }
 import ./evidence/cast { Guest, victim }
 import ./evidence/facts
 import ./evidence/house { Room, Slot, slot_count, slot_time }
+import ./evidence/motives { Grudge, is_settled_on }
 import ./evidence/moves { Secret }
 import ./evidence/notebook { Notebook }
 import ./inquiry { Inquiry }
@@ -12,6 +13,8 @@ import ./voices
 
 pub table Verdict | headline: Str {
   proved          | "CASE CLOSED"
+  wrong_grudge    | "CAUGHT, BUT WHY?"
+  lucky_grudge    | "CAUGHT, BUT WHY?"
   lucky           | "RIGHT, BUT NOT PROVED"
   wrong           | "THE KILLER GOES FREE"
 }
@@ -19,6 +22,8 @@ pub table Verdict | headline: Str {
 pub data Finale {
   night: Inquiry,
   accused: Guest,
+  // The grudge that was named, if the case has grudges to find.
+  grudge: Grudge? = none,
   // The half hour that's being replayed, or none while the verdict is shown.
   slot: Slot? = none,
   is_playing: Bool = true,
@@ -34,10 +39,27 @@ pub fn Finale.verdict(self) -> Verdict {
   claim (result == :wrong) == (@accused != @night.case.killer)
 
   // Whether it's proved can be told from the notebook alone. Any other right answer is lucky.
-  claim (result == :proved) == is_proof_against(@accused, @night.notebook)
+  spec is_caught = is_proof_against(@accused, @night.notebook)
+  claim (result is :proved | :wrong_grudge | :lucky_grudge) == is_caught
+
+  // It takes the only grudge that the evidence leaves to close a case, if it has any to find.
+  spec has_grudges = @night.case.dossier is not none
+  spec is_explained = @grudge is some(named) and is_settled_on(@accused, named, @night.evidence())
+  claim (result == :proved) == (is_caught and (is_explained or not has_grudges))
+
+  // A grudge is called wrong exactly when it is, so no case is closed on a wrong one.
+  claim (result == :wrong_grudge)
+    == (is_caught and has_grudges and @grudge != some(@night.case.grudge(@accused)))
 
   if @accused != @night.case.killer { return :wrong }
-  if @night.is_proved() { :proved } else { :lucky }
+  if not @night.is_proved() { return :lucky }
+  if not @night.case.has_grudges_to_find() { return :proved }
+  if @grudge != some(@night.case.grudge(@accused)) { return :wrong_grudge }
+  if motives.settled_grudge(@accused, @night.evidence()) == @grudge {
+    :proved
+  } else {
+    :lucky_grudge
+  }
 }
 
 // Moves the replay on by itself, until the player takes over.
@@ -69,12 +91,18 @@ pub fn Finale.epilogue(self) -> List<Line> {
 
   scene: Text = match @verdict() {
     :proved => "You take the guests through the evening, half hour by half hour, until one of them has nowhere left to stand. {killer} asks for a cigarette, and tells you everything."
+    :wrong_grudge => "{killer} has nowhere left to stand, but laughs aloud when you say why. Your grudge was wrong, and the defence will make the most of it."
+    :lucky_grudge => {
+      left = dialogue.one_of_grudges(motives.grudges_left(@accused, @night.evidence()))
+      "{killer} has nowhere left to stand, and flinches when you say why. But that was a lucky guess. On your evidence, it could have been {left}."
+    }
     :lucky => "{killer} turns white, and makes a run for the door. It's as well, since your notebook had yet to clear {names(doubted)}."
     :wrong => "{@accused.title} is led away, and released by lunchtime with an apology. By then {killer} is on the boat train."
   }
 
+  charge = @grudge.map(named => ", over the {named.label}") else ""
   [
-    :remark("You accuse {@accused.title}."),
+    :remark("You accuse {@accused.title}{charge}."),
     :discovery(scene),
     :remark(
       "{killer} killed {victim.title} in the {case.scene().title} at {slot_time(case.evening.death)}, with the {voices.weapon(case.weapon_home())}, {voices.motive(case.grudge(case.killer)).truth}."

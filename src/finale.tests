@@ -1,9 +1,13 @@
 import random
 import ./dealer
+import ./evidence/motives { Piece }
 import ./evidence/moves { Move }
 import ./level { Level }
-import ./sample { sample_case }
+import ./inquiry { PencilMark }
+import ./mystery
+import ./sample { sample_case, sample_with }
 import ./simulation
+import ./testimony
 
 test "the verdict tells a proof from a guess" {
   fresh = Inquiry.new(sample_case())
@@ -88,4 +92,75 @@ test "breaking the killer's second story is proof too" {
 
   expect night.notebook.suspects().size > 1
   expect Finale { night, accused: :frost }.verdict() == :proved
+}
+
+// The sample with this guest in Frost's place, as the killer, and the letters as their grudge.
+fn killed_by(killer: Guest, dossier: [Piece]) -> Mystery {
+  case = sample_with(dossier)
+  var evening = case.evening, grudges = case.grudges
+  for edit rooms in evening.rooms { rooms.swap(Int(killer), Int(Guest(:frost))) }
+  grudges.swap(Int(killer), 2)
+  lies =
+    case.lies.filter(lie => lie.guest == :frost).map(lie => mystery.Lie { ..lie, guest: killer })
+  Mystery { ..case, evening, killer, lies, grudges, open_doors: [] }
+}
+
+// Gets the whole dossier, and may go on to catch the killer in both stories.
+fn investigated(case: Mystery, proves_it: Bool) -> Inquiry {
+  var night = Inquiry.new(case)
+  if proves_it {
+    for move in [
+      Move.ask_time(case.killer, 3),
+      :search(:library),
+      :challenge(1, 2),
+      :search(:billiard),
+      :challenge(3, 5),
+    ] {
+      _ = night.play(move)
+    }
+  }
+
+  for piece in case.dossier else [] {
+    _ = night.play(testimony.move_for(piece) else panic("a dossier has no quarrels"))
+  }
+
+  night
+}
+
+fn verdict_words(night: Inquiry, accused: Guest, grudge: Grudge) -> Text {
+  ending = Finale { night, accused, grudge }
+  "{ending.verdict().headline} {ending.epilogue()}"
+}
+
+test "a proved killer and the one grudge that all the evidence leaves close the case" {
+  case = killed_by(:crane, [
+    :gossip(:dacre, :ashby, [:will, :swindle]),
+    :gossip(:dacre, :blythe, [:will, :swindle]),
+    :gossip(:dacre, :crane, [:will, :swindle, :letters]),
+  ])
+  (night, unproved) = (investigated(case, true), investigated(case, false))
+  expect verdict_words(night, :crane, :letters).starts_with("CASE CLOSED")
+
+  wrong = verdict_words(night, :crane, :will)
+  expect wrong.starts_with("CAUGHT, BUT WHY?") and wrong.contains("grudge was wrong")
+  expect not wrong.contains("lucky")
+  for grudge in Grudge.all {
+    expect verdict_words(night, :ashby, grudge).starts_with("THE KILLER GOES FREE")
+    expect verdict_words(unproved, :crane, grudge).starts_with("RIGHT, BUT NOT PROVED")
+  }
+}
+
+test "the right grudge is a lucky guess until the evidence settles it, whatever is pencilled" {
+  paper: Piece = :paper(:hall, :letters, [:dacre, :ellis])
+  var case = killed_by(:ellis, [])
+  case.grudges = [:swindle, :brother, :scandal, :will, :letters, :eviction]
+  var night = investigated(Mystery { ..case, dossier: [paper] }, true)
+  night.pencil =
+    each(List<PencilMark>(), [PencilMark { guest: :ellis, grudge: :letters, is_in: true }])
+  lucky = verdict_words(night, :ellis, :letters)
+  expect lucky.starts_with("CAUGHT, BUT WHY?") and lucky.contains("lucky guess")
+  expect not lucky.contains("wrong")
+
+  case.dossier = [paper, :gossip(:ashby, :dacre, [:will, :eviction])]
+  expect verdict_words(investigated(case, true), :ellis, :letters).starts_with("CASE CLOSED")
 }
