@@ -27,6 +27,8 @@ pub data Finale {
   // The half hour that's being replayed, or none while the verdict is shown.
   slot: Slot? = none,
   is_playing: Bool = true,
+  // The true grudges cover the replay, which waits.
+  shows_grudges: Bool = false,
 }
 
 // Nobody else could have done it, or the accused was caught in two lies about one half hour.
@@ -62,9 +64,11 @@ pub fn Finale.verdict(self) -> Verdict {
   }
 }
 
+pub fn Finale.is_running(self) -> Bool { @slot is not none and @is_playing and not @shows_grudges }
+
 // Moves the replay on by itself, until the player takes over.
 pub fn Finale.tick(edit self) {
-  if @is_playing and @slot is some(slot) { @slot = min(slot + 1, slot_count - 1) }
+  if @is_running() and @slot is some(slot) { @slot = min(slot + 1, slot_count - 1) }
 }
 
 pub fn Finale.press(edit self, key: Key) {
@@ -73,10 +77,16 @@ pub fn Finale.press(edit self, key: Key) {
     return
   }
 
+  if @shows_grudges {
+    @shows_grudges = false
+    return
+  }
+
   match key {
     :left | :char('h') => (@slot, @is_playing) = (max(slot - 1, 0), false)
     :right | :char('l') => (@slot, @is_playing) = (min(slot + 1, slot_count - 1), false)
     :char(' ') => @is_playing = not @is_playing
+    :char('m') => @shows_grudges = true
     :char('v') => (@slot, @is_playing) = (none, true)
     else => {}
   }

@@ -1,6 +1,7 @@
 // Draws the verdict, and then the replay of the real evening.
 import extra/tui { Frame, Run, Style }
-import ./evidence/cast { Guest, Person, person_count, victim }
+import ./desk
+import ./evidence/cast { Guest, Person, guests, person_count, victim }
 import ./evidence/house { Slot, slot_count, slot_time }
 import ./finale { Finale }
 import ./interview { styled }
@@ -8,10 +9,13 @@ import ./mystery { Mystery }
 import ./paint { run }
 import ./plan { Token }
 import ./timeline { name_width }
+import ./voices
 
 pub fn draw(edit frame: Frame, ending: Finale) {
   slot = ending.slot else return draw_verdict(edit frame, ending)
   case = ending.night.case
+  if ending.shows_grudges { return draw_grudges(edit frame, case) }
+
   paint.band(edit frame, 0, [
     run(" WHAT REALLY HAPPENED ", paint.bold(paint.blood)),
     run(" {slot_time(slot)} pm", paint.bold(paint.gold)),
@@ -32,12 +36,25 @@ pub fn draw(edit frame: Frame, ending: Finale) {
   })
 
   pause = if ending.is_playing { "pause" } else { "play" }
-  frame.put_row(0, frame.rows - 1, paint.keys([
-    ("Arrows", "step"),
-    ("Space", pause),
-    ("v", "verdict"),
-    ("q", "menu"),
-  ]))
+  keys = paint.keys([("Arrows", "step"), ("Space", pause)])
+    + (if case.has_grudges_to_find() { paint.keys([("m", "grudges")]) } else { [] })
+    + paint.keys([("v", "verdict"), ("q", "menu")])
+  frame.put_row(0, frame.rows - 1, keys)
+}
+
+fn draw_grudges(edit frame: Frame, case: Mystery) {
+  paint.band(edit frame, 0, [run(" WHOSE EACH GRUDGE WAS ", paint.bold(paint.blood))])
+  frame.put_row(0, frame.rows - 1, paint.keys([("Any key", "to the replay"), ("q", "menu")]))
+  if not case.has_grudges_to_find() { return frame.put(1, 2, desk.no_grudges, paint.plain) }
+
+  for row, guest in guests {
+    grudge = case.grudge(guest)
+    frame.put_row(1, 2 + 3 * row, [
+      run(guest.title.pad_end(name_width), paint.person(guest)),
+      run("the {grudge.label}", paint.gold),
+    ])
+    frame.put(1 + name_width, 3 + 3 * row, "“{voices.motive(grudge).admission}”", paint.faint)
+  }
 }
 
 fn draw_verdict(edit frame: Frame, ending: Finale) {

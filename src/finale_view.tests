@@ -2,6 +2,7 @@ import random
 import ./evidence/house { Room }
 import ./inquiry { Inquiry }
 import ./level { Level }
+import ./sample { draw_new_case, sample_case }
 import ./simulation
 
 // The replay of one half hour, on the smallest screen.
@@ -60,4 +61,39 @@ test "in any case, the replay shows the real evening, and each lie as it was tol
       }
     }
   }
+}
+
+fn screen_of(ending: Finale) -> Text {
+  var frame = Frame.new((80, 24))
+  draw(edit frame, ending)
+  frame.text()
+}
+
+test "in the replay, m shows whose each grudge was, and the replay waits" (
+  seed: Int,
+  level: Level,
+) {
+  var rng = random.new(seed)
+  case = draw_new_case(edit rng, level)
+  var ending = Finale { night: Inquiry.new(case), accused: :ashby, grudge: :will, slot: 2 }
+  replay = screen_of(ending)
+  expect replay.contains("m grudges")
+
+  ending.press(:char('m'))
+  for guest in guests {
+    grudge = case.grudge(guest)
+    expect screen_of(ending).contains("{guest.title.pad_end(name_width)}the {grudge.label}\n")
+    expect screen_of(ending).contains("{voices.motive(grudge).admission}”")
+  }
+
+  ending.tick()
+  ending.press(:char('m'))
+  expect screen_of(ending) == replay
+}
+
+test "in the replay of an old case, m says that there are no grudges to find" {
+  var ending = Finale { night: Inquiry.new(sample_case()), accused: :ashby, slot: 0 }
+  ending.press(:char('m'))
+  expect screen_of(ending).contains("has no grudges to find")
+    and not screen_of(ending).contains("the will")
 }

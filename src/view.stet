@@ -34,7 +34,7 @@ pub fn show(edit app: App) {
     })
   })
 
-  if edit app.screen is :finale(ending) and ending.slot is not none and ending.is_playing {
+  if edit app.screen is :finale(ending) and ending.is_running() {
     if ui.every("replay", replay_pace) { ending.tick() }
   }
 }

@@ -122,8 +122,8 @@ pub fn gossip(speaker: Guest, subject: Str, grudges: Str) -> Text {
   }
 }
 
-// What a guest admits about the victim in an old case, what's overheard when they quarrel, what
-// he left in writing, and the whole truth.
+// What a guest admits about the victim, in the replay or an old case, what's overheard when they
+// quarrel, what he left in writing, and the whole truth.
 pub data Motive { admission: Str, quarrel: Str, paper: Str, truth: Str }
 
 pub fn motive(grudge: Grudge) -> Motive {
