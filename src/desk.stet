@@ -18,6 +18,7 @@ pub const no_grudges = "This case was saved by an earlier version, and has no gr
 pub type Mode =
   | browsing
   | reading_help
+  | reading_grudge_help
   | weighing_grudges(GrudgePage)
   | choosing_person(Guest)
   | choosing_room
@@ -105,7 +106,11 @@ pub fn Desk.press(edit self, key: Key) {
   // Any key that doesn't answer a prompt cancels it.
   match replace(edit @mode, :browsing) {
     :browsing => @browse(key)
-    :reading_help => {}
+    :reading_help | :reading_grudge_help if key == :char('m') => @open_grudges()
+    :reading_help => if @night.case.has_grudges_to_find() and key != :escape {
+      @mode = :reading_grudge_help
+    }
+    :reading_grudge_help => {}
     :weighing_grudges(page) => @weigh_grudges(key, page)
     :choosing_person(guest) => if person_for(key) is some(person) {
       @play(:ask_about(guest, person))

@@ -27,6 +27,7 @@ pub fn page_height(rows: Int) -> Int { rows - 3 }
 pub fn draw(edit frame: Frame, desk: Desk) {
   paint.band(edit frame, 0, header(desk))
   if desk.mode == :reading_help { return draw_help(edit frame, desk) }
+  if desk.mode == :reading_grudge_help { return draw_grudge_help(edit frame, desk) }
 
   if desk.mode is :weighing_grudges(page) {
     paint.pane(edit frame, (0, 1), (frame.columns, page_height(frame.rows)), (edit pane) => {
@@ -135,9 +136,9 @@ fn status(desk: Desk) -> List<Run> {
 
 fn key_row(desk: Desk) -> List<Run> {
   match desk.mode {
-    :browsing | :reading_help if desk.pinned is not none =>
+    :browsing | :reading_help | :reading_grudge_help if desk.pinned is not none =>
       paint.keys([("Arrows", "find what clashes with this"), ("Space", "pair"), ("Esc", "unpin")])
-    :browsing | :reading_help => paint.keys([
+    :browsing | :reading_help | :reading_grudge_help => paint.keys([
       ("Enter", "ask"),
       ("p", "person"),
       ("s", "search"),
@@ -211,13 +212,7 @@ fn draw_help(edit frame: Frame, desk: Desk) {
       " and all else is true. Finds of the weapon count too: they show where the killer was, the half hour before or after. Catch the liars out, and find the one guest who is left without an alibi."
     ),
   ])
-  for offset, (key, action) in help_keys {
-    frame.put_row(left, row + 1 + offset, [
-      run(key.pad_end(8), paint.bold(paint.gold)),
-      run(action),
-    ])
-  }
-
+  draw_keys(edit frame, left, row + 1, help_keys)
   _ = paint.paragraph(edit frame, left, row + help_keys.size + 1, [
     run("Lib BC: in the Library with Blythe and Crane.  Lib ?: alone, they say.\n", paint.faint),
     run("Lib ✓: alone, and borne out.  (Lib): put there by others.  Lib -: empty.\n", paint.faint),
@@ -228,8 +223,62 @@ fn draw_help(edit frame: Frame, desk: Desk) {
     ),
     run("On the plan, A? or [AB]?: they say that they were here.  ∅: it was empty.", paint.faint),
   ])
-  frame.put_row(left - 1, frame.rows - 1, paint.keys([
-    ("Any key", "to the interviews"),
-    ("q", "menu"),
-  ]))
+
+  keys = if case.has_grudges_to_find() {
+    paint.keys([("Any key", "next page"), ("Esc", "to the interviews"), ("q", "menu")])
+  } else {
+    last_page_keys()
+  }
+
+  frame.put_row(left - 1, frame.rows - 1, keys)
+}
+
+fn last_page_keys() -> List<Run> {
+  paint.keys([("Any key", "to the interviews"), ("q", "menu")])
+}
+
+fn draw_keys(edit frame: Frame, left: Int, top: Int, keys: [(Text, Text)]) {
+  for offset, (key, action) in keys {
+    frame.put_row(left, top + offset, [run(key.pad_end(8), paint.bold(paint.gold)), run(action)])
+  }
+}
+
+const grudge_keys: List<(Text, Text)> = [
+  ("m", "open or close the page of grudges, and reread the evidence"),
+  ("Space", "there, pencil a cell in, out, or rub it out. It counts for nothing"),
+  ("a", "accuse: an initial, a grudge's number, then y"),
+]
+
+fn draw_grudge_help(edit frame: Frame, desk: Desk) {
+  left = (frame.columns - 76) / 2
+  var row = paint.paragraph(edit frame, left, 1, [
+    run("You must also find out why. ", paint.bold(paint.gold)),
+    run(
+      "There are six grudges: the will, the mine, the letters, the brother, the house and the memoirs. Each guest has one, and no two share. Nobody will admit or deny theirs."
+    ),
+  ])
+  row = paint.paragraph(edit frame, left, row + 1, [
+    run("This evidence is all true, even from the killer, and clears nobody:\n"),
+    run("Gossip.", paint.bold(paint.gold)),
+    run(" Ask one guest about another, to hear two to four possible grudges.\n"),
+    run("Papers.", paint.bold(paint.gold)),
+    run(" Some searches find one, which ties a grudge to two or three guests.\n"),
+    run("Quarrels.", paint.bold(paint.gold)),
+    run(" Being told of one with Vane, overheard, settles a guest's grudge."),
+  ])
+  advice = if desk.id.level.has_hints {
+    "The gossip about a guest is enough to settle their grudge. Papers alone never are. The page strikes out all that your evidence, taken together, rules out."
+  } else {
+    "Neither the gossip about a guest nor the papers can settle a grudge alone. Combine them, or use quarrels and the others' grudges. The page strikes out only what each piece says by itself."
+  }
+
+  row = paint.paragraph(edit frame, left, row + 1, [run(advice)])
+  row = paint.paragraph(edit frame, left, row + 1, [
+    run(
+      "To close the case, prove who did it, and name the only grudge that your evidence leaves them. "
+    ),
+    run("A lucky guess won't do, so keep some of the night for it.", paint.bold(paint.gold)),
+  ])
+  draw_keys(edit frame, left, row + 1, grudge_keys)
+  frame.put_row(left - 1, frame.rows - 1, last_page_keys())
 }

@@ -6,7 +6,7 @@ import ./evidence/house { Slot }
 import ./inquiry { Inquiry }
 import ./level { Level }
 import ./mystery { Lie }
-import ./sample { sample_case }
+import ./sample { desk_with, sample_case, sample_with, screen_of, type_keys }
 import ./saves { Saved }
 import ./simulation
 
@@ -143,4 +143,35 @@ test "the whole briefing fits the smallest screen, whatever the scene and the ti
   night = Inquiry.new(simulation.simulate_case(edit rng, level))
   rows = rows_of(Desk.new(CaseId { level, number: 1 }, night), (80, 24))
   expect rows[22].ends_with("∅: it was empty.") and rows[23].contains("Any key")
+}
+
+test "the briefing's second page explains the grudges, and fits the smallest screen" (
+  level: Level,
+) {
+  var desk = desk_with(sample_with([]), level)
+  type_keys(edit desk, "?")
+  expect screen_of(desk).contains("Any key next page  Esc to the interviews  q menu")
+
+  type_keys(edit desk, " ")
+  screen = screen_of(desk)
+  expect Grudge.all.all(grudge => screen.contains(grudge.label))
+  expect [
+    "two share",
+    "Gossip.",
+    "Papers.",
+    "Quarrels.",
+    "pencil",
+    "a grudge's number, then y",
+  ].all(words => screen.contains(words))
+  expect screen.contains("is enough to settle") == (level == :constable)
+  expect screen.lines()[22].is_blank() and screen.lines()[23].contains("Any key to the interviews")
+
+  type_keys(edit desk, " ")
+  expect desk.mode == :browsing
+}
+
+test "m opens the page of grudges from either page of the briefing" {
+  var desk = desk_with(sample_with([]), :constable)
+  type_keys(edit desk, each("?m", "? m"))
+  expect desk.mode is :weighing_grudges(_)
 }
