@@ -38,7 +38,7 @@ test "Resume says so if another game has finished the case, and deals nothing" {
   run_as_written()
   play_elsewhere("t")
   var game = start_game()
-  play_elsewhere("aay")
+  play_elsewhere("aa1y")
   game.press(:enter)
   expect game.warning.contains("finished") and game.screen is :menu(0)
   expect not game.menu().has(:resume(first_case)) and not game.shelf.needs_flush()
@@ -60,7 +60,7 @@ test "a new case doesn't take a number that another game has begun since" {
   run_as_written()
   var game = start_game(), other = start_game()
   other.press(:enter)
-  other.type_keys(" t")
+  other.type_keys("  t")
   other.shelf.flush()
 
   // The two games roll the same dice.
@@ -116,7 +116,7 @@ test "however games take turns, a case opens with the game's unwritten moves, or
     } else if rng.chance(0.4) {
       game.type_keys("q")
     } else if rng.chance(0.2) {
-      game.type_keys("aayqq")
+      game.type_keys("aa1yqq")
       unwritten[at] = Record { moves: none }
     } else {
       game.type_keys("s{rng.between(1, 9)}")

@@ -1,12 +1,16 @@
 // Deals cases that are fair, by simulating evenings until one can't be proved without catching a
 // lie, and can be by the detective and by a player who catches its liars in any other order.
+// Each of them must have time left to settle the killer's grudge.
 import random
+import ./dossier
 import ./evidence/cast { Guest, guests }
 import ./evidence/detective
 import ./evidence/facts { Fact, Find }
 import ./evidence/house { Room, slot_count }
+import ./evidence/motives
 import ./evidence/moves { Move }
 import ./evidence/notebook { Note, Notebook }
+import ./finale { Finale }
 import ./inquiry { Inquiry }
 import ./level { Level }
 import ./mystery { Mystery }
@@ -24,14 +28,26 @@ pub fn deal(id: CaseId) -> Mystery {
     and not solved.is_morning()
     and suspects_by_notes(solved) == [result.killer]
     and solved.notebook.points_to(result.killer)
-  claim is_proved_in_any_order(result)
+  claim is_proved_in_any_order(result, gossip_minutes(id.level))
   claim takes_a_catch(result)
+  claim result.dossier is some(pieces) and dossier.is_fair(pieces, result.grudges, id.level)
+  claim close(result, id.level) is some(ending)
+    and ending.night.case == result
+    and not ending.night.is_morning()
+    and ending.verdict() == :proved
 
   var rng = random.stream(id.number, Int(id.level))
   loop {
-    case = simulation.simulate_case(edit rng, id.level)
+    case = with_dossier(simulation.simulate_case(edit rng, id.level), id)
     if is_fair(case, id.level) { return case }
   }
+}
+
+// The dossier has a stream of its own, so a number tries the evenings that it always has.
+fn with_dossier(take case: Mystery, id: CaseId) -> Mystery {
+  var rng = random.stream(id.number, Level.all.size + Int(id.level))
+  pieces = dossier.compile(edit rng, case.grudges, id.level)
+  Mystery { ..case, dossier: pieces }
 }
 
 // Whatever has been asked or searched, two guests could have done it until a lie is caught.
@@ -45,12 +61,15 @@ spec fn takes_a_catch(case: Mystery) -> Bool {
   }
 }
 
-// The evening that `is_wanted` picks, among those that a deal tries. An earlier version may have
-// dealt one that's now passed over.
+// The case that `is_wanted` picks, among those that a deal tries. An earlier version may have dealt
+// an evening that's now passed over, and dealt it with no dossier, so each is offered both ways.
 pub fn find_case(id: CaseId, is_wanted: fn(Mystery) -> Bool) -> Mystery? {
   var rng = random.stream(id.number, Int(id.level))
   loop {
-    case = simulation.simulate_case(edit rng, id.level)
+    plain = simulation.simulate_case(edit rng, id.level)
+    if is_wanted(plain) { return plain }
+
+    case = with_dossier(plain, id)
     if is_wanted(case) { return case }
     if is_fair(case, id.level) { return none }
   }
@@ -61,11 +80,25 @@ pub fn find_case(id: CaseId, is_wanted: fn(Mystery) -> Bool) -> Mystery? {
 fn suspects_by_notes(night: Inquiry) -> List<Guest> { night.notebook.without_finds().suspects() }
 
 fn is_fair(case: Mystery, level: Level) -> Bool {
-  keeps_a_second_suspect(case) and is_solvable(case, level)
+  keeps_a_second_suspect(case)
+    and is_solvable(case, level, gossip_minutes(level))
+    and can_be_closed(case, level)
 }
 
-fn is_solvable(case: Mystery, level: Level) -> Bool {
-  solve(case, level) is not none and is_proved_in_any_order(case)
+fn is_solvable(case: Mystery, level: Level, spare_minutes: Size = 0) -> Bool {
+  solve(case, level) is not none and is_proved_in_any_order(case, spare_minutes)
+}
+
+fn can_be_closed(case: Mystery, level: Level) -> Bool {
+  case.dossier is some(pieces)
+    and dossier.is_fair(pieces, case.grudges, level)
+    and close(case, level) is not none
+}
+
+// The time that it takes to settle anybody's grudge. The killer's may take less, but choosing cases
+// by that would make an easy grudge a sign of guilt.
+fn gossip_minutes(level: Level) -> Size {
+  dossier.questions_needed(level) * inquiry.minutes_for(:ask_about(:ashby, :blythe), :learned([]))
 }
 
 // Whether an innocent guest is still a suspect after every question and search. No night is quite
@@ -153,7 +186,8 @@ fn physical_evidence(case: Mystery) -> List<Fact> {
 
 // A lie that's caught is withdrawn, and may have been all that clashed with another. So the order
 // of the challenges matters, and the detective's is only one of those that a player may choose.
-fn is_proved_in_any_order(case: Mystery) -> Bool {
+// In each, more than `spare_minutes` must be left once the killer is proved.
+fn is_proved_in_any_order(case: Mystery, spare_minutes: Size) -> Bool {
   var night = Inquiry.new(case), seen = Set<List<Size>>()
   for move in detective.groundwork(night.notebook) {
     if not try_move(edit night, move) { return false }
@@ -171,6 +205,9 @@ fn is_proved_in_any_order(case: Mystery) -> Bool {
         and suspects_by_notes(current).size > 1 {
       return false
     }
+
+    is_late = following.any(next => next.minutes >= inquiry.night_minutes - spare_minutes)
+    if is_late and not current.is_proved() { return false }
 
     nights += following
   }
@@ -239,6 +276,35 @@ pub fn solve(case: Mystery, level: Level) -> Inquiry? {
   if inquiry.is_morning() or suspects_by_notes(inquiry) != [case.killer] { return none }
   proof weapon_keeps_solution(inquiry)
   inquiry
+}
+
+// Plays the detective's method only until he has his culprit, and then has him ask about them and
+// make his accusation. Returns none unless that closes the case before six.
+pub fn close(case: Mystery, level: Level) -> Finale? {
+  claim if result is some(ending) {
+    ending.night.case == case and not ending.night.is_morning() and ending.verdict() == :proved
+  }
+
+  var night = Inquiry.new(case)
+  for move in detective.groundwork(night.notebook) {
+    if not try_move(edit night, move) { return none }
+  }
+
+  while detective.culprit(night.notebook) is none {
+    if not try_move(edit night, try detective.next_lead(night.notebook, night.history)) {
+      return none
+    }
+  }
+
+  accused = try detective.culprit(night.notebook)
+  for move in detective.questions_about(accused, dossier.questions_needed(level)) {
+    if not try_move(edit night, move) { return none }
+  }
+
+  grudge = motives.settled_grudge(accused, night.evidence())
+  ending = Finale { night, accused, grudge }
+  if ending.night.is_morning() or ending.verdict() != :proved { return none }
+  ending
 }
 
 proof fn weapon_keeps_solution(night: Inquiry) {

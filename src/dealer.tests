@@ -108,7 +108,7 @@ test "a case can still be proved after the second of two liars who claim one roo
   var night = Inquiry.new(each(case, deal(id)))
   for move in detective.groundwork(night.notebook) { _ = night.play(move) }
   while telling_challenges(night).last() is some(move) { confront(edit night, move) }
-  expect Finale { night, accused: night.case.killer }.verdict() == :proved
+  expect night.is_proved()
 }
 
 // Any evening, but leaning toward liars who get in each other's way.
@@ -187,4 +187,49 @@ test "a dealt case isn't proved by any night of questions and searches" (id: Cas
 
   expect night.notebook.suspects().size >= 2
   expect Finale { night, accused: night.case.killer }.verdict() == :lucky
+}
+
+test "a dealt case is closed by six, whatever the order of the catches and whoever is asked" (
+  id: CaseId,
+  seed: Int,
+) {
+  set_time_limit(120s)
+  var rng = random.new(seed), start = Inquiry.new(deal(id))
+  for move in detective.groundwork(start.notebook) { _ = start.play(move) }
+
+  for _ in 0..3 {
+    var proved = copy start
+    while not proved.is_proved() {
+      confront(edit proved, rng.choice(telling_challenges(proved)) else panic("a lie is left"))
+    }
+
+    // The time that's left would do as well for any innocent's grudge.
+    for subject in guests {
+      var night = copy proved, unasked = guests.filter(guest => guest != subject)
+      rng.shuffle(edit unasked)
+      while motives.settled_grudge(subject, night.evidence()) is none {
+        _ = night.play(:ask_about(unasked.pop() else panic("somebody knows more"), subject))
+      }
+
+      grudge = motives.settled_grudge(subject, night.evidence())
+      expect not night.is_morning() and grudge == night.case.grudge(subject)
+      verdict = Finale { night, accused: subject, grudge }.verdict()
+      expect verdict == if subject == night.case.killer { :proved } else { :wrong }
+    }
+  }
+}
+
+test "an evening is passed over if it leaves no time for the grudge" {
+  expect is_solvable(sample_case(), :constable, gossip_minutes(:constable))
+  expect not is_solvable(sample_case(), :constable, 150)
+}
+
+test "the gossip and the papers are the same whatever the evening, and whoever the killer is" (
+  id: CaseId,
+  seed: Int,
+) {
+  var rng = random.new(seed)
+  case = simulation.simulate_case(edit rng, id.level)
+  other = Mystery { ..simulation.simulate_case(edit rng, id.level), grudges: case.grudges }
+  expect with_dossier(case, id).dossier == with_dossier(other, id).dossier
 }

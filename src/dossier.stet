@@ -71,8 +71,9 @@ fn draw_gossip(
     var gossip = List<Piece>()
     for speaker in guests {
       if speaker == subject { continue }
-      named = agreed + rng.sample(others, rng.between(2, 4) - agreed.size)
-      gossip.push(:gossip(speaker, subject, Grudge.all.filter(grudge => named.has(grudge))))
+      extras = rng.sample(others, rng.between(2, 4) - agreed.size)
+      named = Grudge.all.filter(grudge => agreed.has(grudge) or extras.has(grudge))
+      gossip.push(:gossip(speaker, subject, named))
     }
 
     is_decisive = others.all(grudge => {

@@ -20,7 +20,7 @@ fn saved_moves() -> List<List<Move>> { Shelf.load(saves_folder()).cases.map(save
 test "a case is saved, resumed from the menu, and forgotten once it's over" {
   // If a key were lost, the program would rightly keep running.
   run_as_written()
-  Stdin.after(1s, " s1qq")
+  Stdin.after(1s, "  s1qq")
   expect main() == 0 and Terminal.mode is :normal
   expect saved_moves() == [[:search(:library)]]
 
@@ -28,19 +28,19 @@ test "a case is saved, resumed from the menu, and forgotten once it's over" {
   Stdin.after(1s, "\rs2qq")
   expect main() == 0 and saved_moves() == [[:search(:library), :search(:study)]]
 
-  Stdin.after(1s, "\raayqqq")
+  Stdin.after(1s, "\raa1yqqq")
   expect main() == 0 and saved_moves().is_empty()
 }
 
 test "Ctrl-C saves, but isn't a success" {
   run_as_written()
-  Stdin.after(1s, " s1\x03")
+  Stdin.after(1s, "  s1\x03")
   expect main() == 130 and saved_moves() == [[:search(:library)]]
 }
 
 test "SIGTERM saves, and the terminal is put back" {
   run_as_written()
-  Stdin.after(900ms, " s1")
+  Stdin.after(900ms, "  s1")
   Signals.after(1s, :term)
   _ = main()
   expect Terminal.mode is :normal and Signals.exit_signal == :term
@@ -50,7 +50,7 @@ test "SIGTERM saves, and the terminal is put back" {
 test "a full disk is reported during play, and again at the end" {
   run_as_written()
   Fs.free_bytes = 0
-  Stdin.after(1s, " s1")
+  Stdin.after(1s, "  s1")
   Stdin.after(2s, "qq")
   expect main() == 1 and Stdout.out.contains("Not saved")
   expect Log.lines.any(line => line.contains("can't save your case"))

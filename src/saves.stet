@@ -9,6 +9,7 @@ import ./inquiry { Inquiry, PencilMark }
 import ./mystery { Mystery }
 
 // The fingerprint shows which of the id's evenings was dealt, if this version still simulates it.
+// It covers the dossier too, so it also shows whether the case had one.
 pub data Saved { id: CaseId, fingerprint: u32, moves: List<Move>, pencil: List<PencilMark> = [] }
 pub Saved is Json { is_saved = true }
 

@@ -1,9 +1,12 @@
 import random
 import system { FakeDisk }
 import tasks
+import ./desk { Desk }
+import ./dialogue
+import ./evidence/cast { Person, guests }
 import ./evidence/house { Room }
 import ./level { Level }
-import ./sample { draw_move }
+import ./sample { draw_move, screen_of }
 
 with Fs, Disk, FileInfo, FileControl = FakeDisk.new()
 
@@ -28,7 +31,7 @@ test "a case comes back as it was left" (id: CaseId, moves_made: u8) {
   restored = Shelf.load("saves").open(id)
   expect restored.case == night.case and restored.notebook == night.notebook
   expect restored.history == night.history and restored.caught == night.caught
-  expect restored.minutes == night.minutes
+  expect restored.minutes == night.minutes and restored.evidence() == night.evidence()
 }
 
 test "a case comes back after any moves, even repeated, wasted or late ones" (
@@ -109,15 +112,15 @@ test "a save that doesn't match its case is refused" {
 // If this fails, the simulation or the dealer has changed, and players' saves may be refused.
 test "the numbers still deal the same cases" {
   expect Level.all.list().map(level => fingerprint(dealer.deal(CaseId { level, number: 1 })))
-    == [2739712573, 1375860391, 782388875]
+    == [3358446238, 1875422737, 69264741]
 }
 
 test "the first thirty numbers of each level still deal the same cases" {
   set_time_limit(120s)
   (level, digest) = each(
-    (Level.constable, 2606244261),
-    (Level.inspector, 3829605697),
-    (Level.superintendent, 682589223),
+    (Level.constable, 2445190579),
+    (Level.inspector, 4075027701),
+    (Level.superintendent, 3296260206),
   )
   cases = List.filled_by(30, at => dealer.deal(CaseId { level, number: at + 1 }))
   expect Int(crc.crc32(0, json.encode(cases.map(case => fingerprint(case))))) == digest
@@ -154,6 +157,61 @@ test "the evenings that the first thirty numbers dealt before the weapon counted
     saved = Saved { id: CaseId { level, number: at + 1 }, fingerprint: wanted, moves: [] }
     expect Saved.of(saved.id, saved.restore()) == saved
   }
+}
+
+test "the evenings that the first thirty numbers dealt before there were dossiers are still found" {
+  set_time_limit(120s)
+  level = each(Level.all)
+  fingerprints: List<u32> = match level {
+    :constable => [
+      2739712573, 1176202562, 4097622843, 1413185967, 3347490358, 141656299, 3384289482, 2137505541,
+      1820421789, 2854671833, 4261491625, 1944788788, 117117130, 256135234, 4114527317, 946120668,
+      100533158, 3929258565, 3930330924, 1088866579, 240694405, 267293488, 2552836041, 3869508862,
+      3116627614, 3432731055, 1783652583, 3734829462, 3343073918, 2449769290,
+    ]
+    :inspector => [
+      1375860391, 1258593754, 3691240467, 609426241, 1242165342, 2139032162, 3202635972, 4078792855,
+      2148144771, 3285846112, 2178736368, 1221181470, 3763285562, 3033583274, 2366776397,
+      2890044666, 3584904430, 2971775573, 601220552, 840412397, 3148068250, 3577535281, 2093080185,
+      355613241, 4056752724, 1597452979, 1047621614, 3725285031, 3994180946, 1553456127,
+    ]
+    :superintendent => [
+      782388875, 3349201789, 1063654756, 3025990843, 2660827936, 2719825195, 1213959655, 2707881504,
+      4184247193, 390041883, 212556546, 1339936716, 2772470085, 390159103, 1577957969, 1638534237,
+      3299968799, 3878347686, 150917557, 2911763747, 872192515, 743858803, 3732522279, 2191872144,
+      4279280319, 4155528527, 3519294871, 481391547, 2706794864, 2363955842,
+    ]
+  }
+
+  for at, wanted in fingerprints {
+    saved = Saved { id: CaseId { level, number: at + 1 }, fingerprint: wanted, moves: [] }
+    night = saved.restore()
+    expect Saved.of(saved.id, night) == saved and not night.case.has_grudges_to_find()
+  }
+}
+
+// The checksums are of what the last version without dossiers showed.
+test "an old save has its old briefing, and its old words for every search and every person" {
+  (level, wanted, words_sum, briefing_sum) = each(
+    (Level.constable, u32(1176202562), 4229609465, 566066246),
+    (Level.inspector, u32(1258593754), 4241022395, 2675191175),
+    (Level.superintendent, u32(3349201789), 342687473, 4129879127),
+  )
+  id = CaseId { level, number: 2 }
+  fresh = Saved { id, fingerprint: wanted, moves: [] }.restore()
+  var words = "", asked = Room.all.map(room => Move.search(room))
+  for guest in guests {
+    asked += Person.all.map(person => Move.ask_about(guest, person))
+  }
+
+  for move in asked {
+    var night = copy fresh
+    _ = night.play(move)
+    words.add("{dialogue.script(night, 0)}")
+  }
+
+  expect Int(crc.crc32(0, words)) == words_sum
+  expect Int(crc.crc32(0, screen_of(Desk.new(id, fresh)))) == briefing_sum
 }
 
 test "a file that an earlier version wrote, with every kind of move, still opens" {

@@ -7,8 +7,9 @@ import ./dialogue
 import ./evidence/cast { Guest }
 import ./evidence/facts
 import ./evidence/house { Slot }
+import ./evidence/motives
 import ./inquiry { Inquiry }
-import ./sample { desk_after, desk_with, draw_move, draw_new_case, type_keys }
+import ./sample { desk_after, desk_with, grid_in, draw_move, draw_new_case, type_keys }
 import ./saves { Shelf }
 
 with Fs, Disk, FileInfo, FileControl = FakeDisk.new()
@@ -95,7 +96,7 @@ test "the plan shows a room that was empty, beside whoever claims it" {
 fn fresh_app(id: CaseId) -> App {
   var app = App { shelf: Shelf.new("saves"), dice: random.new(1) }
   app.open(id)
-  app.press(:enter)
+  app.press(:escape)
   app
 }
 
@@ -120,17 +121,21 @@ fn App.pick_note(edit self, position: Size) {
   @type_keys(" ")
 }
 
-test "a case can be proved with the keys alone" (id: CaseId) {
+test "a case can be closed with the keys alone" (id: CaseId) {
   set_time_limit(120s)
   var app = fresh_app(id)
-  solved = dealer.solve(app.desk().night.case, id.level) else panic("it was vetted")
+  closed = dealer.close(app.desk().night.case, id.level) else panic("it was vetted")
+  solved = closed.night
   for past in solved.history {
     match past.move {
       :ask_time(guest, slot) => {
         app.go_to(guest, slot)
         app.press(:enter)
       }
-      :ask_about(_, _) => panic("the detective doesn't gossip")
+      :ask_about(guest, person) => {
+        app.go_to(guest, 0)
+        app.type_keys("p{person.initial()}")
+      }
       :search(room) => app.type_keys("s{room.number()}")
       :challenge(a, b) => {
         app.pick_note(a)
@@ -141,8 +146,8 @@ test "a case can be proved with the keys alone" (id: CaseId) {
   }
 
   expect app.desk().night.history == solved.history
-  [suspect] = app.desk().night.notebook.suspects() else panic("one suspect is left")
-  app.type_keys("a{suspect.initial()}y")
+  grudge = closed.grudge else panic("he names one")
+  app.type_keys("a{closed.accused.initial()}{grudge.number()}y")
   expect app.screen is :finale(ending) and ending.verdict() == :proved
   expect app.screen is :finale(ending) and ending.night.case == solved.case
   expect app.shelf.cases.is_empty()
@@ -186,7 +191,7 @@ test "no keys break the screen, at any size" (id: CaseId, seed: Int, columns: u8
   // These come in likely runs, so that play gets as far as confessions and the replay.
   phrases = [
     "t", "t", "jt", "lt", "h", "k", " ", " j", "\t", "a", "b", "c", "d", "e", "f", "pv", "pc", "s1",
-    "s4", "s8", "[", "]", "?",
+    "s4", "s8", "[", "]", "?", "m", "m ", "1",
   ]
   for step in 0..60 {
     if step == 20 { session.resize((columns, rows)) }
@@ -194,7 +199,7 @@ test "no keys break the screen, at any size" (id: CaseId, seed: Int, columns: u8
       session.resize((80 + Int(columns) % 60, 24 + Int(rows) % 16))
     }
 
-    keys = if step == 50 { "\x1bacy" } else { phrases[rng.below(phrases.size)] }
+    keys = if step == 50 { "\x1bac1y" } else { phrases[rng.below(phrases.size)] }
     session.send_keys(keys, uses_alt: false)
     session.advance(replay_pace)
     _ = session.render((edit provider) => with ui.View = edit provider { show(edit app) })
@@ -341,4 +346,80 @@ test "every piece of evidence can be reread whole on the smallest screen, even a
   expect unseen == [] and screens[7] == screens[0]
   expect screens[0].contains("] more") and not screens[0].contains("[ back")
   expect not screens[5].contains("] more") and screens[6].contains("] more")
+}
+
+// Plays these keys in a case, as `--level` and `--case` open it, and quits. Returns the last
+// screen.
+fn screen_in(id: CaseId, keys: Str) -> Text {
+  var app = App { shelf: Shelf.load("saves"), dice: random.new(1) }
+  app.open(id)
+  var session = ui.Session.new(smallest)
+  session.send_keys(keys, uses_alt: false)
+  frame = session.render((edit provider) => with ui.View = edit provider { show(edit app) })
+  app.shelf.flush()
+  frame.text()
+}
+
+test "a new case has every cell open, and asking about Lord Vane gives only quarrels" (id: CaseId) {
+  set_time_limit(120s)
+  run_as_written()
+  page = screen_in(id, "m")
+  expect grid_in(page).count(".") == 36 and page.contains("12:00 am")
+
+  asked = screen_in(id, "mmpvm")
+  expect asked.contains("12:10 am")
+  expect (grid_in(asked).count(".") == 36) != asked.contains("Ashby overheard")
+  expect screen_in(id, "").contains("How I stood with Vane")
+  io.remove_tree("saves")
+}
+
+test "at Constable, the gossip about Crane settles her grudge, which the replay bears out" {
+  run_as_written()
+  id = CaseId { level: :constable, number: each(1..6) }
+  page = screen_in(id, "\x1bpcjpcjjpcjpcjpcm")
+  rows = grid_in(page).words().map(row => Text(row))
+  column = rows[2].find('.') else panic("one is open")
+  expect page.contains("12:50 am") and rows[2].count(".") == 1
+  expect rows.count(row => row[column] == '.') == 1
+
+  again = screen_in(id, "pc")
+  night = Shelf.load("saves").open(id)
+  expect again.contains("12:50 am") and dialogue.script(night, 5) == dialogue.script(night, 0)
+
+  grudge = motives.Grudge.all[column]
+  expect screen_in(id, "ab1y m").contains("Dr Crane        the {grudge.label}")
+}
+
+test "gossip, struck cells and pencil marks come back after quitting" {
+  run_as_written()
+  id = CaseId { level: :inspector, number: each(1..4) }
+  left = screen_in(id, "\x1bpbmk l  hj")
+  expect grid_in(left).ends_with("YN....") and grid_in(left).contains("x")
+  expect left.contains("12:10 am") and left.contains("Ashby says of Blythe")
+  expect screen_on_resuming("m") == left
+  expect screen_on_resuming("ab\x1b") == screen_on_resuming("")
+}
+
+test "a case that has only been pencilled is saved, and resumes past the briefing" {
+  run_as_written()
+  left = screen_in(CaseId { level: :inspector, number: 1 }, "m ")
+  expect grid_in(left).starts_with("Y") and screen_on_resuming("m") == left
+}
+
+test "a case saved before the grudges were a puzzle plays on as it did" {
+  run_as_written()
+  io.make_folders("saves")
+  io.save(
+    "saves/constable-2.json",
+    `{"id":{"level":"constable","number":2},"fingerprint":1176202562,"moves":[{"ask_about":["ashby","vane"]}]}`,
+  )
+  opened = screen_on_resuming("[[")
+  expect opened.contains("12:10 am") and opened.contains("“He owned my house, and he had given me")
+  expect screen_on_resuming("m").contains("no grudges to find")
+
+  expect screen_on_resuming("pb").contains("Fine woman")
+  resumed = screen_on_resuming("")
+  expect resumed.contains("12:20 am") and resumed.contains("Fine woman")
+  expect not resumed.contains("Word in the mess") and screen_on_resuming("m").contains("no grudges")
+  expect screen_on_resuming("aby").contains("You accuse Mrs Blythe.")
 }

@@ -47,7 +47,7 @@ class Game:
 
 with Game("--level", "superintendent", "--case", "7") as game:
     game.press("", "At midnight")
-    game.press(" \r", "Where were you at")
+    game.press("  \r", "Where were you at")
     game.wait_until(lambda _: os.path.exists(SAVE))
 
 with Game() as game, Game() as latecomer:
@@ -59,8 +59,10 @@ with Game() as game, Game() as latecomer:
         other.quit("jtjtjtjtjtqq")
 
     game.press("\r", "12:30 am")
-    game.press("aay", "You accuse Colonel Ashby")
+    game.press("m", "EVIDENCE")
+    game.press("aa1y", "You accuse Colonel Ashby")
     game.press("q", "WHAT REALLY HAPPENED")
+    game.press("m", "memoirs")
     game.quit("qq")
     assert not os.path.exists(SAVE)
 

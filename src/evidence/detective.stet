@@ -1,7 +1,7 @@
 // A plodding detective, who vets each case. He sees only what a player would, and never guesses.
 pub module
 
-import ./cast { guests }
+import ./cast { Guest, guests }
 import ./house { Room }
 import ./moves { Exchange, Move }
 import ./notebook { Notebook }
@@ -38,4 +38,18 @@ pub fn next_lead(book: Notebook, history: [Exchange]) -> Move? {
 pub fn check_on_confession(history: [Exchange]) -> Move? {
   :confessed(secret, room, _) = try history.last()?.outcome else return none
   if secret.is_shared { none } else { :search(room) }
+}
+
+// The guest whom the notebook proves guilty: the one suspect left, or one who has lied twice.
+pub fn culprit(book: Notebook) -> Guest? {
+  if book.suspects() is [only] { return only }
+  guests.first_where(
+    guest => book.notes.count(note => note.is_withdrawn and note.speaker == some(guest)) > 1
+  )
+}
+
+// Asks this many of the others about a guest.
+pub fn questions_about(subject: Guest, count: Size) -> List<Move> {
+  others = guests.filter(guest => guest != subject)
+  others.first_items(count).map(guest => Move.ask_about(guest, subject))
 }
