@@ -130,6 +130,9 @@ pub fn Notebook.is_suspect(self, guest: Guest) -> Bool {
       if @fits_killer(guest, evening) { evening.death >= slot }
     }
 
+    // Most guests have a plain alibi for most half hours, and that's much quicker to find.
+    if @known_room(guest, slot) is some(room) and room != @scene { continue }
+
     murder: List<Fact> = [:body(@scene, slot, slot), :company(slot, @scene, [guest, victim])]
     movements = @movements_if_guilty(guest, slot) else continue
     if @leaves_open(murder + movements) { return true }
