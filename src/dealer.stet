@@ -1,6 +1,8 @@
 // Deals cases that are fair, by simulating evenings until one can't be proved without catching a
 // lie, and can be by the detective and by a player who catches its liars in any other order.
 // Each of them must have time left to settle the killer's grudge.
+import crc
+import json
 import random
 import ./dossier
 import ./evidence/cast { Guest, guests }
@@ -81,6 +83,7 @@ fn suspects_by_notes(night: Inquiry) -> List<Guest> { night.notebook.without_fin
 
 fn is_fair(case: Mystery, level: Level) -> Bool {
   keeps_a_second_suspect(case)
+    and keeps_quarrels_even(case, level)
     and is_solvable(case, level, gossip_minutes(level))
     and can_be_closed(case, level)
 }
@@ -93,6 +96,35 @@ fn can_be_closed(case: Mystery, level: Level) -> Bool {
   case.dossier is some(pieces)
     and dossier.is_fair(pieces, case.grudges, level)
     and close(case, level) is not none
+}
+
+// The weapon often gives away a killer who was overheard with the victim, and such evenings are
+// passed over. So that a quarrel isn't a sign of innocence, this share of the innocents' is kept.
+// The shares are measured, and slow/quarrels.stet checks them.
+table share_of_quarrels_kept(level: Level) -> F64 {
+  :constable      => 0.67
+  :inspector      => 0.78
+  :superintendent => 0.83
+}
+
+fn keeps_quarrels_even(case: Mystery, level: Level) -> Bool {
+  innocents = guests.count(guest => guest != case.killer and is_heard_quarrelling(guest, case))
+  if innocents == 0 { return true }
+
+  // The same case has to fall the same way each time that it's tried.
+  var rng = random.new(crc.crc32(0, json.encode(case)))
+  rng.chance(share_of_quarrels_kept(level).powi(innocents))
+}
+
+pub fn is_heard_quarrelling(guest: Guest, case: Mystery) -> Bool {
+  for slot in 0..slot_count {
+    for listener in guests {
+      some(:voices(_, people)) = testimony.memories(case, listener, slot).last() else continue
+      if facts.quarreler(people) == some(guest) { return true }
+    }
+  }
+
+  false
 }
 
 // The time that it takes to settle anybody's grudge. The killer's may take less, but choosing cases

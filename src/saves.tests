@@ -118,9 +118,9 @@ test "the numbers still deal the same cases" {
 test "the first thirty numbers of each level still deal the same cases" {
   set_time_limit(120s)
   (level, digest) = each(
-    (Level.constable, 2445190579),
-    (Level.inspector, 4075027701),
-    (Level.superintendent, 3296260206),
+    (Level.constable, 1915429768),
+    (Level.inspector, 525634896),
+    (Level.superintendent, 3412819438),
   )
   cases = List.filled_by(30, at => dealer.deal(CaseId { level, number: at + 1 }))
   expect Int(crc.crc32(0, json.encode(cases.map(case => fingerprint(case))))) == digest
