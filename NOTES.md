@@ -57,4 +57,7 @@
 - Only an open cell can be pencilled. Once evidence strikes a cell out, that shows in place of its pencil mark. Pencil takes no time, and counts for nothing.
 - A proved killer closes the case only if I name the one grudge that all my evidence, taken together, leaves them, at any level. Otherwise it's "CAUGHT, BUT WHY?", and my grudge was wrong if it wasn't theirs, and a lucky guess if it was.
 - Any key that doesn't answer a step of the accusation cancels it. `q` also goes to the menu, as it does at any prompt.
+- With every paper, the gossip of any four guests settles another's grudge at Inspector, and of any three at Superintendent.
+- A dealt case leaves time for that gossip if I stop catching liars once the killer is proved. Catching the rest may use the time up.
+- The page lists the evidence about the cursor's guest first. `a` works from the page, and `m` from the briefing.
 - A case that an earlier version saved has no grudges to find or to name, however often it's saved again. Its guests still admit their grudges, and its briefing is the old one.
