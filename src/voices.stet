@@ -115,7 +115,7 @@ pub fn gossip(speaker: Guest, subject: Str, grudges: Str) -> Text {
     :ashby => "Word in the mess is that {subject} fell out with Vane over {grudges}."
     :blythe => "You didn't hear it from me, dear, but with {subject} it was {grudges}."
     :crane => "I have narrowed the cause of {subject}'s grudge to {grudges}."
-    :dacre => "Too killing, how {subject} loathed Uncle. It was over {grudges}."
+    :dacre => "Too funny, how {subject} loathed Uncle. It was over {grudges}."
     :ellis => "One hears things in the vestry. {subject}'s grievance was {grudges}."
     :frost => "A free tip: {subject} had a score to settle, over {grudges}."
     :vane => panic("the victim isn't a guest")
