@@ -1,7 +1,7 @@
 # Notes
 
 ## Open questions
-- At Inspector and Superintendent, does a quarrel "by itself" strike its grudge out for the other five guests? I've taken it that it doesn't: it strikes out the rest of that guest's row, and the player works out the column.
+None.
 
 ## Rules that must always hold
 1. I can solve every case before morning, with only what I can ask for or find, whichever liar I catch first. In a newly dealt case, that includes settling the killer's grudge.
@@ -17,6 +17,8 @@
 11. No newly dealt case can be proved without catching a lie. At least two suspects remain until then, whatever I ask or search.
 12. Each guest has one of the six grudges, and no two share. All that I learn of them is true, even from the killer, and none of it hints at who the killer is.
 13. Any guest's grudge can be settled, an innocent's as readily as the killer's.
+14. Going back to a room finds all that a first search would find at that moment.
+15. No move takes longer than it did when going back to a room cost the full 15 minutes.
 
 ## Other rules
 - A case is solved when the notebook's true statements and finds leave just one guest who could have been alone with the victim as he died.
@@ -38,6 +40,8 @@
 - A search never calls a hiding place empty, or a room bare. It says that there's nothing of the false confessor's in the place, and gives whatever another guest has confessed to hiding there, and whose it is. Its words give away no secret that hasn't been confessed.
 - The weapon is gone from the room that the killer was in the half hour before the murder, and turns up in the one after. If that's the same room, there's one find: the weapon is back in its place, and the killer was there both times.
 - Whoever is seen or heard is alive. The body isn't moved, and nobody enters its room before midnight.
+- In every case, an old save too, the first search of a room takes 15 minutes, even if a confession sent me there. A later one takes 5 if it adds any clues to the notebook, and otherwise no time, whatever it says.
+- Time that I spent going back in an earlier version stays spent, however often the case is saved again.
 - Repeating a move that gives the same result takes no time. A move that's begun before six is finished.
 - After six, the notebook and the page of grudges can still be read, and the page pencilled, but the only move is to accuse.
 - A right accusation counts as proved if the notebook clears everybody else, or if the killer was caught twice.
@@ -54,10 +58,11 @@
 - A quarrel with Vane settles that guest's grudge, once somebody tells me that they overheard it, in any answer or confession. The note of who was heard where is an ordinary note, and can be paired.
 - The evidence places nobody and clears nobody. A repeated move gives the same evidence.
 - At Constable, the page strikes out a cell exactly when no sharing-out that fits all my evidence gives that guest that grudge. At the other levels, it strikes out only what each piece says by itself.
+- At Inspector and Superintendent, a quarrel strikes out the rest of that guest's row, and I work out the column.
 - Only an open cell can be pencilled. Once evidence strikes a cell out, that shows in place of its pencil mark. Pencil takes no time, and counts for nothing.
 - A proved killer closes the case only if I name the one grudge that all my evidence, taken together, leaves them, at any level. Otherwise it's "CAUGHT, BUT WHY?", and my grudge was wrong if it wasn't theirs, and a lucky guess if it was.
 - Any key that doesn't answer a step of the accusation cancels it. `q` also goes to the menu, as it does at any prompt.
 - With every paper, the gossip of any four guests settles another's grudge at Inspector, and of any three at Superintendent.
 - A dealt case leaves time for that gossip if I stop catching liars once the killer is proved. Catching the rest may use the time up.
 - The page lists the evidence about the cursor's guest first. `a` works from the page, and `m` from the briefing.
-- A case that an earlier version saved has no grudges to find or to name, however often it's saved again. Its guests still admit their grudges, and its briefing is the old one.
+- A case from before the grudges were a puzzle has no grudges to find or to name, however often it's saved again. Its guests still admit their grudges, and its briefing has no page about them.
