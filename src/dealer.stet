@@ -24,6 +24,10 @@ pub type CaseNumber = Int where 1 <= it
 // All that it takes to deal a case again.
 pub data CaseId { level: Level, number: CaseNumber }
 
+// Cases are vetted on the old clock, which a player's is never ahead of. On the quick one, a number
+// could stop at an evening that it used to pass over, and never reach the one that's in a save.
+const never_quick: Size? = none
+
 pub fn deal(id: CaseId) -> Mystery {
   claim solve(result, id.level) is some(solved)
     and solved.case == result
@@ -220,7 +224,7 @@ fn physical_evidence(case: Mystery) -> List<Fact> {
 // of the challenges matters, and the detective's is only one of those that a player may choose.
 // In each, more than `spare_minutes` must be left once the killer is proved.
 fn is_proved_in_any_order(case: Mystery, spare_minutes: Size) -> Bool {
-  var night = Inquiry.new(case), seen = Set<List<Size>>()
+  var night = Inquiry.new(case, never_quick), seen = Set<List<Size>>()
   for move in detective.groundwork(night.notebook) {
     if not try_move(edit night, move) { return false }
   }
@@ -279,7 +283,7 @@ pub fn solve(case: Mystery, level: Level) -> Inquiry? {
   }
 
   // The truth is only used to mark his answer. Every move is the detective's next, chosen from the
-  // notebook and the interviews as they stand, in a night that begins as the player's does.
+  // notebook and the interviews as they stand, starting with the player's first notebook.
   claim Inquiry.new.calls.size <= 1
   claim before detective.groundwork(book) {
     last Inquiry.new returned fresh and book == fresh.notebook
@@ -291,7 +295,7 @@ pub fn solve(case: Mystery, level: Level) -> Inquiry? {
         == (plan.get(night.history.size) else detective.next_lead(night.notebook, night.history))
   }
 
-  var inquiry = Inquiry.new(case)
+  var inquiry = Inquiry.new(case, never_quick)
   opening = detective.groundwork(inquiry.notebook)
   for done, move in opening {
     invariant inquiry.history.size == done
@@ -317,7 +321,7 @@ pub fn close(case: Mystery, level: Level) -> Finale? {
     ending.night.case == case and not ending.night.is_morning() and ending.verdict() == :proved
   }
 
-  var night = Inquiry.new(case)
+  var night = Inquiry.new(case, never_quick)
   for move in detective.groundwork(night.notebook) {
     if not try_move(edit night, move) { return none }
   }

@@ -13,6 +13,7 @@ pub const night_minutes = 360
 
 pub type Refusal = too_late | no_such_note
 
+// What a move takes the first time.
 pub table minutes_for(move: Move, outcome: Outcome) -> Size {
   :ask_time(_, _)  | _         => 5
   :ask_about(_, _) | _         => 10
@@ -20,6 +21,9 @@ pub table minutes_for(move: Move, outcome: Outcome) -> Size {
   :challenge(_, _) | :no_clash => 20
   :challenge(_, _) | _         => 10
 }
+
+// A later search of a room, if it adds a clue.
+const going_back_minutes = 5
 
 // The player's own guess that a guest has a grudge, or hasn't.
 pub data PencilMark { guest: Guest, grudge: Grudge, is_in: Bool }
@@ -31,6 +35,9 @@ pub type Inquiry {
   pub readonly caught: List<(Guest, Slot)> = [],
   pub readonly history: List<Exchange> = [],
   pub readonly minutes: Size = 0,
+  // The position in the history from which going back to a room is quick, or none if it never is.
+  // Earlier moves are on the old clock, where going back for a clue takes the full 15 minutes.
+  pub readonly quick_from: Size?,
   // Pencil isn't a move, so it takes no time and can go on after six. Nothing follows from it.
   pub pencil: List<PencilMark> = [],
 }
@@ -93,9 +100,9 @@ pub spec fn is_there_for_the_asking(note: Note, case: Mystery) -> Bool {
   }
 }
 
-pub fn Inquiry.new(take case: Mystery) -> Inquiry {
+pub fn Inquiry.new(take case: Mystery, quick_from: Size? = 0) -> Inquiry {
   report = Note { speaker: none, fact: testimony.surgeon_report(case) }
-  Inquiry { notebook: Notebook { scene: case.scene(), notes: [report] }, case }
+  Inquiry { notebook: Notebook { scene: case.scene(), notes: [report] }, case, quick_from }
 }
 
 // No moves can lead the notebook to clear the killer.
@@ -137,6 +144,10 @@ pub fn Inquiry.is_caught_twice(self) -> Bool {
 }
 
 pub fn Inquiry.has_played(self, move: Move) -> Bool { @history.any(past => past.move == move) }
+
+fn Inquiry.is_quick_return(self, move: Move) -> Bool {
+  move is :search(_) and @has_played(move) and @quick_from is some(first) and first <= @history.size
+}
 
 // All that has been learned of the grudges.
 pub fn Inquiry.evidence(self) -> List<Piece> {
@@ -208,7 +219,13 @@ pub fn Inquiry.play(edit self, move: Move) -> Outcome {
 
   claim if succeeds {
     is_repeat = (old @history).has(Exchange { move, outcome: result })
-    @minutes == old @minutes + if is_repeat { 0 } else { minutes_for(move, result) }
+    @minutes
+      == old @minutes
+        + if (old self).is_quick_return(move) {
+          if @notebook.notes.size > (old @notebook).notes.size { going_back_minutes } else { 0 }
+        } else {
+          if is_repeat { 0 } else { minutes_for(move, result) }
+        }
   }
 
   // A challenge is accepted exactly when its two notes can't both be true.
@@ -265,6 +282,7 @@ pub fn Inquiry.play(edit self, move: Move) -> Outcome {
   if @is_morning() { fail Refusal.too_late }
   if not @has_notes_for(move) { fail Refusal.no_such_note }
 
+  notes_before = @notebook.notes.size
   outcome: Outcome = match move {
     :ask_time(guest, slot) => :learned(@ask_time(guest, slot))
     :ask_about(guest, person) => :learned(@ask_about(guest, person))
@@ -273,7 +291,12 @@ pub fn Inquiry.play(edit self, move: Move) -> Outcome {
   }
 
   exchange = Exchange { move, outcome }
-  if not @history.has(exchange) { @minutes += minutes_for(move, outcome) }
+  if @is_quick_return(move) {
+    if @notebook.notes.size > notes_before { @minutes += going_back_minutes }
+  } else if not @history.has(exchange) {
+    @minutes += minutes_for(move, outcome)
+  }
+
   @history.push(exchange)
   outcome
 }

@@ -10,7 +10,16 @@ import ./mystery { Mystery }
 
 // The fingerprint shows which of the id's evenings was dealt, if this version still simulates it.
 // It covers the dossier too, so it also shows whether the case had one.
-pub data Saved { id: CaseId, fingerprint: u32, moves: List<Move>, pencil: List<PencilMark> = [] }
+pub data Saved {
+  id: CaseId,
+  fingerprint: u32,
+  moves: List<Move>,
+  pencil: List<PencilMark> = [],
+  // How many of the moves were made before going back to a room was quick. It's none in a save from
+  // that time, when they all were.
+  quick_from: Size? = none,
+}
+
 pub Saved is Json { is_saved = true }
 
 fn fingerprint(case: Mystery) -> u32 { crc.crc32(0, json.encode(case)) }
@@ -21,6 +30,7 @@ pub fn Saved.of(id: CaseId, night: Inquiry) -> Saved {
     fingerprint: fingerprint(night.case),
     moves: night.history.map(past => past.move),
     pencil: night.pencil,
+    quick_from: night.quick_from,
   }
 }
 
@@ -34,7 +44,10 @@ pub table Problem | message: Str {
 pub fn Saved.restore(self) -> Inquiry {
   case = dealer.find_case(@id, tried => fingerprint(tried) == @fingerprint)
     else fail Problem.other_version
-  var night = Inquiry.new(case)
+  quick_from = @quick_from else @moves.size
+  if quick_from > @moves.size { fail Problem.unreadable }
+
+  var night = Inquiry.new(case, quick_from)
   night.pencil = @pencil
   for move in @moves {
     _ = night.play(move) catch _ { fail Problem.impossible_move }

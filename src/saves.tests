@@ -107,6 +107,7 @@ test "a save that doesn't match its case is refused" {
   saved = after_a_search(first_case)
   expect Saved { ..saved, fingerprint: saved.fingerprint +% 1 }.restore() fails :other_version
   expect Saved { ..saved, moves: [:challenge(0, 9)] }.restore() fails :impossible_move
+  expect Saved { ..saved, quick_from: 2 }.restore() fails :unreadable
 }
 
 // If this fails, the simulation or the dealer has changed, and players' saves may be refused.
@@ -155,7 +156,7 @@ test "the evenings that the first thirty numbers dealt before the weapon counted
 
   for at, wanted in fingerprints {
     saved = Saved { id: CaseId { level, number: at + 1 }, fingerprint: wanted, moves: [] }
-    expect Saved.of(saved.id, saved.restore()) == saved
+    expect Saved.of(saved.id, saved.restore()) == Saved { ..saved, quick_from: 0 }
   }
 }
 
@@ -186,7 +187,8 @@ test "the evenings that the first thirty numbers dealt before there were dossier
   for at, wanted in fingerprints {
     saved = Saved { id: CaseId { level, number: at + 1 }, fingerprint: wanted, moves: [] }
     night = saved.restore()
-    expect Saved.of(saved.id, night) == saved and not night.case.has_grudges_to_find()
+    expect Saved.of(saved.id, night) == Saved { ..saved, quick_from: 0 }
+    expect not night.case.has_grudges_to_find()
   }
 }
 
@@ -226,6 +228,38 @@ test "a file that an earlier version wrote, with every kind of move, still opens
   )
   night = Shelf.load("saves").open(CaseId { level: :inspector, number: 59 })
   expect night.minutes == 60 and night.notebook.notes.size == 10 and night.caught == [(:blythe, 2)]
+}
+
+test "an earlier version's save keeps the time that it spent going back, and is quick from then on" {
+  run_as_written()
+  id = CaseId { level: :inspector, number: 59 }
+  io.make_folders("saves")
+  io.save(
+    "saves/inspector-59.json",
+    [
+      `{"id":{"level":"inspector","number":59},"fingerprint":1597171998,"moves":[`,
+      `{"ask_time":["blythe",2]},{"ask_time":["crane",3]},{"search":"music"},{"search":"billiard"},`,
+      `{"search":"study"},{"challenge":[1,4]},{"search":"study"}],"pencil":[]}`,
+    ].join(""),
+  )
+
+  // Each move is made by a game of its own, so the clock has to outlast being saved again.
+  var left_at = 80
+  for (move, minutes) in [
+    (Move.challenge(2, 7), 90),
+    (:search(:study), 95),
+    (:search(:study), 95),
+  ] {
+    var shelf = Shelf.load("saves")
+    var night = shelf.open(id)
+    expect night.minutes == left_at
+
+    _ = night.play(move)
+    expect night.minutes == minutes
+    shelf.put(Saved.of(id, night))
+    shelf.flush()
+    left_at = minutes
+  }
 }
 
 test "a save of a case that its number no longer deals still opens" {
