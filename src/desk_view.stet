@@ -188,7 +188,7 @@ const help_keys: List<(Text, Text)> = [
   ("Arrows", "choose a guest and a time. Tab steps through a cell's notes"),
   ("Enter", "ask that guest about that time (5 minutes)"),
   ("p", "ask that guest about a person (10 minutes)"),
-  ("s", "search a room (15 minutes)"),
+  ("s", "search a room (15 minutes, 5 on going back for a new clue)"),
   ("Space", "pin a note, then pair it to confront (10 minutes, 20 if wrong)"),
   ("[ ]", "turn the interview back and forward"),
   ("a", "accuse a guest. You only get one chance"),

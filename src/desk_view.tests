@@ -145,6 +145,15 @@ test "the whole briefing fits the smallest screen, whatever the scene and the ti
   expect rows[22].ends_with("∅: it was empty.") and rows[23].contains("Any key")
 }
 
+test "the briefing gives both times of a search, and loses no line on the smallest screen" {
+  var desk = desk_with(each(sample_case(), sample_with([])), each(Level.all))
+  type_keys(edit desk, "?")
+  rows = rows_of(desk, (80, 24))
+  expect rows.has("  s       search a room (15 minutes, 5 on going back for a new clue)")
+  expect help_keys.all(((_, action)) => rows.any(row => row.ends_with(action)))
+  expect rows[22].ends_with("∅: it was empty.") and rows[23].contains("Any key")
+}
+
 test "the briefing's second page explains the grudges, and fits the smallest screen" (
   level: Level,
 ) {

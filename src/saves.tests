@@ -192,7 +192,8 @@ test "the evenings that the first thirty numbers dealt before there were dossier
   }
 }
 
-// The checksums are of what the last version without dossiers showed.
+// The checksums are of what the last version without dossiers showed. Only the briefing's time for
+// going back is new.
 test "an old save has its old briefing, and its old words for every search and every person" {
   (level, wanted, words_sum, briefing_sum) = each(
     (Level.constable, u32(1176202562), 4229609465, 566066246),
@@ -213,7 +214,8 @@ test "an old save has its old briefing, and its old words for every search and e
   }
 
   expect Int(crc.crc32(0, words)) == words_sum
-  expect Int(crc.crc32(0, screen_of(Desk.new(id, fresh)))) == briefing_sum
+  (briefing, added) = (screen_of(Desk.new(id, fresh)), ", 5 on going back for a new clue")
+  expect briefing.contains(added) and Int(crc.crc32(0, briefing.replace(added, ""))) == briefing_sum
 }
 
 test "a file that an earlier version wrote, with every kind of move, still opens" {
