@@ -3,7 +3,7 @@ import ./dialogue
 import ./evidence/motives
 import ./level { Level }
 import ./mystery { Lie }
-import ./sample { draw_move, draw_new_case, sample_case, sample_with }
+import ./sample { draw_move, draw_new_case, old_clock, sample_case, sample_with }
 import ./simulation
 
 // Plays a move, and returns the position of the first note that it gives.
@@ -295,4 +295,35 @@ test "going back at 5:45 leaves time to confront the killer, and the night still
   expect night.confront(:frost) == :fell_silent
   expect night.clock() == "6:00"
   for room in Room.all { expect night.play(:search(room)) fails :too_late }
+}
+
+test "in any game, a search takes 15 minutes, 5 or none, and no move takes longer than it did" (
+  seed: Int,
+  level: Level,
+) {
+  set_time_limit(120s)
+  var rng = random.new(seed), searched = Set<Room>()
+  var night = Inquiry.new(draw_new_case(edit rng, level))
+  var vetted = Inquiry.new(night.case, quick_from: none)
+  for _ in 0..80 {
+    if night.is_morning() { break }
+    (move, before) = (draw_move(edit rng, night), copy night)
+    outcome = night.play(move)
+
+    taken = night.minutes - before.minutes
+    used_to_take = old_clock(night.history) - old_clock(before.history)
+    expected = match move {
+      :search(room) if not searched.has(room) => 15
+      :search(_) => if night.notebook == before.notebook { 0 } else { 5 }
+      else => used_to_take
+    }
+
+    expect taken == expected and taken <= used_to_take
+    if move is :search(room) { searched.add(room) }
+
+    // The night that the dealer vets is the player's, but for its clock.
+    if vetted.is_morning() { continue }
+    expect vetted.play(move) == outcome
+    expect vetted.notebook == night.notebook and vetted.minutes == old_clock(night.history)
+  }
 }

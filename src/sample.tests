@@ -13,7 +13,7 @@ import ./evidence/cast { Person, guests }
 import ./evidence/facts { Evening }
 import ./evidence/house { Room }
 import ./evidence/motives { Piece }
-import ./evidence/moves { Move }
+import ./evidence/moves { Exchange, Move }
 import ./inquiry { Inquiry }
 import ./level { Level }
 import ./mystery { Lie, Mystery, OpenDoor }
@@ -135,4 +135,20 @@ pub fn desk_with(case: Mystery, level: Level) -> Desk {
 
 pub fn type_keys(edit desk: Desk, keys: Str) {
   for key in keys.chars { desk.press(:char(key)) }
+}
+
+// A plain model of the clock, as it was when going back to a room took as long as a first search.
+pub fn old_clock(history: [Exchange]) -> Int {
+  var minutes = 0
+  for at, past in history {
+    if history[..at].has(past) { continue }
+    minutes += match past.move {
+      :ask_time(_, _) => 5
+      :ask_about(_, _) => 10
+      :search(_) => 15
+      :challenge(_, _) => if past.outcome == :no_clash { 20 } else { 10 }
+    }
+  }
+
+  minutes
 }

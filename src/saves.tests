@@ -6,7 +6,7 @@ import ./dialogue
 import ./evidence/cast { Person, guests }
 import ./evidence/house { Room }
 import ./level { Level }
-import ./sample { draw_move, screen_of }
+import ./sample { draw_move, old_clock, screen_of }
 
 with Fs, Disk, FileInfo, FileControl = FakeDisk.new()
 
@@ -262,6 +262,27 @@ test "an earlier version's save keeps the time that it spent going back, and is 
     shelf.flush()
     left_at = minutes
   }
+}
+
+test "any night that was begun on the old clock comes back at the time that it was left" (
+  id: CaseId,
+  seed: Int,
+) {
+  set_time_limit(120s)
+  var rng = random.new(seed), begun = Inquiry.new(dealer.deal(id), quick_from: none)
+  for _ in 0..rng.below(120) {
+    _ = begun.play(draw_move(edit rng, begun)) catch :too_late { break }
+  }
+
+  var night = Saved.of(id, begun).restore()
+  expect night.history == begun.history and night.minutes == old_clock(begun.history)
+
+  for _ in 0..40 {
+    _ = night.play(draw_move(edit rng, night)) catch :too_late { break }
+  }
+
+  restored = Saved.of(id, night).restore()
+  expect restored.history == night.history and restored.minutes == night.minutes
 }
 
 test "a save of a case that its number no longer deals still opens" {
