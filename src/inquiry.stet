@@ -82,6 +82,13 @@ pub type Inquiry {
     }
   }
 
+  // What was learned is still in the notebook, so a search that adds a clue is never a repeat.
+  claim every past in @history {
+    if past.outcome is :learned(told) {
+      every at in told { at < @notebook.notes.size }
+    }
+  }
+
   claim every method { @case == old @case }
 
 spec fn stands_by(case: Mystery, caught: [(Guest, Slot)], guest: Guest, fact: Fact) -> Bool {
@@ -206,7 +213,31 @@ spec fn Inquiry.sightings(self, guest: Guest, person: Person, count: Int) -> [Fa
     + @story(guest, slot).filter(fact => fact.room_of(person, slot) is not none)
 }
 
-// A move that's begun before morning is always finished. Going over old ground takes no time.
+// Whether a fact is one of a room's clues, or tests a confession that names the room. Earlier
+// searches don't come into it.
+spec fn Inquiry.is_to_be_found(self, room: Room, fact: Fact) -> Bool {
+  testimony.is_clue_in(room, fact, @case) or any lie in @case.lies {
+    @times_caught(lie.guest, lie.slot) > 0
+      and testimony.confessed_room(@case, lie) == room
+      and testimony.follow_up(@case, lie) == some(fact)
+  }
+}
+
+// Whether the notes at these positions have all that's to be found in a room.
+spec fn Inquiry.is_all_found(self, room: Room, told: [Size], book: Notebook) -> Bool {
+  every fact: Fact {
+    if @is_to_be_found(room, fact) {
+      any at in told { book.notes.get(at) == Note { speaker: none, fact } }
+    }
+  }
+}
+
+// On the old clock, a move takes its full time unless it's been made before with the same result.
+spec fn Inquiry.old_clock_minutes(self, move: Move, outcome: Outcome) -> Int {
+  if @history.has(Exchange { move, outcome }) { 0 } else { minutes_for(move, outcome) }
+}
+
+// A move that's begun before morning is always finished. A repeat with nothing new takes no time.
 pub fn Inquiry.play(edit self, move: Move) -> Outcome {
   claim succeeds == (not (old self).is_morning() and (old self).has_notes_for(move))
   claim if fails { identical(self, old self) }
@@ -217,15 +248,28 @@ pub fn Inquiry.play(edit self, move: Move) -> Outcome {
     @history == old @history + [Exchange { move, outcome: result }]
   }
 
+  // Going back is quick, and is free unless it adds a clue. Other moves are on the old clock.
+  claim if succeeds and (old self).is_quick_return(move) {
+    adds_a_clue = @notebook.notes != (old @notebook).notes
+    @minutes == old @minutes + if adds_a_clue { 5 } else { 0 }
+  }
+
+  claim if succeeds and not (old self).is_quick_return(move) {
+    @minutes == old @minutes + (old self).old_clock_minutes(move, result)
+  }
+
+  claim if succeeds and move is :search(_) and not (old self).has_played(move) {
+    @minutes == old @minutes + 15
+  }
+
+  // No move takes longer than it does on the old clock, by which cases are vetted.
   claim if succeeds {
-    is_repeat = (old @history).has(Exchange { move, outcome: result })
-    @minutes
-      == old @minutes
-        + if (old self).is_quick_return(move) {
-          if @notebook.notes.size > (old @notebook).notes.size { going_back_minutes } else { 0 }
-        } else {
-          if is_repeat { 0 } else { minutes_for(move, result) }
-        }
+    @minutes <= old @minutes + (old self).old_clock_minutes(move, result)
+  }
+
+  // A search finds all that's there at that moment, whether or not it's the first.
+  claim if succeeds and move is :search(room) {
+    result is :learned(told) and (old self).is_all_found(room, told, @notebook)
   }
 
   // A challenge is accepted exactly when its two notes can't both be true.
@@ -319,7 +363,13 @@ fn Inquiry.write_down(edit self, speaker: Guest?, told: [Fact]) -> List<Size> {
   }
 
   claim @notebook.records(result, speaker, told)
+  claim every fact in told {
+    any at in result { @notebook.notes.get(at) == Note { speaker, fact } }
+  }
+
   claim (old @notebook).notes.is_prefix_of(@notebook.notes)
+  claim every at in result { at < @notebook.notes.size }
+  claim @notebook.notes.size == (old @notebook).notes.size or result.has(@notebook.notes.size - 1)
 
   var positions = List<Size>()
   for fact in told { positions.push(@notebook.write(speaker, fact)) }
@@ -327,6 +377,10 @@ fn Inquiry.write_down(edit self, speaker: Guest?, told: [Fact]) -> List<Size> {
 }
 
 fn Inquiry.ask_time(edit self, guest: Guest, slot: Slot) -> List<Size> {
+  claim @notebook.records(result, guest, (old self).story(guest, slot))
+  claim (old @notebook).notes.is_prefix_of(@notebook.notes)
+  claim every at in result { at < @notebook.notes.size }
+
   @write_down(guest, @story(guest, slot))
 }
 
@@ -334,6 +388,7 @@ fn Inquiry.ask_time(edit self, guest: Guest, slot: Slot) -> List<Size> {
 fn Inquiry.ask_about(edit self, guest: Guest, person: Person) -> List<Size> {
   claim @notebook.records(result, guest, (old self).sightings(guest, person, slot_count))
   claim (old @notebook).notes.is_prefix_of(@notebook.notes)
+  claim every at in result { at < @notebook.notes.size }
 
   var positions = List<Size>()
   if person == guest { return positions }
@@ -349,6 +404,16 @@ fn Inquiry.ask_about(edit self, guest: Guest, person: Person) -> List<Size> {
 }
 
 fn Inquiry.search(edit self, room: Room) -> List<Size> {
+  claim (old self).is_all_found(room, result, @notebook)
+  claim (old @notebook).notes.is_prefix_of(@notebook.notes)
+  claim every at in result { at < @notebook.notes.size }
+  claim @notebook.notes.size == (old @notebook).notes.size or result.has(@notebook.notes.size - 1)
+  claim every find: Find {
+    @notebook.finds.has(find)
+      == ((old @notebook).finds.has(find)
+        or (find.room == room and testimony.trail(@case, room) == some(find.trail)))
+  }
+
   if testimony.trail(@case, room) is some(trail) {
     @notebook.finds.push_unique(Find { room, trail })
   }
@@ -358,6 +423,10 @@ fn Inquiry.search(edit self, room: Room) -> List<Size> {
     is_confessed = @times_caught(lie.guest, lie.slot) > 0
     if not is_confessed or testimony.confessed_room(@case, lie) != room { continue }
     if testimony.follow_up(@case, lie) is some(fact) { found.push_unique(fact) }
+  }
+
+  prove every fact: Fact {
+    if (old self).is_to_be_found(room, fact) { found.has(fact) }
   }
 
   @write_down(none, found)
