@@ -33,3 +33,40 @@ Three bugs. None of them loses a save, or changes the verdict of a newly dealt c
 - Ctrl-C, a closed terminal, and HUP, INT, QUIT and TERM all keep the last move. After 1,500 repeated questions, a move takes under 0.05 s.
 
 I read the screens as text, and didn't see their colors.
+
+## 2027-01-07, second review, of 652b4ad
+Three more bugs. The first gives a wrong verdict, and about one case in nine allows it. The code is the same as in the review above, so its findings still stand.
+
+### Bugs, worst first
+**1. A claim that the notebook shows as "alone, and borne out" isn't counted, so a sound proof is called luck.**
+- Input: `tmp/main --level constable --case 1`, and Esc. Press `jjjjt` `s2` `jjjllt`, and it's 12:25. Then accuse Crane with `ac6y`.
+- What the screen shows by then: Ellis was in the Study with Vane at 9:30, so only 10:00 has a `†`. The weapon says `Killer: Study after`, which is 10:30. Crane's cell for 10:30 reads `Stu ✓`, and the briefing says that this means "alone, and borne out".
+- Right answer: the killer was in the Study at 10:30, and Crane was alone there, so the other five are cleared and she's proved. Rule 2 of NOTES.md clears a guest "exactly when what I've been told to trust, the weapon included, rules them out". The `✓` is never wrong, since a liar never names their real room. The ticket on the weapon left out a claim that "may be a lie for all I know", and this one can't be.
+- What it did: nobody is ticked, and the verdict is "RIGHT, BUT NOT PROVED", since the "notebook had yet to clear Ashby, Blythe, Dacre, Ellis and Frost".
+- It also breaks rule 11, as a player sees it. Three moves give the killer away with no lie caught, which is what that ticket set out to stop.
+- How often: in 3,354 of cases 1 to 9,999 of the three levels, this reasoning leaves only the killer before any lie is caught. That's 1,194 at Constable, 1,122 at Inspector (such as 19) and 1,038 at Superintendent (such as 5). Ask everybody about the surgeon's times and the half hour on each side, and search every room. The count is from my own model, whose suspects agreed with the built game's verdict in all 180 cases that I played, 17 of them of this kind.
+
+**2. A move just before Ctrl-Z isn't saved, and later overwrites newer progress.**
+- Input: from a shell, `tmp/main --case 1`, and Esc. Press `t` `j` `t`, and wait a second. Press `j` `t`, and Ctrl-Z within a quarter of a second. Run `tmp/main --case 1` again, search rooms 1 to 5, and quit. Then close the terminal, with the first game still suspended.
+- Right answer: the second game opens at 12:15 and ends at 1:30, and the save keeps all eight moves. README.md says that every move is saved within a quarter of a second. That's just what happens if Ctrl-Z comes a second later.
+- What it did: the third move wasn't saved while the game was suspended, so the second game ended at 1:25. Closing the terminal then put the save back to three moves, and the five searches were lost with no warning. "The last to save wins" allows for two open games, but no key was pressed in the first after the second began.
+- How often: rarely, since it takes that quarter of a second.
+
+**3. A key with Ctrl doesn't cancel an accusation.** This one does little harm.
+- Input: in Constable 1, press Esc, `aa1`, and then Ctrl-G or Ctrl-Up.
+- Right answer: the prompt goes, as it does for F1 or Backspace. NOTES.md says "Any key that doesn't answer a step of the accusation cancels it".
+- What it did: it still asks "Accuse Colonel Ashby, over the will? This ends the case."
+
+### Gaps, for the owner to decide
+- **A quarrel's time can be a sure sign of innocence.** Over the same 29,997 cases, 764 guests can be overheard quarrelling with Vane at the last but one of the surgeon's times. None is the killer, where one in six would be about 127. Rule 12 says that no evidence of the grudges hints at the killer, but README.md sets aside when a quarrel was heard.
+- **While saves fail, the clock is hidden.** With the size of files limited to nothing, play goes on, and "Not saved" covers the top row. The time shows only for up to a quarter of a second after each key.
+
+### What I tried, and found nothing wrong with
+- The colors of the interview screen, which the first review didn't see: 256, 16 and none, under six values of TERM, NO_COLOR and `LANG=C`. No text has its background's color, and the cursor always shows.
+- 240 games of random keys in the built program, resized as they went between nothing and 140 by 42, through to the replay. None panicked, and no line was cut short with a `…`.
+- 80 games saved by a8738a5 and 8a8715c. Scrolled through, their interviews, evidence and pencil marks read the same in this version as in their own.
+- In the 29,997 cases, no evening is dealt twice. The killer isn't given away by who they are, their grudge, the papers that name them, the length of the gossip or the number of their quarrels.
+- A folder, a pipe, a looped link, and names with control characters or invalid UTF-8 among the saves. Accusing before any save exists. A held key doesn't put saving off.
+- The replay's pace. The slowest of 300 Superintendent cases opened in about a third of a second.
+
+As the issue asked, I didn't go through what README.md calls proved.
