@@ -423,3 +423,45 @@ test "a case saved before the grudges were a puzzle plays on as it did" {
   expect not resumed.contains("Word in the mess") and screen_on_resuming("m").contains("no grudges")
   expect screen_on_resuming("aby").contains("You accuse Mrs Blythe.")
 }
+
+// Writes a Constable's save as the last version did in which a ✓ counted for nothing.
+fn write_save(number: Int, fingerprint: Int, moves: Str) {
+  io.make_folders("saves")
+  io.save(
+    "saves/constable-{number}.json",
+    "\{\"id\":\{\"level\":\"constable\",\"number\":{number}},\"fingerprint\":{fingerprint},\"moves\":[{moves}],\"pencil\":[],\"quick_from\":0}",
+  )
+}
+
+fn write_constable_1(moves: Str) { write_save(1, 3358446238, moves) }
+
+const all_but_crane: List<Guest> = [:ashby, :blythe, :dacre, :ellis, :frost]
+
+test "a claim that a clue has borne out counts with the weapon, and proves the case" {
+  run_as_written()
+  write_constable_1(`{"ask_time":["ellis",3]},{"search":"study"}`)
+  opened = screen_on_resuming("")
+  expect opened.contains("12:20 am") and ticked(opened).is_empty()
+
+  screen = screen_on_resuming("jjllt")
+  expect screen.contains("12:25 am") and screen.contains("Stu ✓")
+  expect ticked(screen) == all_but_crane
+
+  verdict = screen_on_resuming("ac6y")
+  expect verdict.contains("CAUGHT, BUT WHY?") and verdict.contains("lucky guess")
+}
+
+test "a claim counts from the search that bears it out" {
+  run_as_written()
+  write_constable_1(`{"ask_time":["ellis",3]},{"ask_time":["crane",5]}`)
+  opened = screen_on_resuming("")
+  expect opened.contains("Stu ?") and ticked(opened).is_empty()
+  expect ticked(screen_on_resuming("s2")) == all_but_crane
+}
+
+test "a claim that's borne out clears nobody while he may have died at another time" {
+  run_as_written()
+  write_constable_1(`{"search":"study"},{"ask_time":["crane",5]}`)
+  opened = screen_on_resuming("")
+  expect opened.contains("Stu ✓") and ticked(opened).is_empty()
+}
