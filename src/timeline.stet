@@ -91,8 +91,8 @@ pub fn short(room: Room) -> Str { room.label.first_bytes(3) }
 fn shorthand(desk: Desk, note: Note) -> List<Run> {
   (room, marks) = match note.fact {
     :company(_, place, []) => (place, [run("-", paint.faint)].list())
-    :company(slot, place, [alone]) => {
-      is_borne_out = desk.night.notebook.known_room(alone, slot) == place
+    :company(_, place, [_]) => {
+      is_borne_out = desk.night.notebook.is_borne_out(note)
       (place, [if is_borne_out { run("✓", paint.good) } else { run("?", paint.gold) }].list())
     }
     :company(_, place, people) => (place, initials(dialogue.others(people, note.speaker)))

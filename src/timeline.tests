@@ -2,6 +2,7 @@ import random
 import ./dealer { CaseId }
 import ./evidence/facts
 import ./evidence/moves { Move }
+import ./evidence/notebook { Notebook }
 import ./inquiry { Inquiry }
 import ./level { Level }
 import ./sample { desk_after, draw_move, night_after }
@@ -176,6 +177,64 @@ test "in any game, a ! is on the first note that clashes, and only a Constable's
       }
 
       check_cells(Desk.new(CaseId { level, number: 1 }, night))
+    }
+  }
+}
+
+// Whether a note names this guest as being in this room at this time, and can't be a lie.
+fn vouches_for(note: Note, guest: Guest, slot: Slot, room: Room) -> Bool {
+  match note.fact {
+    :company(at, place, people) =>
+      at == slot and place == room and people.has(guest) and people.size > 1
+    :trace(at, place, person) => at == slot and place == room and person == guest
+    :voices(heard, people) if people.has(guest) => heard.slot == slot and heard.source == room
+    :voices(heard, _) | :cry(heard) =>
+      heard.slot == slot and heard.from == room and heard.listener == guest
+    :body(_, _, _) => false
+  }
+}
+
+// The notebook as a player reads it. Each claim with a ✓ is as good as a clue, and the others go.
+fn as_read(desk: Desk) -> Notebook {
+  book = desk.night.notebook
+  var notes = List<Note>()
+  for note in book.notes {
+    (some(guest), :company(slot, room, [_])) = (note.speaker, note.fact) else {
+      notes.push(note)
+      continue
+    }
+
+    has_tick = shorthand(desk, note).any(piece => piece.text == "✓")
+    expect has_tick == book.notes.any(other => vouches_for(other, guest, slot, room))
+    if has_tick { notes.push(Note { speaker: none, fact: note.fact }) }
+  }
+
+  Notebook { ..book, notes }
+}
+
+test "in any game, the ticks and the times of death follow from each ✓, and from no ?" (seed: Int) {
+  set_time_limit(120s)
+  var rng = random.new(seed)
+  for _ in 0..10 {
+    level = Level.all[rng.below(Level.all.size)]
+    var night = Inquiry.new(simulation.simulate_case(edit rng, level))
+    for room in [night.case.weapon_home(), night.case.weapon_cache()] {
+      _ = night.play(:search(room))
+    }
+
+    for _ in 0..rng.below(60) {
+      question: Move =
+        :ask_time(guests[rng.below(guests.size)], night.case.evening.death + rng.between(-1, 1))
+      move = if rng.chance(0.5) { question } else { draw_move(edit rng, night) }
+      _ = night.play(move) catch :too_late { break }
+    }
+
+    desk = Desk.new(CaseId { level: :constable, number: 1 }, night)
+    (lines, book) = (lines_of(desk), as_read(desk))
+    expect guests.filter(guest => not lines[Int(guest) + 1].starts_with("✓")) == book.suspects()
+    expect book.is_suspect(night.case.killer)
+    for slot in 0..slot_count {
+      expect lines[0].contains("{slot_time(slot)} †") == book.could_have_died_at(slot)
     }
   }
 }

@@ -22,13 +22,22 @@ pub fn Note.is_trusted(self) -> Bool {
 // are kept apart, since they can't be paired.
 pub data Notebook { scene: Room, notes: List<Note>, finds: List<Find> = [] }
 
-// Whether the evening could have gone this way, for all that the notes can be trusted to say.
-pub spec fn Notebook.fits(self, evening: Evening) -> Bool {
-  died_in(@scene, evening)
-    and every note in @notes { not note.is_trusted() or holds(note.fact, evening) }
+// Whether this is a standing claim to have been alone, and a trusted note puts that guest in that
+// room at that time. A liar never names their real room, so it can be believed too.
+pub fn Notebook.is_borne_out(self, note: Note) -> Bool {
+  :company(slot, room, [guest]) = note.fact else return false
+  not note.is_withdrawn
+    and @notes.any(other => other.is_trusted() and other.fact.room_of(guest, slot) == room)
 }
 
-// Whether this guest is the killer in an evening that fits the trusted notes and all of the finds.
+// Whether the evening could have gone this way, for all the notes that are trusted or borne out.
+pub spec fn Notebook.fits(self, evening: Evening) -> Bool {
+  died_in(@scene, evening) and every note in @notes {
+    if note.is_trusted() or @is_borne_out(note) { holds(note.fact, evening) }
+  }
+}
+
+// Whether this guest is the killer in an evening that fits those notes and all of the finds.
 pub spec fn Notebook.fits_killer(self, guest: Guest, evening: Evening) -> Bool {
   @fits(evening)
     and is_murderer(guest, evening)
