@@ -5,7 +5,7 @@ None.
 
 ## Rules that must always hold
 1. I can solve every case before morning, with only what I can ask for or find, whichever liar I catch first. In a newly dealt case, that includes settling the killer's grudge.
-2. That evidence points to one guest, and it's the killer. The notebook clears a guest exactly when what I've been told to trust, the weapon included, rules them out. It never clears the killer.
+2. That evidence points to one guest, and it's the killer. The notebook clears a guest exactly when what I've been told to trust, the weapon and each `✓` included, rules them out. It never clears the killer.
 3. If two statements can't both be true, my challenge is accepted, whatever they're about. If they can, it isn't.
 4. Guests remember only what they saw in their own room or overheard from the next.
 5. Guests keep their stories straight until I catch them.
@@ -14,19 +14,20 @@ None.
 8. If the notebook shows me a note with a `!`, there's a standing note that it clashes with.
 9. What my searches tell me is true of the house, and never contradicts itself.
 10. A liar always claims to have been alone, and I'm told so. Everything else in the notebook is true.
-11. No newly dealt case can be proved without catching a lie. At least two suspects remain until then, whatever I ask or search.
-12. Each guest has one of the six grudges, and no two share. All that I learn of them is true, even from the killer, and none of it hints at who the killer is.
+11. No newly dealt case can be proved without catching a lie. At least two suspects remain until then, whatever I ask or search, and counting each `✓`.
+12. Each guest has one of the six grudges, and no two share. All that I learn of them is true, even from the killer, and none of it hints at who the killer is. But a quarrel's time is testimony, and may hint at guilt.
 13. Any guest's grudge can be settled, an innocent's as readily as the killer's.
 14. Going back to a room finds all that a first search would find at that moment.
 15. No move takes longer than it did when going back to a room cost the full 15 minutes.
 
 ## Other rules
 - A case is solved when the notebook's true statements and finds leave just one guest who could have been alone with the victim as he died.
-- The notebook clears a guest from its trusted notes and my finds of the weapon, all taken together. A find counts from the search that makes it, in an old save too.
+- The notebook clears a guest from its trusted notes, the claims that they bear out and my finds of the weapon, all taken together. A find counts from the search that makes it, in an old save too.
+- A standing claim to have been alone is borne out when a trusted note puts that guest in that room at that time, even their own word of what they overheard there. Its `✓` means exactly that. It then counts like a trusted note, for the ticks, the times of death and the verdict, in an old save too. A claim with a `?` counts for nothing.
 - A find means just what its words say. The notebook draws nothing from a room with no sign of the weapon, or from the scene's door having been locked, so a right accusation that rests on those counts as lucky.
 - At every level, my finds stay in view below the interview: the room, and whether the killer was there before, after or both. The briefing says that they count.
 - Finds rule out no time of death, and put nobody on the plan.
-- A dealt case can be solved without the weapon. Each level's fewest suspects are counted without it too.
+- A dealt case can be solved without the weapon or any `✓`. Each level's fewest suspects are counted with each `✓`, but without the weapon.
 - Only statements in the notebook can be paired. They say where people were, what was overheard and when the victim died. Opinions, finds of the weapon and evidence of the grudges can't be paired.
 - A liar lies about one half hour only, names a room that's neither the one they were in nor the scene, and keeps back whatever they overheard during it.
 - An innocent liar comes clean when caught. The killer gives a false confession, and falls silent if that's caught too.
@@ -48,7 +49,7 @@ None.
 - A case is saved from its first move or pencil mark, and its save is removed at the accusation. The cursor and the pin aren't saved.
 - Opening a case takes its save as it is at that moment, unless this game has a move in it that's yet to be written.
 - If a case on the menu has been finished in another game, Resume says so, drops its line and deals nothing.
-- A save comes back with the evening that it began with, even if its number now deals another. An old save's evening may be one that the weapon proves with no lie caught.
+- A save comes back with the evening that it began with, even if its number now deals another. An old save's evening may be one that the weapon or a `✓` proves with no lie caught.
 - A save that's damaged, or whose evening this version can't find from its number, is reported and left alone.
 
 ### The grudges

@@ -81,9 +81,12 @@ pub fn find_case(id: CaseId, is_wanted: fn(Mystery) -> Bool) -> Mystery? {
   }
 }
 
-// Who's left without the weapon's help. Cases are vetted by this, so each can be solved without the
-// weapon, and an evening that an earlier version passed over is still passed over, as saves need.
-fn suspects_by_notes(night: Inquiry) -> List<Guest> { night.notebook.without_finds().suspects() }
+// Who's left without the help of the weapon, or of claims that are borne out. Cases are vetted by
+// this, so each can be solved without them, and an evening that an earlier version passed over is
+// still passed over, as saves need.
+fn suspects_by_notes(night: Inquiry) -> List<Guest> {
+  night.notebook.without_finds().without_claims().suspects()
+}
 
 fn is_fair(case: Mystery, level: Level) -> Bool {
   keeps_a_second_suspect(case)
@@ -243,7 +246,7 @@ fn is_proved_in_any_order(case: Mystery, spare_minutes: Size) -> Bool {
     }
 
     is_late = following.any(next => next.minutes >= inquiry.night_minutes - spare_minutes)
-    if is_late and not current.is_proved() { return false }
+    if is_late and detective.culprit(current.notebook) is none { return false }
 
     nights += following
   }
@@ -303,14 +306,14 @@ pub fn solve(case: Mystery, level: Level) -> Inquiry? {
     if not try_move(edit inquiry, move) { return none }
   }
 
-  if suspects_by_notes(inquiry).size < level.doubts { return none }
+  if inquiry.notebook.without_finds().suspects().size < level.doubts { return none }
 
   while detective.next_lead(inquiry.notebook, inquiry.history) is some(move) {
     if not try_move(edit inquiry, move) { return none }
   }
 
   if inquiry.is_morning() or suspects_by_notes(inquiry) != [case.killer] { return none }
-  proof weapon_keeps_solution(inquiry)
+  proof knowing_more_keeps_solution(inquiry)
   inquiry
 }
 
@@ -343,8 +346,8 @@ pub fn close(case: Mystery, level: Level) -> Finale? {
   ending
 }
 
-proof fn weapon_keeps_solution(night: Inquiry) {
-  require night.notebook.without_finds().points_to(night.case.killer)
+proof fn knowing_more_keeps_solution(night: Inquiry) {
+  require night.notebook.without_finds().without_claims().points_to(night.case.killer)
 
   claim night.notebook.points_to(night.case.killer)
 }

@@ -159,8 +159,17 @@ test "any case that could be dealt is proved by morning, in any order of play" (
   }
 }
 
-test "questions and searches leave two suspects in Constable 1" {
-  var night = Inquiry.new(deal(CaseId { level: :constable, number: 1 }))
+test "questions and searches leave two suspects, where the weapon or a ✓ once left one" {
+  (level, number) = each(
+    (Level.constable, 1),
+    (Level.constable, 4),
+    (Level.constable, 5),
+    (Level.inspector, 19),
+    (Level.inspector, 30),
+    (Level.superintendent, 5),
+    (Level.superintendent, 18),
+  )
+  var night = Inquiry.new(deal(CaseId { level, number }))
   for slot in night.case.earliest - 1..=night.case.latest + 1 {
     for guest in guests { _ = night.play(:ask_time(guest, slot)) }
   }

@@ -113,15 +113,15 @@ test "a save that doesn't match its case is refused" {
 // If this fails, the simulation or the dealer has changed, and players' saves may be refused.
 test "the numbers still deal the same cases" {
   expect Level.all.list().map(level => fingerprint(dealer.deal(CaseId { level, number: 1 })))
-    == [3358446238, 1875422737, 69264741]
+    == [3660633899, 1875422737, 69264741]
 }
 
 test "the first thirty numbers of each level still deal the same cases" {
   set_time_limit(120s)
   (level, digest) = each(
-    (Level.constable, 1915429768),
-    (Level.inspector, 525634896),
-    (Level.superintendent, 3412819438),
+    (Level.constable, 1633285858),
+    (Level.inspector, 2686754853),
+    (Level.superintendent, 3769481990),
   )
   cases = List.filled_by(30, at => dealer.deal(CaseId { level, number: at + 1 }))
   expect Int(crc.crc32(0, json.encode(cases.map(case => fingerprint(case))))) == digest
@@ -189,6 +189,38 @@ test "the evenings that the first thirty numbers dealt before there were dossier
     night = saved.restore()
     expect Saved.of(saved.id, night) == Saved { ..saved, quick_from: 0 }
     expect not night.case.has_grudges_to_find()
+  }
+}
+
+test "the evenings that the first thirty numbers dealt before a ✓ counted are still found" {
+  set_time_limit(120s)
+  level = each(Level.all)
+  fingerprints: List<u32> = match level {
+    :constable => [
+      3358446238, 1750993427, 2564778307, 2602760640, 3542900552, 1345795064, 3595270354,
+      1720703079, 362583075, 4144767414, 2045693406, 2795088463, 942781451, 764953742, 147791387,
+      346095004, 3952757101, 1749907691, 3864850686, 1380939525, 3920384996, 2455346570, 3569369574,
+      619295848, 795195480, 2658411440, 1966890541, 3272594402, 1848606762, 188653740,
+    ]
+    :inspector => [
+      1875422737, 90026146, 3066620709, 441962637, 1521028364, 1063684625, 2738593465, 2730412341,
+      2578604061, 2277738392, 3729585472, 2793078671, 197631947, 900279736, 1993058000, 1918436539,
+      1926398260, 931838146, 1434611655, 400636377, 953406175, 2254295704, 4065033888, 3649307847,
+      3481052653, 4139026350, 2282280905, 1166100224, 3660412977, 512169756,
+    ]
+    :superintendent => [
+      69264741, 4003636716, 2260351883, 2350359677, 2872154922, 232964185, 2411461441, 4136955655,
+      103935851, 470056363, 2847968131, 3698293170, 2400434959, 1214444546, 3310650104, 297295055,
+      3291473676, 2820331750, 1670017651, 3846552443, 2848129862, 3021565983, 527232809, 2807951873,
+      2628700025, 2582705612, 3839707868, 1846882635, 1679835567, 1080354299,
+    ]
+  }
+
+  for at, wanted in fingerprints {
+    saved = Saved { id: CaseId { level, number: at + 1 }, fingerprint: wanted, moves: [] }
+    night = saved.restore()
+    expect Saved.of(saved.id, night) == Saved { ..saved, quick_from: 0 }
+    expect night.case.has_grudges_to_find()
   }
 }
 

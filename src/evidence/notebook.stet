@@ -95,9 +95,10 @@ pub fn Notebook.write(edit self, speaker: Guest?, fact: Fact) -> Size {
   @notes.size - 1
 }
 
-// Whether all of these could be true, for all that the trusted notes say.
+// Whether all of these could be true, for all the notes that are trusted or borne out.
 fn Notebook.leaves_open(self, supposed: [Fact]) -> Bool {
-  can_all_hold(@notes.filter(note => note.is_trusted()).map(note => note.fact) + supposed)
+  believed = @notes.filter(note => note.is_trusted() or @is_borne_out(note))
+  can_all_hold(believed.map(note => note.fact) + supposed)
 }
 
 // Where the finds would put this guest, had they killed him at this time. Returns none if a find is
@@ -158,6 +159,11 @@ pub fn Notebook.suspects(self) -> List<Guest> {
 
 // The notebook as it would be if the weapon had never been found.
 pub fn Notebook.without_finds(self) -> Notebook { Notebook { ..self, finds: [] } }
+
+// The notebook as it would be if nobody had claimed to be alone, so that no claim is borne out.
+pub fn Notebook.without_claims(self) -> Notebook {
+  Notebook { ..self, notes: @notes.filter(note => note.is_trusted()) }
+}
 
 // Whether the note at this position stands, and so does another that can't be true along with it.
 pub spec fn Notebook.is_contradicted(self, position: Size) -> Bool {

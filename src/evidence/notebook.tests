@@ -95,3 +95,35 @@ test "a find rules out no time of death" {
   _ = book.write(none, :company(2, :library, []))
   expect book.could_have_died_at(3) and book.could_have_died_at(4)
 }
+
+test "a standing claim that's borne out keeps everybody else out of its room" {
+  var book = Notebook { scene: :study, notes: [Note { speaker: none, fact: :body(:study, 3, 3) }] }
+  book.finds.push(Find { room: :hall, trail: :left_here })
+  claimed = book.write(:crane, :company(4, :hall, [:crane]))
+
+  // A trace from another time doesn't bear it out, and nor does another guest's claim to the room.
+  _ = book.write(none, :trace(5, :hall, :crane))
+  _ = book.write(:ashby, :company(4, :hall, [:ashby]))
+  expect book.suspects() == guests
+
+  from_hall = Earshot { slot: 4, listener: :crane, from: :hall, source: :dining }
+  book.notes.push(
+    each(
+      Note { speaker: none, fact: :trace(4, :hall, :crane) },
+      Note { speaker: :crane, fact: :voices(from_hall, [:dacre, :ellis]) },
+    )
+  )
+  expect book.suspects() == [:crane] and book.without_claims().is_suspect(:ashby)
+
+  book.notes[claimed].is_withdrawn = true
+  expect book.is_suspect(:ashby)
+}
+
+test "a claim to have been alone at the scene rules out a time of death, once it's borne out" {
+  var book = fresh_notebook()
+  _ = book.write(:ellis, :company(3, :study, [:ellis]))
+  expect book.could_have_died_at(3)
+
+  _ = book.write(none, :trace(3, :study, :ellis))
+  expect not book.could_have_died_at(3) and book.could_have_died_at(4)
+}
