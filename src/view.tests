@@ -254,9 +254,9 @@ fn write_old_save(number: Int, fingerprint: Int, questions: [(Guest, Slot)]) {
 }
 
 // Starts a game, resumes the saved case, presses these keys and quits. Returns the last screen.
-fn screen_on_resuming(keys: Str) -> Text {
+fn screen_on_resuming(keys: Str, size: (Int, Int) = smallest) -> Text {
   var app = App { shelf: Shelf.load("saves"), dice: random.new(1) }
-  var session = ui.Session.new(smallest)
+  var session = ui.Session.new(size)
   session.send_keys("\r{keys}", uses_alt: false)
   frame = session.render((edit provider) => with ui.View = edit provider { show(edit app) })
   app.shelf.flush()
@@ -464,4 +464,25 @@ test "a claim that's borne out clears nobody while he may have died at another t
   write_constable_1(`{"search":"study"},{"ask_time":["crane",5]}`)
   opened = screen_on_resuming("")
   expect opened.contains("Stu ✓") and ticked(opened).is_empty()
+}
+
+// What the plan has between the Orangery and the Kitchen, from the top of that wall to its foot.
+fn kitchen_wall(screen: Str) -> Text {
+  rows = screen.lines().map(line => line.char_list())
+  foot = rows.find_where(row => row.has('┻')) else panic("no plan is shown")
+  top = rows.find_last_where(row => row.has('╋')) else panic("no plan is shown")
+  column = rows[foot].find_last_where(char => char == '┻') else panic("the foot has a joint")
+  rows[top + 1..foot].map(row => "{row[column]}").join("")
+}
+
+test "the plan and the replay show how Blythe got past the locked Dining Room to the Kitchen" {
+  run_as_written()
+  size = each(smallest, largest)
+  write_save(19, 3864850686, `{"ask_time":["blythe",6]},{"ask_time":["blythe",7]}`)
+  opened = screen_on_resuming("jllll", size)
+  expect opened.contains("12:10 am") and opened.contains("Stu ?") and opened.contains("Kit F")
+  expect kitchen_wall(opened).replace("┃", "") == "░"
+
+  replay = screen_on_resuming("aa1y ", size)
+  expect replay.contains("WHAT REALLY HAPPENED") and kitchen_wall(replay).replace("┃", "") == "░"
 }
