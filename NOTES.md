@@ -19,6 +19,7 @@ None.
 13. Any guest's grudge can be settled, an innocent's as readily as the killer's.
 14. Going back to a room finds all that a first search would find at that moment.
 15. No move takes longer than it did when going back to a room cost the full 15 minutes.
+16. Whichever room is locked, the plan joins all the others.
 
 ## Other rules
 - A case is solved when the notebook's true statements and finds leave just one guest who could have been alone with the victim as he died.
@@ -36,6 +37,7 @@ None.
 - At Constable, the notes that clash come first in their cell. The first is the one that's shown, and is selected when the cursor arrives. Tab reaches every note.
 - At Inspector and Superintendent, nothing in a cell's look or order depends on what clashes.
 - The plan shows everybody who claims a room, and that it was empty, with nothing cut. Where the word doesn't fit it's `∅`, and a crowd may share one `?`, as in `[ABCDEF]?`.
+- In every case, an old save too, the plan and the replay show a baize door between the Kitchen and the Orangery. It looks unlike a wall or an ordinary door, even without color. People pass through it, but nothing is overheard through it, and the briefing's first page says so.
 - A pair of physical clues can't be put to anybody. They never clash.
 - What bears out or breaks a confession is only found by searching its room after the confession.
 - A search never calls a hiding place empty, or a room bare. It says that there's nothing of the false confessor's in the place, and gives whatever another guest has confessed to hiding there, and whose it is. Its words give away no secret that hasn't been confessed.

@@ -212,8 +212,8 @@ fn draw_help(edit frame: Frame, desk: Desk) {
       " and all else is true. Finds of the weapon count too: they show where the killer was, the half hour before or after. Catch the liars out, and find the one guest who is left without an alibi."
     ),
   ])
-  draw_keys(edit frame, left, row + 1, help_keys)
-  _ = paint.paragraph(edit frame, left, row + help_keys.size + 1, [
+  draw_keys(edit frame, left, row, help_keys)
+  _ = paint.paragraph(edit frame, left, row + help_keys.size, [
     run("Lib BC: in the Library with Blythe and Crane.  Lib ?: alone, they say.\n", paint.faint),
     run("Lib ✓: alone, and borne out.  (Lib): put there by others.  Lib -: empty.\n", paint.faint),
     run("Lib …: in the Library, and overheard something next door.\n", paint.faint),
@@ -221,7 +221,8 @@ fn draw_help(edit frame: Frame, desk: Desk) {
       "+: more notes.  †: the death.{if desk.id.level.has_hints { "  !: clashes with another note." } else { "" }}\n",
       paint.faint,
     ),
-    run("On the plan, A? or [AB]?: they say that they were here.  ∅: it was empty.", paint.faint),
+    run("On the plan, A? or [AB]?: they say that they were here.  ∅: it was empty.\n", paint.faint),
+    run("░: a baize door. People pass through, but nothing is overheard through it.", paint.faint),
   ])
 
   keys = if case.has_grudges_to_find() {

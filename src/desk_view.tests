@@ -135,6 +135,8 @@ test "at every level, the smallest screen shows just what the searches have said
   }
 }
 
+const baize_line = "  ░: a baize door. People pass through, but nothing is overheard through it."
+
 test "the whole briefing fits the smallest screen, whatever the scene and the times" (
   seed: Int,
   level: Level,
@@ -142,7 +144,8 @@ test "the whole briefing fits the smallest screen, whatever the scene and the ti
   var rng = random.new(seed)
   night = Inquiry.new(simulation.simulate_case(edit rng, level))
   rows = rows_of(Desk.new(CaseId { level, number: 1 }, night), (80, 24))
-  expect rows[22].ends_with("∅: it was empty.") and rows[23].contains("Any key")
+  expect rows[21].ends_with("∅: it was empty.") and rows[23].contains("Any key")
+  expect rows[22] == baize_line
 }
 
 test "the briefing gives both times of a search, and loses no line on the smallest screen" {
@@ -151,7 +154,8 @@ test "the briefing gives both times of a search, and loses no line on the smalle
   rows = rows_of(desk, (80, 24))
   expect rows.has("  s       search a room (15 minutes, 5 on going back for a new clue)")
   expect help_keys.all(((_, action)) => rows.any(row => row.ends_with(action)))
-  expect rows[22].ends_with("∅: it was empty.") and rows[23].contains("Any key")
+  expect rows[21].ends_with("∅: it was empty.") and rows[23].contains("Any key")
+  expect rows[22] == baize_line
 }
 
 test "the briefing's second page explains the grudges, and fits the smallest screen" (

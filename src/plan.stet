@@ -16,14 +16,11 @@ pub fn draw(edit frame: Frame, contents: fn(Room, Int, Int) -> List<List<Run>>) 
   if width < 4 or height < 2 { return }
 
   draw_walls(edit frame, width, height)
-  for (first, second) in house.doors {
-    (left, top) = corner(second, width, height)
-    if Int(second) - Int(first) == 1 {
-      frame.put(left, top + height / 2 + height % 2, " ", paint.wall)
-    } else {
-      frame.put(left + width / 2 - 1, top, "╸ ╺", paint.wall)
-    }
+  for door in house.doors {
+    draw_door(edit frame, door, run(" ", paint.wall), width, height)
   }
+
+  draw_door(edit frame, house.baize_door, run("░", paint.good), width, height)
 
   for room in Room.all {
     (left, top) = corner(room, width, height)
@@ -86,6 +83,17 @@ fn corner(room: Room, width: Int, height: Int) -> (Int, Int) {
   (Int(room) % 3 * width, Int(room) / 3 * height)
 }
 
+// `opening` is the character that's drawn in the doorway.
+fn draw_door(edit frame: Frame, door: (Room, Room), opening: Run, width: Int, height: Int) {
+  (first, second) = door
+  (left, top) = corner(second, width, height)
+  if Int(second) - Int(first) == 1 {
+    frame.put(left, top + height / 2 + height % 2, opening.text, opening.style)
+  } else {
+    frame.put(left + width / 2 - 1, top, "╸{opening.text}╺", opening.style)
+  }
+}
+
 fn draw_walls(edit frame: Frame, width: Size, height: Size) {
   require width >= 1, height >= 1
 
@@ -105,7 +113,7 @@ fn draw_walls(edit frame: Frame, width: Size, height: Size) {
   }
 }
 
-test "the plan has a gap for each door" {
+test "the plan has a gap for each door, and shades the baize one" {
   var frame = Frame.new((37, 10))
   draw(edit frame, (room, _, _) => [[Run { text: "{room.number()} {room.label}" }]])
   expect frame.text().trim_end() == """
@@ -117,7 +125,7 @@ test "the plan has a gap for each door" {
     ┃                                   ┃
     ┣━━━━╸ ╺━━━━╋━━━━╸ ╺━━━━╋━━━━╸ ╺━━━━┫
     ┃7 Music    ┃8 Orangery ┃9 Kitchen  ┃
-    ┃                       ┃           ┃
+    ┃                       ░           ┃
     ┗━━━━━━━━━━━┻━━━━━━━━━━━┻━━━━━━━━━━━┛
     """
 }

@@ -225,7 +225,7 @@ test "the evenings that the first thirty numbers dealt before a ✓ counted are 
 }
 
 // The checksums are of what the last version without dossiers showed. Only the briefing's time for
-// going back is new.
+// going back is new, and its line on the baize door, for which the gap above the keys made way.
 test "an old save has its old briefing, and its old words for every search and every person" {
   (level, wanted, words_sum, briefing_sum) = each(
     (Level.constable, u32(1176202562), 4229609465, 566066246),
@@ -246,8 +246,17 @@ test "an old save has its old briefing, and its old words for every search and e
   }
 
   expect Int(crc.crc32(0, words)) == words_sum
-  (briefing, added) = (screen_of(Desk.new(id, fresh)), ", 5 on going back for a new clue")
-  expect briefing.contains(added) and Int(crc.crc32(0, briefing.replace(added, ""))) == briefing_sum
+  var briefing = screen_of(Desk.new(id, fresh))
+  for (now, before) in [
+    (", 5 on going back for a new clue", ""),
+    ("  ░: a baize door. People pass through, but nothing is overheard through it.\n", ""),
+    ("  Arrows", "\n  Arrows"),
+  ] {
+    expect briefing.contains(now)
+    briefing = briefing.replace(now, before)
+  }
+
+  expect Int(crc.crc32(0, briefing)) == briefing_sum
 }
 
 test "a file that an earlier version wrote, with every kind of move, still opens" {

@@ -14,6 +14,7 @@ pub table Room | label: Str | title: Str {
   kitchen      | "Kitchen"  | "Kitchen"
 }
 
+// The doors through which a guest may overhear.
 pub const doors: List<(Room, Room)> = [
   (:library, :study),
   (:study, :billiard),
@@ -28,6 +29,10 @@ pub const doors: List<(Room, Room)> = [
   (:music, :orangery),
 ]
 
+// People pass through this one, so no locked room cuts another off, but sound doesn't.
+pub const baize_door: (Room, Room) = (:orangery, :kitchen)
+
+// Whether the rooms share one of the `doors`.
 pub fn Room.adjoins(self, other: Room) -> Bool {
   doors.has((self, other)) or doors.has((other, self))
 }
