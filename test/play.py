@@ -1,18 +1,18 @@
 #!/usr/bin/env python3
-"""Plays the built game on real terminals: one game begins a case and is killed, and three resume it."""
-import fcntl, os, pty, select, struct, subprocess, termios, time
+"""Plays the built game on real terminals, where games share a case and are killed or suspended."""
+import fcntl, json, os, pty, select, struct, subprocess, termios, time
 
 STATE = os.path.abspath("state")
 SAVE = os.path.join(STATE, "manor", "superintendent-7.json")
 
 
 class Game:
-    def __init__(self, *arguments):
+    def __init__(self, *arguments, launcher=(), **options):
         self.terminal, child = pty.openpty()
         fcntl.ioctl(child, termios.TIOCSWINSZ, struct.pack("HHHH", 24, 80, 0, 0))
         self.process = subprocess.Popen(
-            [os.environ["PROGRAM"], *arguments],
-            stdin=child, stdout=child, stderr=child,
+            [*launcher, os.environ["PROGRAM"], *arguments],
+            stdin=child, stdout=child, stderr=child, **options,
             env={"XDG_STATE_HOME": STATE, "TERM": "xterm-256color", "LANG": "C.UTF-8"},
         )
         os.close(child)
@@ -45,6 +45,27 @@ class Game:
         assert self.process.returncode == 0
 
 
+class Job(Game):
+    """A game that's run by a shell with job control, so that Ctrl-Z suspends it."""
+
+    def __init__(self, *arguments):
+        self.ended, held = os.pipe()
+        super().__init__(
+            *arguments,
+            launcher=["/bin/sh", "-c", 'set -m; "$@"; echo suspended; read line', "sh"],
+            pass_fds=[held], start_new_session=True,
+            preexec_fn=lambda: fcntl.ioctl(0, termios.TIOCSCTTY, 0),
+        )
+        os.close(held)
+
+    def __exit__(self, *_):
+        """Closes the terminal, and waits for the game to end, which closes the pipe that it holds."""
+        os.close(self.terminal)
+        self.process.wait(20)
+        assert select.select([self.ended], [], [], 20)[0], "the game outlived its terminal"
+        os.close(self.ended)
+
+
 with Game("--level", "superintendent", "--case", "7") as game:
     game.press("", "At midnight")
     game.press("  \r", "Where were you at")
@@ -69,3 +90,18 @@ with Game() as game, Game() as latecomer:
     latecomer.press("\r", "finished in another game")
     latecomer.quit("q")
     assert not os.path.exists(SAVE)
+
+with Job("--case", "1") as suspended:
+    suspended.press("", "At midnight")
+    suspended.press("  tjt", "12:10 am")
+    time.sleep(1)
+    suspended.press("jt", "12:15 am")
+    suspended.press("\x1a", "suspended")
+    with Game("--case", "1") as second:
+        second.press("", "12:15 am")
+        second.press("s1s2s3s4s5", "1:30 am")
+        second.quit("qq")
+
+with Game("--case", "1") as game, open(os.path.join(STATE, "manor", "constable-1.json")) as save:
+    game.press("", "1:30 am")
+    assert len(json.load(save)["moves"]) == 8
