@@ -30,6 +30,10 @@ pub fn App.menu(self) -> List<MenuItem> {
 pub fn App.open(edit self, id: CaseId) { @screen = :desk(Desk.new(id, @shelf.open(id))) }
 
 pub fn App.press(edit self, key: Key) {
+  // The game may be suspended as soon as a key has been handled, so no change waits to be written.
+  claim after Shelf.put(_, _) returned _ { Shelf.flush called }
+  claim after Shelf.remove(_, _) returned _ { Shelf.flush called }
+
   @warning = ""
 
   // At the verdict any key begins the replay, since there's no coming back to it from the menu.

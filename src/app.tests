@@ -78,7 +78,6 @@ test "a pencil mark is saved like a move, and so is rubbing it out" {
   mark = PencilMark { guest: :blythe, grudge: :will, is_in: true }
   for marks in [[mark].list(), [PencilMark { ..mark, is_in: false }], []] {
     game.type_keys(" ")
-    game.shelf.flush()
     expect Shelf.load("saves").cases[0].pencil == marks
   }
 }
@@ -86,7 +85,8 @@ test "a pencil mark is saved like a move, and so is rubbing it out" {
 // A plain model of a case's save: its moves, or none if there's no save.
 data Record { moves: List<Move>? }
 
-test "however games take turns, a case opens with the game's unwritten moves, or else its file's" (
+// A game may be suspended after any key, so each move has to be written by then, unless that fails.
+test "however games take turns, each writes its moves as they're made, and opens the latest" (
   seed: Int,
 ) {
   set_time_limit(120s)
@@ -96,9 +96,14 @@ test "however games take turns, a case opens with the game's unwritten moves, or
   for _ in 0..60 {
     at = rng.below(games.size)
     edit game = games[at]
+    is_full = rng.chance(0.3)
+    Fs.free_bytes = if is_full { 0 } else { 1 << 20 }
+    changes_before = Fs.changes_tried
+    var should_write = false
     if rng.chance(0.3) {
-      game.shelf.flush()
-      on_disk = unwritten[at].take() else on_disk
+      // A game does this as it ends, and while a save has failed.
+      game.shelf.flush() catch io.Error { reason: :full, .. } {}
+      should_write = unwritten[at] is not none
     } else if rng.chance(0.05) {
       game = start_game()
       unwritten[at] = none
@@ -114,15 +119,24 @@ test "however games take turns, a case opens with the game's unwritten moves, or
         game.press(:escape)
       }
     } else if rng.chance(0.4) {
-      game.type_keys("q")
+      game.type_keys("jlmmq")
     } else if rng.chance(0.2) {
       game.type_keys("aa1yqq")
       unwritten[at] = Record { moves: none }
+      should_write = true
     } else {
       game.type_keys("s{rng.between(1, 9)}")
       unwritten[at] = Record { moves: moves_open_in(game) }
+      should_write = true
+      expect game.warning.starts_with("Not saved") == is_full
     }
 
+    // A save can be removed from a full disk.
+    if should_write and (not is_full or unwritten[at] == Record { moves: none }) {
+      on_disk = unwritten[at].take() else panic("there's something to write")
+    }
+
+    expect should_write or Fs.changes_tried == changes_before
     expect Shelf.load("saves").cases.first()?.moves == on_disk.moves
   }
 }
