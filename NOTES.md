@@ -20,6 +20,7 @@ None.
 14. Going back to a room finds all that a first search would find at that moment.
 15. No move takes longer than it did when going back to a room cost the full 15 minutes.
 16. Whichever room is locked, the plan joins all the others.
+17. Any move, pencil mark or accusation that the screen has shown reaches the disk, however soon I suspend the game. Unless a save has failed, that game writes nothing more until I play in it.
 
 ## Other rules
 - A case is solved when the notebook's true statements and finds leave just one guest who could have been alone with the victim as he died.
@@ -49,7 +50,8 @@ None.
 - After six, the notebook and the page of grudges can still be read, and the page pencilled, but the only move is to accuse.
 - A right accusation counts as proved if the notebook clears everybody else, or if the killer was caught twice.
 - A case is saved from its first move or pencil mark, and its save is removed at the accusation. The cursor and the pin aren't saved.
-- Opening a case takes its save as it is at that moment, unless this game has a move in it that's yet to be written.
+- If a save fails, the screen says so, play goes on, and it's tried again every quarter of a second.
+- Opening a case takes its save as it is at that moment, unless this game has a move in it that it has failed to write.
 - If a case on the menu has been finished in another game, Resume says so, drops its line and deals nothing.
 - A save comes back with the evening that it began with, even if its number now deals another. An old save's evening may be one that the weapon or a `✓` proves with no lie caught.
 - A save that's damaged, or whose evening this version can't find from its number, is reported and left alone.

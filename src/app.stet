@@ -53,11 +53,19 @@ pub fn App.press(edit self, key: Key) {
       if current.accusation is some((accused, grudge)) {
         @shelf.remove(current.id)
         @screen = :finale(Finale { night: current.night, accused, grudge })
+        @save()
       } else if current.night.history.size > moves_before or current.night.pencil != pencil_before {
         @shelf.put(Saved.of(current.id, current.night))
+        @save()
       }
     }
   }
+}
+
+// Play goes on if this fails, and it can be tried again.
+pub fn App.save(edit self) {
+  @warning = ""
+  @shelf.flush() catch e { @warning = "Not saved: {e}" }
 }
 
 fn App.press_in_menu(edit self, key: Key, row: Size) {

@@ -25,7 +25,7 @@ Options is cli.Cli { level as "--level", case as "--case N" }
 
 // How long the program has to finish after a signal such as SIGTERM.
 const time_to_stop = 5s
-const save_interval = 250ms
+const retry_interval = 250ms
 
 type Failure { message: LogLine }
 
@@ -49,12 +49,8 @@ fn start(options: Options, folder: Path) -> App {
   app
 }
 
-// Play goes on if a save fails, and the save is tried again.
-fn autosave(edit app: App) {
-  if app.shelf.needs_flush() and ui.every("save", save_interval) {
-    app.warning = ""
-    app.shelf.flush() catch e { app.warning = "Not saved: {e}" }
-  }
+fn retry_failed_save(edit app: App) {
+  if app.shelf.needs_flush() and ui.every("retry", retry_interval) { app.save() }
 }
 
 // Takes over the terminal, runs the view until it ends, and then puts the terminal back.
@@ -63,7 +59,7 @@ fn run_on_screen(edit app: App) -> ui.Ending {
   (ending, received) = terminal.full_screen(time_to_stop, screen => with ScreenIo = screen.io() {
     ui.run(edit app, options, (edit draft, edit provider) => with ui.View = edit provider {
       view.show(edit draft)
-      autosave(edit draft)
+      retry_failed_save(edit draft)
     })
   }) catch e {
     fail Failure { message: "can't use the terminal: {e}" }

@@ -1,6 +1,7 @@
 // These tests run the real main on a fake terminal. Time is simulated, so waiting takes no time.
 import sockets { FakeSignals }
 import system { FakeDisk, FakeEnv, FakeLog, FakeStdin, FakeStdout }
+import tasks
 import unix { FakeTerminal }
 import ./evidence/moves { Move }
 
@@ -54,6 +55,23 @@ test "a full disk is reported during play, and again at the end" {
   Stdin.after(2s, "qq")
   expect main() == 1 and Stdout.out.contains("Not saved")
   expect Log.lines.any(line => line.contains("can't save your case"))
+}
+
+test "a save that fails is tried again, with no key pressed" {
+  run_as_written()
+  Fs.failing_syncs = 1
+  Stdin.after(1s, "  s1")
+  Stdin.after(3s, "qq")
+  (code, saved_meanwhile) = tasks.all(
+    () => main(),
+    () => {
+      _ = tasks.sleep(2s)
+      saved_moves()
+    },
+  )
+
+  expect code == 0 and Stdout.out.contains("Not saved")
+  expect saved_meanwhile == [[:search(:library)]]
 }
 
 test "a damaged save isn't played over" {
