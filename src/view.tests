@@ -8,6 +8,8 @@ import ./evidence/cast { Guest }
 import ./evidence/facts
 import ./evidence/house { Slot }
 import ./evidence/motives
+import ./evidence/notebook { Note }
+import ./finale { Verdict }
 import ./inquiry { Inquiry }
 import ./sample { desk_after, desk_with, grid_in, draw_move, draw_new_case, type_keys }
 import ./saves { Shelf }
@@ -485,4 +487,74 @@ test "the plan and the replay show how Blythe got past the locked Dining Room to
 
   replay = screen_on_resuming("aa1y ", size)
   expect replay.contains("WHAT REALLY HAPPENED") and kitchen_wall(replay).replace("┃", "") == "░"
+}
+
+const superintendent_651 = CaseId { level: :superintendent, number: 651 }
+const warning = " Warning: catching liars in the wrong order can make this old case unprovable.\n"
+
+// Frost and Dacre both claim the Drawing Room at 11:00, and only catching Dacre first clears her.
+fn write_superintendent_651() {
+  io.make_folders("saves")
+  io.save(
+    "saves/superintendent-651.json",
+    `{"id":{"level":"superintendent","number":651},"fingerprint":2508374704,"moves":[{"ask_time":["ashby",3]}]}`,
+  )
+}
+
+test "an early save that can be left unprovable opens with a warning, and plays on" {
+  run_as_written()
+  write_superintendent_651()
+  for opened in [screen_on_resuming(""), screen_in(superintendent_651, "")] {
+    expect opened.contains(warning) and opened.contains("12:05 am")
+  }
+
+  next = screen_on_resuming("jt")
+  expect next.contains("12:10 am") and not next.contains("Warning")
+}
+
+fn App.confront(edit self, guest: Guest, other: Note) {
+  notes = copy @desk().night.notebook.notes
+  @pick_note(
+    notes.find_where(note => {
+      note.speaker == some(guest) and note.fact.slot() == other.fact.slot()
+    }) else panic("they've been asked")
+  )
+  @pick_note(notes.find(other) else panic("it's in the notebook"))
+  @type_keys(guest.initial())
+}
+
+test "that save is closed if Dacre is caught first, and not if Frost is" {
+  run_as_written()
+  write_superintendent_651()
+  (first, second, verdict) = each(
+    (Guest(:dacre), Guest(:frost), Verdict.proved),
+    (Guest(:frost), Guest(:dacre), Verdict.lucky),
+  )
+  var app = fresh_app(superintendent_651)
+  for guest in [Guest(:frost), Guest(:dacre)] {
+    app.go_to(guest, 6)
+    app.press(:enter)
+  }
+
+  app.confront(first, Note { speaker: second, fact: :company(6, :drawing, [second]) })
+  for guest in cast.guests {
+    for slot in 3..=6 {
+      app.go_to(guest, slot)
+      app.press(:enter)
+    }
+  }
+
+  app.type_keys("s1s2s3s4s5s6s7s8s9")
+  app.confront(:blythe, Note { speaker: none, fact: :company(6, :library, []) })
+  expect app.desk().night.minutes == 280
+  app.type_keys("acy")
+  expect app.screen is :finale(ending) and ending.verdict() == verdict
+}
+
+test "the last version's saves open with no warning" {
+  run_as_written()
+  (number, fingerprint) = each((1, 3358446238), (19, 3864850686))
+  write_save(number, fingerprint, `{"ask_time":["ellis",3]}`)
+  opened = screen_on_resuming("")
+  expect opened.contains("12:05 am") and opened.lines()[22].is_blank()
 }
