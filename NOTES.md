@@ -4,7 +4,7 @@
 None.
 
 ## Rules that must always hold
-1. I can solve every case before morning, with only what I can ask for or find, whichever liar I catch first. In a newly dealt case, that includes settling the killer's grudge.
+1. I can solve every case before morning, with only what I can ask for or find, whichever liar I catch first. In a newly dealt case, that includes settling the killer's grudge. The one exception is an early version's save that some order of catches can leave unprovable, and I'm warned when I open it.
 2. That evidence points to one guest, and it's the killer. The notebook clears a guest exactly when what I've been told to trust, the weapon and each `✓` included, rules them out. It never clears the killer.
 3. If two statements can't both be true, my challenge is accepted, whatever they're about. If they can, it isn't.
 4. Guests remember only what they saw in their own room or overheard from the next.
@@ -54,6 +54,7 @@ None.
 - Opening a case takes its save as it is at that moment, unless this game has a move in it that it has failed to write.
 - If a case on the menu has been finished in another game, Resume says so, drops its line and deals nothing.
 - A save comes back with the evening that it began with, even if its number now deals another. An old save's evening may be one that the weapon or a `✓` proves with no lie caught.
+- The warning that a case can be left unprovable names no guest, room or time, and the case plays on. It counts every question and search, the weapon and each `✓`, and ignores the clock. It's given each time that such a case is opened, whatever I've done in it, so it doesn't say whether my catches were the right ones. A newly dealt case never gets it.
 - A save that's damaged, or whose evening this version can't find from its number, is reported and left alone.
 
 ### The grudges

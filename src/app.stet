@@ -27,7 +27,15 @@ pub fn App.menu(self) -> List<MenuItem> {
     + Level.all.map(level => MenuItem.new_case(level))
 }
 
-pub fn App.open(edit self, id: CaseId) { @screen = :desk(Desk.new(id, @shelf.open(id))) }
+pub fn App.open(edit self, id: CaseId) {
+  var desk = Desk.new(id, @shelf.open(id))
+  if dealer.has_dead_end(desk.night.case) {
+    desk.notice = "Warning: catching liars in the wrong order can make this old case unprovable."
+    desk.mode = :browsing  // The briefing would cover it.
+  }
+
+  @screen = :desk(desk)
+}
 
 pub fn App.press(edit self, key: Key) {
   // The game may be suspended as soon as a key has been handled, so no change waits to be written.

@@ -15,7 +15,7 @@ import ./evidence/notebook { Note, Notebook }
 import ./finale { Finale }
 import ./inquiry { Inquiry }
 import ./level { Level }
-import ./mystery { Mystery }
+import ./mystery { Lie, Mystery }
 import ./simulation
 import ./testimony
 
@@ -36,6 +36,7 @@ pub fn deal(id: CaseId) -> Mystery {
     and solved.notebook.points_to(result.killer)
   claim is_proved_in_any_order(result, gossip_minutes(id.level))
   claim takes_a_catch(result)
+  claim not has_dead_end(result)
   claim result.dossier is some(pieces) and dossier.is_fair(pieces, result.grudges, id.level)
   claim close(result, id.level) is some(ending)
     and ending.night.case == result
@@ -93,6 +94,7 @@ fn is_fair(case: Mystery, level: Level) -> Bool {
     and keeps_quarrels_even(case, level)
     and is_solvable(case, level, gossip_minutes(level))
     and can_be_closed(case, level)
+    and not has_dead_end(case)
 }
 
 fn is_solvable(case: Mystery, level: Level, spare_minutes: Size = 0) -> Bool {
@@ -273,6 +275,50 @@ fn after_each_catch(night: Inquiry) -> List<Inquiry> {
   }
 
   nights
+}
+
+// Whether some order of catches leaves the killer unproved, whatever else is asked or searched. An
+// early version dealt a few such cases. Unlike the checks above, this counts all that a verdict
+// does, and ignores the clock.
+pub fn has_dead_end(case: Mystery) -> Bool {
+  // Each notebook comes with the number of times that each liar has been caught.
+  var books: List<(Notebook, List<Size>)> = [
+    (all_before_a_catch(case), case.lies.map(_ => Size(0))),
+  ]
+  var seen = Set<List<Size>>()
+  while books.pop() is some((book, catches)) {
+    // Only the killer can be caught twice, and that's proof.
+    if catches.has(2) { continue }
+
+    var is_last = true
+    for at, lie in case.lies {
+      :lying(room) = testimony.stance(case, lie.guest, lie.slot, catches[at]) else continue
+      told = Note { speaker: lie.guest, fact: :company(lie.slot, room, [lie.guest]) }
+      if book.clashes_with(told).is_empty() { continue }
+
+      is_last = false
+      var next = copy catches
+      next[at] += 1
+      if seen.add(next) {
+        books.push((all_after_catch(book, case, lie, next[at]), next))
+      }
+    }
+
+    if is_last and book.suspects().size > 1 { return true }
+  }
+
+  false
+}
+
+// Swaps a lie for the guest's next story, and the clue that tests it.
+fn all_after_catch(take book: Notebook, case: Mystery, lie: Lie, times_caught: Size) -> Notebook {
+  book.notes.retain(note => note.speaker != some(lie.guest) or note.fact.slot() != lie.slot)
+  for fact in testimony.story(case, lie.guest, lie.slot, times_caught) {
+    _ = book.write(lie.guest, fact)
+  }
+
+  if testimony.follow_up(case, lie) is some(clue) { _ = book.write(none, clue) }
+  book
 }
 
 // Plays the detective's whole method, without stopping early, so that a player doesn't need his
