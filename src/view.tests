@@ -558,3 +558,25 @@ test "the last version's saves open with no warning" {
   opened = screen_on_resuming("")
   expect opened.contains("12:05 am") and opened.lines()[22].is_blank()
 }
+
+const ashby_confronted = `{"ask_time":["ashby",3]},{"ask_time":["ashby",4]},{"challenge":[2,1]}`
+
+test "a challenge is a repeat if its notes are pinned in the other order" {
+  run_as_written()
+  write_constable_1(ashby_confronted)
+  expect screen_on_resuming("").contains("12:30 am")
+  expect screen_on_resuming(" l a").contains("12:30 am")
+  expect screen_on_resuming("").contains("12:30 am")
+  expect Shelf.load("saves").cases[0].moves.size == 4
+}
+
+test "time that an earlier version charged for both orders stays spent" {
+  run_as_written()
+  write_constable_1(ashby_confronted + `,{"challenge":[1,2]}`)
+  for keys in ["", "m ", "", " l a", "l h a", ""] {
+    expect screen_on_resuming(keys).contains("12:50 am")
+  }
+
+  [saved] = Shelf.load("saves").cases else panic("it's still saved")
+  expect saved.pencil.size == 1 and saved.moves.size == 6
+}
