@@ -8,9 +8,11 @@ import ./evidence/cast { Guest }
 import ./evidence/facts
 import ./evidence/house { Slot }
 import ./evidence/motives
+import ./evidence/moves { Outcome }
 import ./evidence/notebook { Note }
 import ./finale { Verdict }
 import ./inquiry { Inquiry }
+import ./level { Level }
 import ./sample { desk_after, desk_with, grid_in, draw_move, draw_new_case, type_keys }
 import ./saves { Shelf }
 
@@ -183,6 +185,50 @@ test "any two notes can be put to either speaker with the keys, and a clash is a
         copy app.desk().night.history[night.history.size..] else panic("no move was made")
       expect exchange.move == :challenge(a, b) and (exchange.outcome != :no_clash) == is_clash
     }
+  }
+}
+
+// A challenge as the player thinks of it, so its notes are in the notebook's order.
+data Confrontation { guest: Guest, notes: List<Size>, outcome: Outcome }
+
+test "in any game, a challenge is free exactly if that guest has met those notes the same way" (
+  seed: Int,
+  level: Level,
+) {
+  set_time_limit(120s)
+  run_as_written()
+  var rng = random.new(seed), night = Inquiry.new(draw_new_case(edit rng, level))
+
+  // Just a few notes, about the times of the lies, so that pairs come up again and some clash.
+  for lie in rng.sample(night.case.lies, 2) {
+    for guest in [lie.guest, night.case.killer] { _ = night.play(:ask_time(guest, lie.slot)) }
+    _ = night.play(:search(lie.cover))
+  }
+
+  desk = Desk.new(CaseId { level, number: 1 }, night)
+  var app = App { shelf: Shelf.new("saves"), dice: random.new(1), screen: :desk(desk) }
+  var made = List<Confrontation>()
+  for _ in 0..30 {
+    before = copy app.desk().night
+    if before.is_morning() { break }
+    pair = if rng.chance(0.5) and rng.choice(made) is some(past) {
+      rng.sample(past.notes, 2)
+    } else {
+      rng.sample(before.notebook.positions(_ => true), 2)
+    }
+
+    guest = rng.choice(pair.filter_map(at => before.notebook.notes[at].speaker)) else continue
+    for position in pair { app.pick_note(position) }
+    app.type_keys(guest.initial())
+
+    after = copy app.desk().night
+    [exchange] = copy after.history[before.history.size..] else panic("no move was made")
+    expect dialogue.interviewee(after.notebook, exchange.move) == guest
+
+    latest = Confrontation { guest, notes: pair.sorted(), outcome: exchange.outcome }
+    full_time = if exchange.outcome == :no_clash { 20 } else { 10 }
+    expect after.minutes - before.minutes == if made.has(latest) { 0 } else { full_time }
+    made.push(latest)
   }
 }
 
