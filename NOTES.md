@@ -46,6 +46,7 @@ None.
 - Whoever is seen or heard is alive. The body isn't moved, and nobody enters its room before midnight.
 - In every case, an old save too, the first search of a room takes 15 minutes, even if a confession sent me there. A later one takes 5 if it adds any clues to the notebook, and otherwise no time, whatever it says.
 - Time that I spent going back in an earlier version stays spent, however often the case is saved again.
+- Putting the same two notes to the same guest is a repeat, whichever I pin first. Time that an earlier version charged for it stays spent.
 - Repeating a move that gives the same result takes no time. A move that's begun before six is finished.
 - After six, the notebook and the page of grudges can still be read, and the page pencilled, but the only move is to accuse.
 - A right accusation counts as proved if the notebook clears everybody else, or if the killer was caught twice.

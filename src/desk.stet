@@ -261,8 +261,13 @@ fn Desk.confront(edit self, key: Key, a: Size, b: Size) {
   if not @speakers(a, b).has(target) { return }
 
   @pinned = none
-  is_first = @night.notebook.notes[a].speaker == some(target)
-  @play(if is_first { :challenge(a, b) } else { :challenge(b, a) })
+
+  // The target's note goes first. If both are theirs, a pair keeps the order that it was first put
+  // in, so that putting it again is a repeat.
+  notes = @night.notebook.notes
+  is_reversed = notes[a].speaker != some(target)
+    or (notes[b].speaker == some(target) and @night.has_played(:challenge(b, a)))
+  @play(if is_reversed { :challenge(b, a) } else { :challenge(a, b) })
 }
 
 // Makes a move, and turns to the page that shows what came of it.
