@@ -179,6 +179,14 @@ test "questions and searches leave two suspects, where the weapon or a ✓ once 
   expect Finale { night, accused: night.case.killer }.verdict() == :lucky
 }
 
+// These numbers once dealt cases in which a ✓ ruled out a time of death, and left too few.
+test "a level's fewest suspects are counted with each ✓" {
+  (level, number, fewest) = each((Level.inspector, 94, 3), (Level.superintendent, 22, 4))
+  var night = Inquiry.new(deal(CaseId { level, number }))
+  for move in detective.groundwork(night.notebook) { _ = night.play(move) }
+  expect night.notebook.without_finds().suspects().size >= fewest
+}
+
 // The clock doesn't leave time for quite everything, so each game leaves out something else.
 test "a dealt case isn't proved by any night of questions and searches" (id: CaseId, seed: Int) {
   set_time_limit(120s)
