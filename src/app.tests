@@ -9,22 +9,16 @@ import ./evidence/moves { Move }
 import ./evidence/notebook { Note, Notebook }
 import ./inquiry { Inquiry, PencilMark }
 import ./mystery { Mystery }
-import ./sample { desk_with, sample_with, screen_of }
+import ./player { Playable, desk_with, game_at, game_in, screen_of, start_game }
+import ./sample { sample_with }
 
 with Fs, Disk, FileInfo, FileControl = FakeDisk.new()
 
 const first_case = CaseId { level: :constable, number: 1 }
 
-fn start_game() -> App { App { shelf: Shelf.load("saves"), dice: random.new(1) } }
-
-fn App.type_keys(edit self, keys: Str) {
-  for key in keys.chars { @press(:char(key)) }
-}
-
 // Opens the first case in a game of its own, presses these keys and quits.
 fn play_elsewhere(keys: Str) {
-  var game = start_game()
-  game.open(first_case)
+  var game = game_in(first_case)
   game.press(:escape)
   game.type_keys(keys)
   game.shelf.flush()
@@ -76,7 +70,7 @@ test "a new case doesn't take a number that another game has begun since" {
 
 test "a pencil mark is saved like a move, and so is rubbing it out" {
   run_as_written()
-  var game = App { ..start_game(), screen: :desk(desk_with(sample_with([]), :constable)) }
+  var game = game_at(desk_with(sample_with([]), :constable))
   game.type_keys("mj")
   expect not game.shelf.needs_flush()
 
@@ -146,10 +140,7 @@ test "however games take turns, each writes its moves as they're made, and opens
   }
 }
 
-fn moves_open_in(game: App) -> List<Move> {
-  :desk(desk) = game.screen else panic("no case is open")
-  desk.night.history.map(past => past.move)
-}
+fn moves_open_in(game: App) -> List<Move> { game.open_desk().night.history.map(past => past.move) }
 
 // All that a night could learn by its next question or search, with a move that gives each note.
 // Each is tried on a copy, since there isn't time for them all.
@@ -215,7 +206,7 @@ test "a save of any evening opens with a warning exactly if catches can leave it
     var game = start_game(), seen = Set<List<Size>>()
     game.shelf.put(Saved.of(id, Inquiry.new(case)))
     game.open(id)
-    :desk(desk) = game.screen else panic("it's open")
+    desk = game.open_desk()
     expect screen_of(desk).contains("Warning") == can_get_stuck(desk.night, edit seen)
   }
 }

@@ -1,4 +1,5 @@
-import ./sample { desk_after, desk_with, sample_with, screen_of, type_keys }
+import ./player { Playable, desk_after, desk_with, screen_of }
+import ./sample { sample_with }
 
 fn moves_after(keys: Str) -> List<Move> { desk_after(keys).night.history.map(past => past.move) }
 
@@ -42,16 +43,16 @@ test "a pin comes off, and two clues can't be paired" {
 
 test "an accusation is a, an initial, a grudge's number from the list, and y" {
   var desk = desk_with(sample_with([]), :inspector)
-  type_keys(edit desk, each("ab", "mab"))
+  desk.type_keys(each("ab", "mab"))
   expect screen_of(desk).lines()[23].trim()
     == "Blythe's grudge: 1 will  2 mine  3 letters  4 brother  5 house  6 memoirs  Esc"
 
-  type_keys(edit desk, "6")
+  desk.type_keys("6")
   expect screen_of(desk).lines()[23].trim()
     == "Accuse Mrs Blythe, over the memoirs? This ends the case. y yes  n no"
   expect desk.accusation is none
 
-  type_keys(edit desk, "y")
+  desk.type_keys("y")
   expect desk.accusation is some((:blythe, some(:scandal)))
 }
 
@@ -65,7 +66,7 @@ test "any other key cancels an accusation" {
     ("ab1", :char('2')),
     ("ab1", :char('m')),
   )
-  type_keys(edit desk, keys)
+  desk.type_keys(keys)
   desk.press(last)
   expect desk.mode == :browsing and desk.accusation is none
 }

@@ -6,26 +6,19 @@ import ./evidence/house { Slot }
 import ./inquiry { Inquiry }
 import ./level { Level }
 import ./mystery { Lie }
-import ./sample { desk_with, sample_case, sample_with, screen_of, type_keys }
+import ./player { Playable, desk_with, screen_of, text_at }
+import ./sample { sample_case, sample_with }
 import ./saves { Saved }
 import ./simulation
-
-fn rows_of(desk: Desk, size: (Int, Int)) -> List<Text> {
-  var frame = Frame.new(size)
-  draw(edit frame, desk)
-  frame.text().lines().map(line => Text(line))
-}
 
 // What's written in a room of the plan below its label, at a time.
 fn roster_in(room: Room, slot: Slot, night: Inquiry, size: (Int, Int)) -> Text {
   desk = Desk { id: CaseId { level: :superintendent, number: 1 }, night, guest: none, slot }
   (width, height) = ((plan.width_within(size.0) - 1) / 3, (plan_height(size.1) - 1) / 3)
   (left, top) = (Int(room) % 3 * width + 1, Int(room) / 3 * height + 3)
-  lines = rows_of(desk, size)[top..top + height - 2].map(row => {
-    row.pad_end(size.0).char_list()[left..left + width - 1].map(char => "{char}").join("")
-  })
-
-  lines.map(line => Text(line.trim())).join(" ").trim()
+  screen = screen_of(desk, size)
+  rows = screen.lines()[top..top + height - 2]
+  rows.map(row => Text(text_at(row, left, width - 1).trim())).join(" ").trim()
 }
 
 test "the plan shows that three guests claim a room, and that it was empty" {
@@ -130,7 +123,8 @@ test "at every level, the smallest screen shows just what the searches have said
       (some(from), some(to)) => "{from.label} before, {to.label} after"
     }
 
-    rows = rows_of(Desk.new(CaseId { level, number: 1 }, night), (80, 24))
+    screen = screen_of(Desk.new(CaseId { level, number: 1 }, night))
+    rows = screen.lines()
     expect rows[10].cut_text("┛ Killer: ").1 == expected
   }
 }
@@ -143,15 +137,17 @@ test "the whole briefing fits the smallest screen, whatever the scene and the ti
 ) {
   var rng = random.new(seed)
   night = Inquiry.new(simulation.simulate_case(edit rng, level))
-  rows = rows_of(Desk.new(CaseId { level, number: 1 }, night), (80, 24))
+  screen = screen_of(Desk.new(CaseId { level, number: 1 }, night))
+  rows = screen.lines()
   expect rows[21].ends_with("∅: it was empty.") and rows[23].contains("Any key")
   expect rows[22] == baize_line
 }
 
 test "the briefing gives both times of a search, and loses no line on the smallest screen" {
   var desk = desk_with(each(sample_case(), sample_with([])), each(Level.all))
-  type_keys(edit desk, "?")
-  rows = rows_of(desk, (80, 24))
+  desk.type_keys("?")
+  screen = screen_of(desk)
+  rows = screen.lines()
   expect rows.has("  s       search a room (15 minutes, 5 on going back for a new clue)")
   expect help_keys.all(((_, action)) => rows.any(row => row.ends_with(action)))
   expect rows[21].ends_with("∅: it was empty.") and rows[23].contains("Any key")
@@ -162,10 +158,10 @@ test "the briefing's second page explains the grudges, and fits the smallest scr
   level: Level,
 ) {
   var desk = desk_with(sample_with([]), level)
-  type_keys(edit desk, "?")
+  desk.type_keys("?")
   expect screen_of(desk).contains("Any key next page  Esc to the interviews  q menu")
 
-  type_keys(edit desk, " ")
+  desk.type_keys(" ")
   screen = screen_of(desk)
   expect Grudge.all.all(grudge => screen.contains(grudge.label))
   expect [
@@ -179,12 +175,12 @@ test "the briefing's second page explains the grudges, and fits the smallest scr
   expect screen.contains("is enough to settle") == (level == :constable)
   expect screen.lines()[22].is_blank() and screen.lines()[23].contains("Any key to the interviews")
 
-  type_keys(edit desk, " ")
+  desk.type_keys(" ")
   expect desk.mode == :browsing
 }
 
 test "m opens the page of grudges from either page of the briefing" {
   var desk = desk_with(sample_with([]), :constable)
-  type_keys(edit desk, each("?m", "? m"))
+  desk.type_keys(each("?m", "? m"))
   expect desk.mode is :weighing_grudges(_)
 }

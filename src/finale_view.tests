@@ -2,32 +2,25 @@ import random
 import ./evidence/house { Room }
 import ./inquiry { Inquiry }
 import ./level { Level }
+import ./player { smallest_screen, text_at, text_drawn }
 import ./sample { draw_new_case, sample_case }
 import ./simulation
 
-// The replay of one half hour, on the smallest screen.
-fn replay_rows(night: Inquiry, slot: Slot) -> List<Text> {
-  var frame = Frame.new((80, 24))
-  draw(edit frame, Finale { night, accused: night.case.killer, slot })
-  frame.text().lines().map(line => Text(line))
-}
-
-fn text_at(rows: [Text], column: Int, row: Int, width: Int) -> Text {
-  chars = rows[row].pad_end(80).char_list()[column..].first_items(width)
-  chars.map(char => "{char}").join("").trim_end()
+fn Finale.screen(self) -> Text {
+  text_drawn(smallest_screen, (edit frame) => draw(edit frame, self))
 }
 
 // Who's drawn in a room, by surname or by initial. Each room is 12 by 4, with its walls and label.
-fn people_drawn_in(room: Room, rows: [Text]) -> List<Person> {
+fn people_drawn_in(room: Room, rows: [Str]) -> List<Person> {
   (left, top) = (Int(room) % 3 * 12 + 1, Int(room) / 3 * 4 + 2)
-  expect text_at(rows, left, top, 11).trim() == room.label
-  roster = text_at(rows, left, top + 1, 11) + text_at(rows, left, top + 2, 11)
+  expect text_at(rows[top], left, 11).trim() == room.label
+  roster = text_at(rows[top + 1], left, 11) + text_at(rows[top + 2], left, 11)
   Person.all.filter(person => roster.contains(person.initial()))
 }
 
 // A cell of the table of everybody's movements.
-fn movement_of(person: Person, slot: Slot, rows: [Text]) -> Text {
-  text_at(rows, name_width + 8 * slot, 15 + Int(person), 8)
+fn movement_of(person: Person, slot: Slot, rows: [Str]) -> Text {
+  text_at(rows[15 + Int(person)], name_width + 8 * slot, 8)
 }
 
 test "in any case, the replay shows the real evening, and each lie as it was told" (
@@ -39,7 +32,8 @@ test "in any case, the replay shows the real evening, and each lie as it was tol
   night = Inquiry.new(simulation.simulate_case(edit rng, level))
   evening = night.case.evening
   for now in 0..slot_count {
-    rows = replay_rows(night, now)
+    screen = Finale { night, accused: night.case.killer, slot: now }.screen()
+    rows = screen.lines()
     for room in Room.all {
       expect people_drawn_in(room, rows) == evening.occupants(now, room)
     }
@@ -63,12 +57,6 @@ test "in any case, the replay shows the real evening, and each lie as it was tol
   }
 }
 
-fn screen_of(ending: Finale) -> Text {
-  var frame = Frame.new((80, 24))
-  draw(edit frame, ending)
-  frame.text()
-}
-
 test "in the replay, m shows whose each grudge was, and the replay waits" (
   seed: Int,
   level: Level,
@@ -76,24 +64,24 @@ test "in the replay, m shows whose each grudge was, and the replay waits" (
   var rng = random.new(seed)
   case = draw_new_case(edit rng, level)
   var ending = Finale { night: Inquiry.new(case), accused: :ashby, grudge: :will, slot: 2 }
-  replay = screen_of(ending)
+  replay = ending.screen()
   expect replay.contains("m grudges")
 
   ending.press(:char('m'))
   for guest in guests {
     grudge = case.grudge(guest)
-    expect screen_of(ending).contains("{guest.title.pad_end(name_width)}the {grudge.label}\n")
-    expect screen_of(ending).contains("{voices.motive(grudge).admission}”")
+    expect ending.screen().contains("{guest.title.pad_end(name_width)}the {grudge.label}\n")
+    expect ending.screen().contains("{voices.motive(grudge).admission}”")
   }
 
   ending.tick()
   ending.press(:char('m'))
-  expect screen_of(ending) == replay
+  expect ending.screen() == replay
 }
 
 test "in the replay of an old case, m says that there are no grudges to find" {
   var ending = Finale { night: Inquiry.new(sample_case()), accused: :ashby, slot: 0 }
   ending.press(:char('m'))
-  expect screen_of(ending).contains("has no grudges to find")
-    and not screen_of(ending).contains("the will")
+  expect ending.screen().contains("has no grudges to find")
+    and not ending.screen().contains("the will")
 }

@@ -1,6 +1,7 @@
 import ./level { Level }
 import ./mystery { OpenDoor }
-import ./sample { desk_after, desk_with, grid_in, sample_with, screen_of, type_keys }
+import ./player { Playable, desk_after, desk_with, grid_in, screen_of }
+import ./sample { sample_with }
 
 const all_open = "...... ...... ...... ...... ...... ......"
 
@@ -9,12 +10,12 @@ test "m opens and closes the page, at no cost, and all its cells begin open" (le
   before = screen_of(desk)
   expect before.contains("m grudges") and before.contains("q menu")
 
-  type_keys(edit desk, "m")
+  desk.type_keys("m")
   expect grid_in(screen_of(desk)) == all_open and screen_of(desk).contains("12:00 am")
   expect screen_of(desk).contains("1 will    2 mine    3 letters 4 brother 5 house   6 memoirs")
 
   // The keys of the notebook do nothing here.
-  type_keys(edit desk, "jlts1p")
+  desk.type_keys("jlts1p")
   desk.press(each(:char('m'), :escape))
   expect screen_of(desk) == before
 }
@@ -28,7 +29,7 @@ test "Constable takes the evidence together, and the other levels a piece at a t
     :gossip(:ashby, :crane, [:will, :swindle, :letters]),
   ])
   var desk = desk_with(case, level)
-  type_keys(edit desk, "pcjjjpapbm")
+  desk.type_keys("pcjjjpapbm")
   expect grid_in(screen_of(desk))
     == if level == :constable {
       "..xxxx ..xxxx xx.xxx xxx... xxx... xxx..."
@@ -41,7 +42,7 @@ test "Constable takes the evidence together, and the other levels a piece at a t
 
 test "a paper strikes out part of a column, and the page says where it was found" (level: Level) {
   var desk = desk_with(sample_with([:paper(:billiard, :letters, [:crane, :ellis])]), level)
-  type_keys(edit desk, "s3m")
+  desk.type_keys("s3m")
   expect grid_in(screen_of(desk)) == "..x... ..x... ...... ..x... ...... ..x..."
   expect screen_of(desk)
     .contains("A paper in the Billiard Room ties the letters to Crane or Ellis.")
@@ -56,12 +57,12 @@ test "a liar keeps back a quarrel until they're caught" (level: Level) {
   case.open_doors = [OpenDoor { slot: 0, from: :kitchen, source: :dining }]
 
   var desk = desk_with(case, level)
-  type_keys(edit desk, "hhjjjjt")
+  desk.type_keys("hhjjjjt")
   expect screen_of(desk).contains("Ellis: 8:00, alone in the Library.")
-  type_keys(edit desk, "pfpvm")
+  desk.type_keys("pfpvm")
   expect grid_in(screen_of(desk)) == all_open
 
-  type_keys(edit desk, "m kkt em")
+  desk.type_keys("m kkt em")
   others = if level == :constable { ".x.... " } else { "...... " }
   expect grid_in(screen_of(desk)) == "{others.repeat(5)}x.xxxx"
   expect screen_of(desk).contains("Ellis overheard Frost quarrel with Vane about the mine.")
@@ -73,9 +74,9 @@ test "the evidence about the cursor's guest comes first" {
     :gossip(:ashby, :crane, [:will, :letters]),
   ])
   var desk = desk_with(case, :inspector)
-  type_keys(edit desk, "pbpcmj")
+  desk.type_keys("pbpcmj")
   expect screen_of(desk).lines()[11].contains("says of Blythe")
-  type_keys(edit desk, "j")
+  desk.type_keys("j")
   expect screen_of(desk).lines()[11].contains("says of Crane")
 }
 
@@ -95,10 +96,10 @@ test "in an old case, m says that there are no grudges to find" {
 
 test "Space pencils a cell in, then out, and then rubs it out, in no time" (level: Level) {
   var desk = desk_with(sample_with([]), level)
-  type_keys(edit desk, "mkh ")
+  desk.type_keys("mkh ")
   for corner in ["Y", "N", ".", "Y"] {
     expect grid_in(screen_of(desk)) == "...... ...... ...... ...... ...... .....{corner}"
-    type_keys(edit desk, " ")
+    desk.type_keys(" ")
   }
 
   expect desk.night.minutes == 0 and desk.night.history.is_empty()
@@ -106,16 +107,16 @@ test "Space pencils a cell in, then out, and then rubs it out, in no time" (leve
 
 test "evidence shows in place of pencil, and a struck cell can't be pencilled" {
   var desk = desk_with(sample_with([:gossip(:ashby, :blythe, [:swindle, :letters])]), :inspector)
-  type_keys(edit desk, "mj l  mpbmj")
+  desk.type_keys("mj l  mpbmj")
   expect grid_in(screen_of(desk)) == "...... xN.xxx ...... ...... ...... ......"
 
   pencil = copy desk.night.pencil
-  type_keys(edit desk, "h ")
+  desk.type_keys("h ")
   expect desk.night.pencil == pencil and screen_of(desk).contains("struck that out already")
 }
 
 test "pencil still works after six" {
   var desk = desk_with(sample_with([]), :constable)
-  type_keys(edit desk, "{"papbpcpdpepfpvj".repeat(6)}m ")
+  desk.type_keys("{"papbpcpdpepfpvj".repeat(6)}m ")
   expect desk.night.is_morning() and grid_in(screen_of(desk)).count("Y") == 1
 }

@@ -1,11 +1,12 @@
+import ./player { text_drawn }
+
 // The plan with nothing in its rooms, as its characters.
 data Drawing { rows: List<List<Char>>, width: Int, height: Int }
 
 fn drawn_at(columns: Int, rows: Int) -> Drawing {
-  var frame = Frame.new((columns, rows))
-  draw(edit frame, (_, _, _) => [])
+  text = text_drawn((columns, rows), (edit frame) => draw(edit frame, (_, _, _) => []))
   Drawing {
-    rows: frame.text().lines().map(line => line.pad_end(columns).char_list()),
+    rows: text.lines().map(line => line.pad_end(columns).char_list()),
     width: (columns - 1) / 3,
     height: (rows - 1) / 3,
   }

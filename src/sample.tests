@@ -1,13 +1,10 @@
-// Cases and games for the other tests. The sample is small enough to follow by hand.
+// Cases and nights for the other tests. The sample is small enough to follow by hand.
 //
 // Frost kills Lord Vane in the Study at 9:30, which Dacre hears from the Hall. Meanwhile Ashby and
 // Blythe are together in the Orangery, and Ellis is at the bottle in the Kitchen. Crane is with
 // Dacre.
 import random { Rng }
-import extra/tui { Frame }
 import ./dealer { CaseId }
-import ./desk { Desk }
-import ./desk_view
 import ./dossier
 import ./evidence/cast { Person, guests }
 import ./evidence/facts { Evening }
@@ -64,14 +61,6 @@ pub fn draw_new_case(edit rng: Rng, level: Level) -> Mystery {
   Mystery { ..case, dossier: dossier.compile(edit rng, case.grudges, level) }
 }
 
-// The sample case on the desk, after its briefing and then these keys.
-pub fn desk_after(keys: Str) -> Desk {
-  var desk = Desk.new(CaseId { level: :constable, number: 1 }, Inquiry.new(sample_case()))
-  desk.press(:enter)
-  for key in keys.chars { desk.press(:char(key)) }
-  desk
-}
-
 // The first of a number's evenings that the detective can solve, after these moves. The dealer may
 // pass it over, but a save can still hold it.
 pub fn night_after(id: CaseId, moves: [Move]) -> Inquiry {
@@ -102,39 +91,6 @@ pub fn draw_move(edit rng: Rng, night: Inquiry) -> Move {
       :challenge(doubted, other)
     }
   }
-}
-
-// The page of grudges as it's drawn: a word for each guest, with a letter for each grudge. An open
-// cell is `.`, one that's struck out is `x`, and pencil is `Y` or `N`.
-pub fn grid_in(screen: Str) -> Text {
-  rows = screen.lines()[3..9].map(row => {
-    cells = row.cut_text("  ").1 else ""
-    cells
-      .replace("·", ".")
-      .replace("✗", "x")
-      .replace("yes", "Y")
-      .replace("no", "N")
-      .replace(" ", "")
-  })
-
-  rows.join(" ")
-}
-
-pub fn screen_of(desk: Desk) -> Text {
-  var frame = Frame.new((80, 24))
-  desk_view.draw(edit frame, desk)
-  frame.text()
-}
-
-// A case on the desk, past its briefing.
-pub fn desk_with(case: Mystery, level: Level) -> Desk {
-  var desk = Desk.new(CaseId { level, number: 1 }, Inquiry.new(case))
-  desk.press(:escape)
-  desk
-}
-
-pub fn type_keys(edit desk: Desk, keys: Str) {
-  for key in keys.chars { desk.press(:char(key)) }
 }
 
 // A plain model of the clock, as it was when going back to a room took as long as a first search.

@@ -6,7 +6,8 @@ import ./dialogue
 import ./evidence/cast { Person, guests }
 import ./evidence/house { Room }
 import ./level { Level }
-import ./sample { draw_move, old_clock, screen_of }
+import ./player { screen_of }
+import ./sample { draw_move, old_clock }
 
 with Fs, Disk, FileInfo, FileControl = FakeDisk.new()
 

@@ -5,13 +5,12 @@ import ./evidence/moves { Move }
 import ./evidence/notebook { Notebook }
 import ./inquiry { Inquiry }
 import ./level { Level }
-import ./sample { desk_after, draw_move, night_after }
+import ./player { Playable, desk_after, text_at, text_drawn }
+import ./sample { draw_move, night_after }
 import ./simulation
 
 fn lines_of(desk: Desk) -> List<Text> {
-  var frame = Frame.new((80, height))
-  draw(edit frame, desk)
-  frame.text().lines().map(line => Text(line.trim_end()))
+  text_drawn((80, height), (edit frame) => draw(edit frame, desk)).lines().map(line => Text(line))
 }
 
 test "testimony is laid along the timeline, and the hints mark a clash" {
@@ -41,7 +40,7 @@ test "a caught lie stays in the notebook, and a search can bear out the new stor
   expect lines_of(desk_after("lt jjt a"))[10].contains("alone in the Hall. A lie.")
   var desk = desk_after("lkkkt jt e")
   expect lines_of(desk)[5].contains("Kit ?")
-  for key in "s9".chars { desk.press(:char(key)) }
+  desk.type_keys("s9")
   expect lines_of(desk)[5].contains("Kit ✓")
 }
 
@@ -50,16 +49,10 @@ fn dealt_desk(level: Level, number: Int, moves: [Move]) -> Desk {
   Desk.new(id, night_after(id, moves))
 }
 
-fn Desk.go_to(edit self, guest: Guest?, slot: Slot) {
-  while @guest != guest { @press(:down) }
-  while @slot != slot { @press(:right) }
-}
-
 // What a cell reads on the narrowest screen.
 fn cell_text(lines: [Text], guest: Guest?, slot: Slot) -> Text {
   row = if guest is some(speaker) { Int(speaker) } else { guests.size }
-  chars = lines[row + 1].pad_end(80).char_list()[name_width + 8 * slot..].first_items(8)
-  chars.map(char => "{char}").join("").trim_end()
+  text_at(lines[row + 1], name_width + 8 * slot, 8)
 }
 
 fn selected_words(desk: Desk) -> Text {
@@ -75,7 +68,7 @@ test "the clue that's shown with a ! is the one to pair" {
   desk.go_to(none, 2)
   desk.press(:char(' '))
   desk.go_to(:dacre, 2)
-  for key in " d".chars { desk.press(:char(key)) }
+  desk.type_keys(" d")
   expect desk.night.history.last()?.outcome is some(:confessed(_, _, _))
   expect desk.night.minutes == 45
 }

@@ -13,18 +13,14 @@ import ./evidence/notebook { Note }
 import ./finale { Verdict }
 import ./inquiry { Inquiry }
 import ./level { Level }
-import ./sample { desk_after, desk_with, grid_in, draw_move, draw_new_case, type_keys }
+import ./player {
+  Playable, Terminal, desk_after, desk_with, game_at, game_in, grid_in, last_screen, screen_after,
+  screen_on_resuming,
+}
+import ./sample { draw_move, draw_new_case }
 import ./saves { Shelf }
 
 with Fs, Disk, FileInfo, FileControl = FakeDisk.new()
-
-fn screen_after(keys: Str, size: (Int, Int) = smallest) -> Text {
-  var app = App { shelf: Shelf.new("saves"), dice: random.new(1), screen: :desk(desk_after("")) }
-  var session = ui.Session.new(size)
-  session.send_keys(keys, uses_alt: false)
-  frame = session.render((edit provider) => with ui.View = edit provider { show(edit app) })
-  frame.text()
-}
 
 test "the plan, the interview and the notebook share the screen" {
   screen = screen_after("\x1b[C\rjj\r")
@@ -97,38 +93,11 @@ test "the plan shows a room that was empty, beside whoever claims it" {
   expect screen_after("lkkkts1").contains("┃ E? empty  ")
 }
 
-fn fresh_app(id: CaseId) -> App {
-  var app = App { shelf: Shelf.new("saves"), dice: random.new(1) }
-  app.open(id)
-  app.press(:escape)
-  app
-}
-
-fn App.desk(self) -> Desk {
-  :desk(desk) = @screen else panic("no case is open")
-  desk
-}
-
-fn App.type_keys(edit self, keys: Str) {
-  for key in keys.chars { @press(:char(key)) }
-}
-
-fn App.go_to(edit self, guest: Guest?, slot: Slot) {
-  while @desk().guest != guest { @press(:down) }
-  while @desk().slot != slot { @press(:right) }
-}
-
-fn App.pick_note(edit self, position: Size) {
-  note = copy @desk().night.notebook.notes[position]
-  @go_to(note.speaker, note.fact.slot())
-  while @desk().selected_note() != position { @press(:tab) }
-  @type_keys(" ")
-}
-
 test "a case can be closed with the keys alone" (id: CaseId) {
   set_time_limit(120s)
-  var app = fresh_app(id)
-  closed = dealer.close(app.desk().night.case, id.level) else panic("it was vetted")
+  var app = game_in(id)
+  app.press(:escape)
+  closed = dealer.close(app.open_desk().night.case, id.level) else panic("it was vetted")
   solved = closed.night
   for past in solved.history {
     match past.move {
@@ -149,7 +118,7 @@ test "a case can be closed with the keys alone" (id: CaseId) {
     }
   }
 
-  expect app.desk().night.history == solved.history
+  expect app.open_desk().night.history == solved.history
   grudge = closed.grudge else panic("he names one")
   app.type_keys("a{closed.accused.initial()}{grudge.number()}y")
   expect app.screen is :finale(ending) and ending.verdict() == :proved
@@ -172,17 +141,12 @@ test "any two notes can be put to either speaker with the keys, and a clash is a
       is_clash = facts.clash(first.fact, second.fact)
       if a == b or not (is_clash or rng.chance(0.05)) { continue }
 
-      var app = App {
-        shelf: Shelf.new("saves"),
-        dice: random.new(1),
-        screen: :desk(Desk.new(id, night)),
-      }
-
+      var app = game_at(Desk.new(id, night))
       is_picked_first = second.speaker == first.speaker or rng.chance(0.5)
       for position in if is_picked_first { [a, b] } else { [b, a] } { app.pick_note(position) }
       app.type_keys(speaker.initial())
       [exchange] =
-        copy app.desk().night.history[night.history.size..] else panic("no move was made")
+        copy app.open_desk().night.history[night.history.size..] else panic("no move was made")
       expect exchange.move == :challenge(a, b) and (exchange.outcome != :no_clash) == is_clash
     }
   }
@@ -206,10 +170,10 @@ test "in any game, a challenge is free exactly if that guest has met those notes
   }
 
   desk = Desk.new(CaseId { level, number: 1 }, night)
-  var app = App { shelf: Shelf.new("saves"), dice: random.new(1), screen: :desk(desk) }
+  var app = game_at(desk)
   var made = List<Confrontation>()
   for _ in 0..30 {
-    before = copy app.desk().night
+    before = copy app.open_desk().night
     if before.is_morning() { break }
     pair = if rng.chance(0.5) and rng.choice(made) is some(past) {
       rng.sample(past.notes, 2)
@@ -221,7 +185,7 @@ test "in any game, a challenge is free exactly if that guest has met those notes
     for position in pair { app.pick_note(position) }
     app.type_keys(guest.initial())
 
-    after = copy app.desk().night
+    after = copy app.open_desk().night
     [exchange] = copy after.history[before.history.size..] else panic("no move was made")
     expect dialogue.interviewee(after.notebook, exchange.move) == guest
 
@@ -234,7 +198,8 @@ test "in any game, a challenge is free exactly if that guest has met those notes
 
 test "no keys break the screen, at any size" (id: CaseId, seed: Int, columns: u8, rows: u8) {
   set_time_limit(120s)
-  var app = fresh_app(id), rng = random.new(seed), session = ui.Session.new(smallest)
+  var terminal = Terminal.new(game_in(id)), rng = random.new(seed)
+  terminal.game.press(:escape)
 
   // These come in likely runs, so that play gets as far as confessions and the replay.
   phrases = [
@@ -242,28 +207,25 @@ test "no keys break the screen, at any size" (id: CaseId, seed: Int, columns: u8
     "s4", "s8", "[", "]", "?", "m", "m ", "1",
   ]
   for step in 0..60 {
-    if step == 20 { session.resize((columns, rows)) }
+    if step == 20 { terminal.session.resize((columns, rows)) }
     if step == 25 {
-      session.resize((80 + Int(columns) % 60, 24 + Int(rows) % 16))
+      terminal.session.resize((80 + Int(columns) % 60, 24 + Int(rows) % 16))
     }
 
     keys = if step == 50 { "\x1bac1y" } else { phrases[rng.below(phrases.size)] }
-    session.send_keys(keys, uses_alt: false)
-    session.advance(replay_pace)
-    _ = session.render((edit provider) => with ui.View = edit provider { show(edit app) })
+    terminal.session.advance(replay_pace)
+    _ = terminal.send(keys)
   }
 
-  expect app.screen is :finale(_)
+  expect terminal.game.screen is :finale(_)
 }
 
 test "the replay moves on by itself" {
-  var app = App { shelf: Shelf.new("saves"), dice: random.new(1), screen: :desk(desk_after("afy")) }
-  var session = ui.Session.new(smallest)
-  session.send_keys("  ")
+  var terminal = Terminal.new(game_at(desk_after("afy")))
+  _ = terminal.send("  ")
   for time in ["8:00 pm", "8:30 pm", "9:00 pm"] {
-    frame = session.render((edit provider) => with ui.View = edit provider { show(edit app) })
-    expect frame.text().contains(time)
-    session.advance(replay_pace)
+    expect terminal.send("").contains(time)
+    terminal.session.advance(replay_pace)
   }
 }
 
@@ -274,7 +236,7 @@ test "q at the verdict begins the replay, and q in the replay goes to the menu" 
 }
 
 test "at the verdict, however it's reached, every key does what the screen says" (any_key: Key) {
-  var app = App { shelf: Shelf.new("saves"), dice: random.new(1), screen: :desk(desk_after("")) }
+  var app = game_at(desk_after(""))
   app.type_keys(each("afy", "aby", "afy llv"))
   expect app.screen is :finale(verdict) and verdict.slot is none
 
@@ -299,16 +261,6 @@ fn write_old_save(number: Int, fingerprint: Int, questions: [(Guest, Slot)]) {
     "saves/constable-{number}.json",
     "\{\"id\":\{\"level\":\"constable\",\"number\":{number}},\"fingerprint\":{fingerprint},\"moves\":[{moves}]}",
   )
-}
-
-// Starts a game, resumes the saved case, presses these keys and quits. Returns the last screen.
-fn screen_on_resuming(keys: Str, size: (Int, Int) = smallest) -> Text {
-  var app = App { shelf: Shelf.load("saves"), dice: random.new(1) }
-  var session = ui.Session.new(size)
-  session.send_keys("\r{keys}", uses_alt: false)
-  frame = session.render((edit provider) => with ui.View = edit provider { show(edit app) })
-  app.shelf.flush()
-  frame.text()
 }
 
 fn ticked(screen: Str) -> List<Guest> {
@@ -376,19 +328,17 @@ test "every piece of evidence can be reread whole on the smallest screen, even a
   seed: Int,
 ) {
   set_time_limit(120s)
-  var rng = random.new(seed), session = ui.Session.new(smallest)
+  var rng = random.new(seed)
   var desk = desk_with(draw_new_case(edit rng, :constable), :constable)
-  type_keys(edit desk, "s1s2s3s4s5s6s7s8s9j{"papbpcpdpepfj".repeat(6)}")
+  desk.type_keys("s1s2s3s4s5s6s7s8s9j{"papbpcpdpepfj".repeat(6)}")
   var unseen = desk.night.evidence().map(piece => dialogue.piece_summary(piece))
   expect desk.night.is_morning() and unseen.size > 20
 
-  var app = App { shelf: Shelf.new("saves"), dice: random.new(1), screen: :desk(desk) }
-  var screens = List<Text>()
+  var terminal = Terminal.new(game_at(desk)), screens = List<Text>()
   for keys in ["m", "]", "]", "]", "]", "]]]]", "[", "[[[[[["] {
-    session.send_keys(keys, uses_alt: false)
-    frame = session.render((edit provider) => with ui.View = edit provider { show(edit app) })
-    screens.push(frame.text())
-    unseen.retain(words => not frame.text().contains(words))
+    screen = terminal.send(keys)
+    unseen.retain(words => not screen.contains(words))
+    screens.push(screen)
   }
 
   expect unseen == [] and screens[7] == screens[0]
@@ -396,52 +346,40 @@ test "every piece of evidence can be reread whole on the smallest screen, even a
   expect not screens[5].contains("] more") and screens[6].contains("] more")
 }
 
-// Plays these keys in a case, as `--level` and `--case` open it, and quits. Returns the last
-// screen.
-fn screen_in(id: CaseId, keys: Str) -> Text {
-  var app = App { shelf: Shelf.load("saves"), dice: random.new(1) }
-  app.open(id)
-  var session = ui.Session.new(smallest)
-  session.send_keys(keys, uses_alt: false)
-  frame = session.render((edit provider) => with ui.View = edit provider { show(edit app) })
-  app.shelf.flush()
-  frame.text()
-}
-
 test "a new case has every cell open, and asking about Lord Vane gives only quarrels" (id: CaseId) {
   set_time_limit(120s)
   run_as_written()
-  page = screen_in(id, "m")
+  page = last_screen(game_in(id), "m")
   expect grid_in(page).count(".") == 36 and page.contains("12:00 am")
 
-  asked = screen_in(id, "mmpvm")
+  asked = last_screen(game_in(id), "mmpvm")
   expect asked.contains("12:10 am")
   expect (grid_in(asked).count(".") == 36) != asked.contains("Ashby overheard")
-  expect screen_in(id, "").contains("How I stood with Vane")
+  expect last_screen(game_in(id), "").contains("How I stood with Vane")
   io.remove_tree("saves")
 }
 
 test "at Constable, the gossip about Crane settles her grudge, which the replay bears out" {
   run_as_written()
   id = CaseId { level: :constable, number: each(1..6) }
-  page = screen_in(id, "\x1bpcjpcjjpcjpcjpcm")
+  page = last_screen(game_in(id), "\x1bpcjpcjjpcjpcjpcm")
   rows = grid_in(page).words().map(row => Text(row))
   column = rows[2].find('.') else panic("one is open")
   expect page.contains("12:50 am") and rows[2].count(".") == 1
   expect rows.count(row => row[column] == '.') == 1
 
-  again = screen_in(id, "pc")
+  again = last_screen(game_in(id), "pc")
   night = Shelf.load("saves").open(id)
   expect again.contains("12:50 am") and dialogue.script(night, 5) == dialogue.script(night, 0)
 
   grudge = motives.Grudge.all[column]
-  expect screen_in(id, "ab1y m").contains("Dr Crane        the {grudge.label}")
+  expect last_screen(game_in(id), "ab1y m").contains("Dr Crane        the {grudge.label}")
 }
 
 test "gossip, struck cells and pencil marks come back after quitting" {
   run_as_written()
   id = CaseId { level: :inspector, number: each(1..4) }
-  left = screen_in(id, "\x1bpbmk l  hj")
+  left = last_screen(game_in(id), "\x1bpbmk l  hj")
   expect grid_in(left).ends_with("YN....") and grid_in(left).contains("x")
   expect left.contains("12:10 am") and left.contains("Ashby says of Blythe")
   expect screen_on_resuming("m") == left
@@ -450,7 +388,7 @@ test "gossip, struck cells and pencil marks come back after quitting" {
 
 test "a case that has only been pencilled is saved, and resumes past the briefing" {
   run_as_written()
-  left = screen_in(CaseId { level: :inspector, number: 1 }, "m ")
+  left = last_screen(game_in(CaseId { level: :inspector, number: 1 }), "m ")
   expect grid_in(left).starts_with("Y") and screen_on_resuming("m") == left
 }
 
@@ -550,7 +488,7 @@ fn write_superintendent_651() {
 test "an early save that can be left unprovable opens with a warning, and plays on" {
   run_as_written()
   write_superintendent_651()
-  for opened in [screen_on_resuming(""), screen_in(superintendent_651, "")] {
+  for opened in [screen_on_resuming(""), last_screen(game_in(superintendent_651), "")] {
     expect opened.contains(warning) and opened.contains("12:05 am")
   }
 
@@ -559,7 +497,7 @@ test "an early save that can be left unprovable opens with a warning, and plays 
 }
 
 fn App.confront(edit self, guest: Guest, other: Note) {
-  notes = copy @desk().night.notebook.notes
+  notes = copy @open_desk().night.notebook.notes
   @pick_note(
     notes.find_where(note => {
       note.speaker == some(guest) and note.fact.slot() == other.fact.slot()
@@ -576,7 +514,7 @@ test "that save is closed if Dacre is caught first, and not if Frost is" {
     (Guest(:dacre), Guest(:frost), Verdict.proved),
     (Guest(:frost), Guest(:dacre), Verdict.lucky),
   )
-  var app = fresh_app(superintendent_651)
+  var app = game_in(superintendent_651)
   for guest in [Guest(:frost), Guest(:dacre)] {
     app.go_to(guest, 6)
     app.press(:enter)
@@ -592,7 +530,7 @@ test "that save is closed if Dacre is caught first, and not if Frost is" {
 
   app.type_keys("s1s2s3s4s5s6s7s8s9")
   app.confront(:blythe, Note { speaker: none, fact: :company(6, :library, []) })
-  expect app.desk().night.minutes == 280
+  expect app.open_desk().night.minutes == 280
   app.type_keys("acy")
   expect app.screen is :finale(ending) and ending.verdict() == verdict
 }
