@@ -6,7 +6,6 @@ import ./desk { Desk }
 import ./dialogue
 import ./evidence/cast { Guest }
 import ./evidence/facts
-import ./evidence/house { Slot }
 import ./evidence/motives
 import ./evidence/moves { Outcome }
 import ./evidence/notebook { Note }
@@ -18,6 +17,7 @@ import ./player {
   screen_on_resuming,
 }
 import ./sample { draw_move, draw_new_case }
+import ./save_files { constable, write_constable_1, write_save }
 import ./saves { Shelf }
 
 with Fs, Disk, FileInfo, FileControl = FakeDisk.new()
@@ -253,23 +253,13 @@ test "q at the briefing goes to the menu, as the briefing says" {
   expect screen_after("?q").contains("> New: Constable")
 }
 
-// Writes a Constable's save as the version before the weapon counted did.
-fn write_old_save(number: Int, fingerprint: Int, questions: [(Guest, Slot)]) {
-  moves = questions.map(((guest, slot)) => "\{\"ask_time\":[\"{guest.name}\",{slot}]}").join(",")
-  io.make_folders("saves")
-  io.save(
-    "saves/constable-{number}.json",
-    "\{\"id\":\{\"level\":\"constable\",\"number\":{number}},\"fingerprint\":{fingerprint},\"moves\":[{moves}]}",
-  )
-}
-
 fn ticked(screen: Str) -> List<Guest> {
   cast.guests.filter(guest => screen.contains("✓ {guest.title}"))
 }
 
 test "a weapon that was put back clears whoever was elsewhere, and proves the case" {
   run_as_written()
-  write_old_save(1, 1590943093, [(:ashby, 4)])
+  write_save(constable(1), 1590943093, :up_to_moves, [`{"ask_time":["ashby",4]}`])
   expect ticked(screen_on_resuming("")).is_empty()
 
   screen = screen_on_resuming("s7")
@@ -280,12 +270,17 @@ test "a weapon that was put back clears whoever was elsewhere, and proves the ca
 
 test "a weapon that hasn't been found proves nothing" {
   run_as_written()
-  write_old_save(1, 1590943093, [(:ashby, 4)])
+  write_save(constable(1), 1590943093, :up_to_moves, [`{"ask_time":["ashby",4]}`])
   expect screen_on_resuming("ady").contains("RIGHT, BUT NOT PROVED")
 }
 
+// Everybody has been asked about 9:30 and 10:00.
 fn write_constable_13() {
-  write_old_save(13, 117117130, cast.guests.flat_map(guest => [(guest, 3), (guest, 4)]))
+  questions = cast.guests.flat_map(guest => {
+    [3, 4].map(slot => "\{\"ask_time\":[\"{guest.name}\",{slot}]}")
+  })
+
+  write_save(constable(13), 117117130, :up_to_moves, questions)
 }
 
 test "a weapon that was moved counts from each search, but not along with a claim of solitude" {
@@ -394,11 +389,7 @@ test "a case that has only been pencilled is saved, and resumes past the briefin
 
 test "a case saved before the grudges were a puzzle plays on as it did" {
   run_as_written()
-  io.make_folders("saves")
-  io.save(
-    "saves/constable-2.json",
-    `{"id":{"level":"constable","number":2},"fingerprint":1176202562,"moves":[{"ask_about":["ashby","vane"]}]}`,
-  )
+  write_save(constable(2), 1176202562, :up_to_moves, [`{"ask_about":["ashby","vane"]}`])
   opened = screen_on_resuming("[[")
   expect opened.contains("12:10 am") and opened.contains("“He owned my house, and he had given me")
   expect screen_on_resuming("m").contains("no grudges to find")
@@ -410,22 +401,11 @@ test "a case saved before the grudges were a puzzle plays on as it did" {
   expect screen_on_resuming("aby").contains("You accuse Mrs Blythe.")
 }
 
-// Writes a Constable's save as the last version did in which a ✓ counted for nothing.
-fn write_save(number: Int, fingerprint: Int, moves: Str) {
-  io.make_folders("saves")
-  io.save(
-    "saves/constable-{number}.json",
-    "\{\"id\":\{\"level\":\"constable\",\"number\":{number}},\"fingerprint\":{fingerprint},\"moves\":[{moves}],\"pencil\":[],\"quick_from\":0}",
-  )
-}
-
-fn write_constable_1(moves: Str) { write_save(1, 3358446238, moves) }
-
 const all_but_crane: List<Guest> = [:ashby, :blythe, :dacre, :ellis, :frost]
 
 test "a claim that a clue has borne out counts with the weapon, and proves the case" {
   run_as_written()
-  write_constable_1(`{"ask_time":["ellis",3]},{"search":"study"}`)
+  write_constable_1([`{"ask_time":["ellis",3]}`, `{"search":"study"}`])
   opened = screen_on_resuming("")
   expect opened.contains("12:20 am") and ticked(opened).is_empty()
 
@@ -439,7 +419,7 @@ test "a claim that a clue has borne out counts with the weapon, and proves the c
 
 test "a claim counts from the search that bears it out" {
   run_as_written()
-  write_constable_1(`{"ask_time":["ellis",3]},{"ask_time":["crane",5]}`)
+  write_constable_1([`{"ask_time":["ellis",3]}`, `{"ask_time":["crane",5]}`])
   opened = screen_on_resuming("")
   expect opened.contains("Stu ?") and ticked(opened).is_empty()
   expect ticked(screen_on_resuming("s2")) == all_but_crane
@@ -447,7 +427,7 @@ test "a claim counts from the search that bears it out" {
 
 test "a claim that's borne out clears nobody while he may have died at another time" {
   run_as_written()
-  write_constable_1(`{"search":"study"},{"ask_time":["crane",5]}`)
+  write_constable_1([`{"search":"study"}`, `{"ask_time":["crane",5]}`])
   opened = screen_on_resuming("")
   expect opened.contains("Stu ✓") and ticked(opened).is_empty()
 }
@@ -464,7 +444,10 @@ fn kitchen_wall(screen: Str) -> Text {
 test "the plan and the replay show how Blythe got past the locked Dining Room to the Kitchen" {
   run_as_written()
   size = each(smallest, largest)
-  write_save(19, 3864850686, `{"ask_time":["blythe",6]},{"ask_time":["blythe",7]}`)
+  write_save(constable(19), 3864850686, :up_to_quick_from, [
+    `{"ask_time":["blythe",6]}`,
+    `{"ask_time":["blythe",7]}`,
+  ])
   opened = screen_on_resuming("jllll", size)
   expect opened.contains("12:10 am") and opened.contains("Stu ?") and opened.contains("Kit F")
   expect kitchen_wall(opened).replace("┃", "") == "░"
@@ -478,11 +461,7 @@ const warning = " Warning: catching liars in the wrong order can make this old c
 
 // Frost and Dacre both claim the Drawing Room at 11:00, and only catching Dacre first clears her.
 fn write_superintendent_651() {
-  io.make_folders("saves")
-  io.save(
-    "saves/superintendent-651.json",
-    `{"id":{"level":"superintendent","number":651},"fingerprint":2508374704,"moves":[{"ask_time":["ashby",3]}]}`,
-  )
+  write_save(superintendent_651, 2508374704, :up_to_moves, [`{"ask_time":["ashby",3]}`])
 }
 
 test "an early save that can be left unprovable opens with a warning, and plays on" {
@@ -537,13 +516,17 @@ test "that save is closed if Dacre is caught first, and not if Frost is" {
 
 test "the last version's saves open with no warning" {
   run_as_written()
-  (number, fingerprint) = each((1, 3358446238), (19, 3864850686))
-  write_save(number, fingerprint, `{"ask_time":["ellis",3]}`)
+  (number, fingerprint) = each((1, u32(3358446238)), (19, u32(3864850686)))
+  write_save(constable(number), fingerprint, :up_to_quick_from, [`{"ask_time":["ellis",3]}`])
   opened = screen_on_resuming("")
   expect opened.contains("12:05 am") and opened.lines()[22].is_blank()
 }
 
-const ashby_confronted = `{"ask_time":["ashby",3]},{"ask_time":["ashby",4]},{"challenge":[2,1]}`
+const ashby_confronted: List<Text> = [
+  `{"ask_time":["ashby",3]}`,
+  `{"ask_time":["ashby",4]}`,
+  `{"challenge":[2,1]}`,
+]
 
 test "a challenge is a repeat if its notes are pinned in the other order" {
   run_as_written()
@@ -556,7 +539,7 @@ test "a challenge is a repeat if its notes are pinned in the other order" {
 
 test "time that an earlier version charged for both orders stays spent" {
   run_as_written()
-  write_constable_1(ashby_confronted + `,{"challenge":[1,2]}`)
+  write_constable_1(ashby_confronted + [`{"challenge":[1,2]}`])
   for keys in ["", "m ", "", " l a", "l h a", ""] {
     expect screen_on_resuming(keys).contains("12:50 am")
   }
