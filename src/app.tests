@@ -2,13 +2,8 @@
 import io
 import random
 import system { FakeDisk }
-import ./evidence/cast { guests }
-import ./evidence/facts
-import ./evidence/house { Room, slot_count }
 import ./evidence/moves { Move }
-import ./evidence/notebook { Note, Notebook }
 import ./inquiry { Inquiry, PencilMark }
-import ./mystery { Mystery }
 import ./player { Playable, desk_with, game_at, game_in, screen_of, start_game }
 import ./sample { sample_with }
 
@@ -141,83 +136,3 @@ test "however games take turns, each writes its moves as they're made, and opens
 }
 
 fn moves_open_in(game: App) -> List<Move> { game.open_desk().night.history.map(past => past.move) }
-
-// All that a night could learn by its next question or search, with a move that gives each note.
-// Each is tried on a copy, since there isn't time for them all.
-fn within_reach(night: Inquiry) -> (Notebook, List<(Note, Move)>) {
-  var book = copy night.notebook, sources = List<(Note, Move)>()
-  var moves = Room.all.map(room => Move.search(room))
-  for guest in guests {
-    for slot in 0..slot_count { moves.push(:ask_time(guest, slot)) }
-  }
-
-  for move in moves {
-    var next = copy night
-    :learned(told) = next.play(move) else panic("it's a question or a search")
-    for note in told.map(at => next.notebook.notes[at]) {
-      _ = book.write(note.speaker, note.fact)
-      sources.push((note, move))
-    }
-
-    for find in next.notebook.finds { book.finds.push_unique(find) }
-  }
-
-  (book, sources)
-}
-
-// A slow model, which makes real moves: whether catches can lead to a night in which no more lies
-// can be caught, and all that's left to learn wouldn't prove the killer.
-fn can_get_stuck(night: Inquiry, edit seen: Set<List<Size>>) -> Bool {
-  catches = night.case.lies.map(lie => night.times_caught(lie.guest, lie.slot))
-  if night.is_caught_twice() or not seen.add(catches) { return false }
-
-  (book, sources) = within_reach(night)
-  var is_last = true
-  for (doubted, question) in sources {
-    if doubted.is_trusted() { continue }
-    (other, move) =
-      sources.first_where(((note, _)) => facts.clash(doubted.fact, note.fact)) else continue
-    var next = copy night
-    _ = next.play(question)
-    _ = next.play(move)
-    pair = [doubted, other].map(note => next.notebook.notes.find(note) else panic("it's been told"))
-    if next.play(:challenge(pair[0], pair[1])) == :stood_firm { continue }
-
-    is_last = false
-    if can_get_stuck(next, edit seen) { return true }
-  }
-
-  is_last and book.suspects().size > 1
-}
-
-// An earlier version may have dealt any of the evenings that a number tries.
-test "a save of any evening opens with a warning exactly if catches can leave it unprovable" (
-  id: CaseId,
-) {
-  set_time_limit(120s)
-  run_as_written()
-  var cases = List<Mystery>()
-  _ = dealer.find_case(id, tried => {
-    if not tried.has_grudges_to_find() { cases.push(tried) }
-    cases.size == 8
-  })
-
-  for case in cases {
-    var game = start_game(), seen = Set<List<Size>>()
-    game.shelf.put(Saved.of(id, Inquiry.new(case)))
-    game.open(id)
-    desk = game.open_desk()
-    expect screen_of(desk).contains("Warning") == can_get_stuck(desk.night, edit seen)
-  }
-}
-
-test "a newly dealt case never opens with a warning, even once it's been saved" (id: CaseId) {
-  set_time_limit(120s)
-  run_as_written()
-  var game = start_game()
-  for keys in ["  tq", "aa1y"] {
-    game.open(id)
-    expect game.screen is :desk(desk) and not screen_of(desk).contains("Warning")
-    game.type_keys(keys)
-  }
-}

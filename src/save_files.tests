@@ -2,6 +2,7 @@
 // `Saved`.
 import io
 import ./dealer { CaseId }
+import ./evidence/cast
 
 // A save's format, by the last field that it has. Each has `fields` after its moves.
 pub table Format   | fields: Str {
@@ -27,4 +28,14 @@ pub fn constable(number: Int) -> CaseId { CaseId { level: :constable, number } }
 // Constable 1 as it was dealt while a ✓ counted for nothing.
 pub fn write_constable_1(moves: [Text]) {
   write_save(constable(1), 3358446238, :up_to_quick_from, moves)
+}
+
+// Constable 13 as it was dealt before the weapon counted, with everybody asked about 9:30 and
+// 10:00.
+pub fn write_constable_13() {
+  questions = cast.guests.flat_map(guest => {
+    [3, 4].map(slot => "\{\"ask_time\":[\"{guest.name}\",{slot}]}")
+  })
+
+  write_save(constable(13), 117117130, :up_to_moves, questions)
 }

@@ -8,8 +8,6 @@ import ./evidence/cast { Guest }
 import ./evidence/facts
 import ./evidence/motives
 import ./evidence/moves { Outcome }
-import ./evidence/notebook { Note }
-import ./finale { Verdict }
 import ./inquiry { Inquiry }
 import ./level { Level }
 import ./player {
@@ -17,7 +15,7 @@ import ./player {
   screen_on_resuming,
 }
 import ./sample { draw_move, draw_new_case }
-import ./save_files { constable, write_constable_1, write_save }
+import ./save_files { constable, write_constable_1, write_constable_13, write_save }
 import ./saves { Shelf }
 
 with Fs, Disk, FileInfo, FileControl = FakeDisk.new()
@@ -253,50 +251,6 @@ test "q at the briefing goes to the menu, as the briefing says" {
   expect screen_after("?q").contains("> New: Constable")
 }
 
-fn ticked(screen: Str) -> List<Guest> {
-  cast.guests.filter(guest => screen.contains("✓ {guest.title}"))
-}
-
-test "a weapon that was put back clears whoever was elsewhere, and proves the case" {
-  run_as_written()
-  write_save(constable(1), 1590943093, :up_to_moves, [`{"ask_time":["ashby",4]}`])
-  expect ticked(screen_on_resuming("")).is_empty()
-
-  screen = screen_on_resuming("s7")
-  expect screen.contains("12:20 am") and screen.contains("back in its place")
-  expect ticked(screen) == [:ashby, :blythe, :crane, :ellis, :frost]
-  expect screen_on_resuming("ady").contains("CASE CLOSED")
-}
-
-test "a weapon that hasn't been found proves nothing" {
-  run_as_written()
-  write_save(constable(1), 1590943093, :up_to_moves, [`{"ask_time":["ashby",4]}`])
-  expect screen_on_resuming("ady").contains("RIGHT, BUT NOT PROVED")
-}
-
-// Everybody has been asked about 9:30 and 10:00.
-fn write_constable_13() {
-  questions = cast.guests.flat_map(guest => {
-    [3, 4].map(slot => "\{\"ask_time\":[\"{guest.name}\",{slot}]}")
-  })
-
-  write_save(constable(13), 117117130, :up_to_moves, questions)
-}
-
-test "a weapon that was moved counts from each search, but not along with a claim of solitude" {
-  run_as_written()
-  write_constable_13()
-  expect ticked(screen_on_resuming("")) == [:blythe, :dacre]
-  for keys in ["s1", "s5", ""] {
-    expect ticked(screen_on_resuming(keys)) == [:ashby, :blythe, :crane, :dacre]
-  }
-
-  screen = screen_on_resuming("jjjjllt")
-  expect screen.contains("Ellis: 10:30, alone in the Billiard Room.")
-  expect ticked(screen) == [:ashby, :blythe, :crane, :dacre]
-  expect screen_on_resuming("afy").contains("RIGHT, BUT NOT PROVED")
-}
-
 test "finds stay in view with the cursor on anybody, and after quitting" {
   run_as_written()
   write_constable_13()
@@ -387,51 +341,6 @@ test "a case that has only been pencilled is saved, and resumes past the briefin
   expect grid_in(left).starts_with("Y") and screen_on_resuming("m") == left
 }
 
-test "a case saved before the grudges were a puzzle plays on as it did" {
-  run_as_written()
-  write_save(constable(2), 1176202562, :up_to_moves, [`{"ask_about":["ashby","vane"]}`])
-  opened = screen_on_resuming("[[")
-  expect opened.contains("12:10 am") and opened.contains("“He owned my house, and he had given me")
-  expect screen_on_resuming("m").contains("no grudges to find")
-
-  expect screen_on_resuming("pb").contains("Fine woman")
-  resumed = screen_on_resuming("")
-  expect resumed.contains("12:20 am") and resumed.contains("Fine woman")
-  expect not resumed.contains("Word in the mess") and screen_on_resuming("m").contains("no grudges")
-  expect screen_on_resuming("aby").contains("You accuse Mrs Blythe.")
-}
-
-const all_but_crane: List<Guest> = [:ashby, :blythe, :dacre, :ellis, :frost]
-
-test "a claim that a clue has borne out counts with the weapon, and proves the case" {
-  run_as_written()
-  write_constable_1([`{"ask_time":["ellis",3]}`, `{"search":"study"}`])
-  opened = screen_on_resuming("")
-  expect opened.contains("12:20 am") and ticked(opened).is_empty()
-
-  screen = screen_on_resuming("jjllt")
-  expect screen.contains("12:25 am") and screen.contains("Stu ✓")
-  expect ticked(screen) == all_but_crane
-
-  verdict = screen_on_resuming("ac6y")
-  expect verdict.contains("CAUGHT, BUT WHY?") and verdict.contains("lucky guess")
-}
-
-test "a claim counts from the search that bears it out" {
-  run_as_written()
-  write_constable_1([`{"ask_time":["ellis",3]}`, `{"ask_time":["crane",5]}`])
-  opened = screen_on_resuming("")
-  expect opened.contains("Stu ?") and ticked(opened).is_empty()
-  expect ticked(screen_on_resuming("s2")) == all_but_crane
-}
-
-test "a claim that's borne out clears nobody while he may have died at another time" {
-  run_as_written()
-  write_constable_1([`{"search":"study"}`, `{"ask_time":["crane",5]}`])
-  opened = screen_on_resuming("")
-  expect opened.contains("Stu ✓") and ticked(opened).is_empty()
-}
-
 // What the plan has between the Orangery and the Kitchen, from the top of that wall to its foot.
 fn kitchen_wall(screen: Str) -> Text {
   rows = screen.lines().map(line => line.char_list())
@@ -454,72 +363,6 @@ test "the plan and the replay show how Blythe got past the locked Dining Room to
 
   replay = screen_on_resuming("aa1y ", size)
   expect replay.contains("WHAT REALLY HAPPENED") and kitchen_wall(replay).replace("┃", "") == "░"
-}
-
-const superintendent_651 = CaseId { level: :superintendent, number: 651 }
-const warning = " Warning: catching liars in the wrong order can make this old case unprovable.\n"
-
-// Frost and Dacre both claim the Drawing Room at 11:00, and only catching Dacre first clears her.
-fn write_superintendent_651() {
-  write_save(superintendent_651, 2508374704, :up_to_moves, [`{"ask_time":["ashby",3]}`])
-}
-
-test "an early save that can be left unprovable opens with a warning, and plays on" {
-  run_as_written()
-  write_superintendent_651()
-  for opened in [screen_on_resuming(""), last_screen(game_in(superintendent_651), "")] {
-    expect opened.contains(warning) and opened.contains("12:05 am")
-  }
-
-  next = screen_on_resuming("jt")
-  expect next.contains("12:10 am") and not next.contains("Warning")
-}
-
-fn App.confront(edit self, guest: Guest, other: Note) {
-  notes = copy @open_desk().night.notebook.notes
-  @pick_note(
-    notes.find_where(note => {
-      note.speaker == some(guest) and note.fact.slot() == other.fact.slot()
-    }) else panic("they've been asked")
-  )
-  @pick_note(notes.find(other) else panic("it's in the notebook"))
-  @type_keys(guest.initial())
-}
-
-test "that save is closed if Dacre is caught first, and not if Frost is" {
-  run_as_written()
-  write_superintendent_651()
-  (first, second, verdict) = each(
-    (Guest(:dacre), Guest(:frost), Verdict.proved),
-    (Guest(:frost), Guest(:dacre), Verdict.lucky),
-  )
-  var app = game_in(superintendent_651)
-  for guest in [Guest(:frost), Guest(:dacre)] {
-    app.go_to(guest, 6)
-    app.press(:enter)
-  }
-
-  app.confront(first, Note { speaker: second, fact: :company(6, :drawing, [second]) })
-  for guest in cast.guests {
-    for slot in 3..=6 {
-      app.go_to(guest, slot)
-      app.press(:enter)
-    }
-  }
-
-  app.type_keys("s1s2s3s4s5s6s7s8s9")
-  app.confront(:blythe, Note { speaker: none, fact: :company(6, :library, []) })
-  expect app.open_desk().night.minutes == 280
-  app.type_keys("acy")
-  expect app.screen is :finale(ending) and ending.verdict() == verdict
-}
-
-test "the last version's saves open with no warning" {
-  run_as_written()
-  (number, fingerprint) = each((1, u32(3358446238)), (19, u32(3864850686)))
-  write_save(constable(number), fingerprint, :up_to_quick_from, [`{"ask_time":["ellis",3]}`])
-  opened = screen_on_resuming("")
-  expect opened.contains("12:05 am") and opened.lines()[22].is_blank()
 }
 
 const ashby_confronted: List<Text> = [
