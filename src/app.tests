@@ -3,8 +3,8 @@ import io
 import random
 import system { FakeDisk }
 import ./evidence/moves { Move }
-import ./inquiry { Inquiry, PencilMark }
-import ./player { Playable, desk_with, game_at, game_in, screen_of, start_game }
+import ./inquiry { PencilMark }
+import ./player { Playable, desk_with, game_at, game_in, start_game }
 import ./sample { sample_with }
 
 with Fs, Disk, FileInfo, FileControl = FakeDisk.new()

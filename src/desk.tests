@@ -1,5 +1,11 @@
-import ./player { Playable, desk_after, desk_with, screen_of }
-import ./sample { sample_with }
+import random
+import system { FakeDisk }
+import ./dealer
+import ./evidence/facts
+import ./player { Playable, desk_after, desk_with, game_at, game_in, screen_of }
+import ./sample { draw_move, sample_with }
+
+with Fs, Disk, FileInfo, FileControl = FakeDisk.new()
 
 fn moves_after(keys: Str) -> List<Move> { desk_after(keys).night.history.map(past => past.move) }
 
@@ -69,4 +75,63 @@ test "any other key cancels an accusation" {
   desk.type_keys(keys)
   desk.press(last)
   expect desk.mode == :browsing and desk.accusation is none
+}
+
+test "a case can be closed with the keys alone" (id: CaseId) {
+  set_time_limit(120s)
+  var app = game_in(id)
+  app.press(:escape)
+  closed = dealer.close(app.open_desk().night.case, id.level) else panic("it was vetted")
+  solved = closed.night
+  for past in solved.history {
+    match past.move {
+      :ask_time(guest, slot) => {
+        app.go_to(guest, slot)
+        app.press(:enter)
+      }
+      :ask_about(guest, person) => {
+        app.go_to(guest, 0)
+        app.type_keys("p{person.initial()}")
+      }
+      :search(room) => app.type_keys("s{room.number()}")
+      :challenge(a, b) => {
+        app.pick_note(a)
+        app.pick_note(b)
+        app.type_keys(solved.notebook.notes[a].speaker?.initial() else panic("he doubts guests"))
+      }
+    }
+  }
+
+  expect app.open_desk().night.history == solved.history
+  grudge = closed.grudge else panic("he names one")
+  app.type_keys("a{closed.accused.initial()}{grudge.number()}y")
+  expect app.screen is :finale(ending) and ending.verdict() == :proved
+  expect app.screen is :finale(ending) and ending.night.case == solved.case
+  expect app.shelf.cases.is_empty()
+}
+
+test "any two notes can be put to either speaker with the keys, and a clash is accepted" (
+  id: CaseId,
+  seed: Int,
+) {
+  set_time_limit(120s)
+  var rng = random.new(seed), night = Inquiry.new(dealer.deal(id))
+  for _ in 0..20 { _ = night.play(draw_move(edit rng, night)) }
+
+  notes = night.notebook.notes
+  for a, first in notes {
+    speaker = first.speaker else continue
+    for b, second in notes {
+      is_clash = facts.clash(first.fact, second.fact)
+      if a == b or not (is_clash or rng.chance(0.05)) { continue }
+
+      var app = game_at(Desk.new(id, night))
+      is_picked_first = second.speaker == first.speaker or rng.chance(0.5)
+      for position in if is_picked_first { [a, b] } else { [b, a] } { app.pick_note(position) }
+      app.type_keys(speaker.initial())
+      [exchange] =
+        copy app.open_desk().night.history[night.history.size..] else panic("no move was made")
+      expect exchange.move == :challenge(a, b) and (exchange.outcome != :no_clash) == is_clash
+    }
+  }
 }

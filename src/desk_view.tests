@@ -1,4 +1,5 @@
 import random
+import system { FakeDisk }
 import ./dealer { CaseId }
 import ./evidence/cast { Guest }
 import ./evidence/detective
@@ -6,10 +7,29 @@ import ./evidence/house { Slot }
 import ./inquiry { Inquiry }
 import ./level { Level }
 import ./mystery { Lie }
-import ./player { Playable, desk_with, screen_of, text_at }
+import ./player { Playable, desk_with, screen_after, screen_of, screen_on_resuming, text_at }
 import ./sample { sample_case, sample_with }
+import ./save_files { write_constable_13 }
 import ./saves { Saved }
 import ./simulation
+
+with Fs, Disk, FileInfo, FileControl = FakeDisk.new()
+
+test "the plan, the interview and the notebook share the screen" {
+  screen = screen_after("\x1b[C\rjj\r")
+  expect screen.contains("12:10 am") and screen.contains("At 9:30")
+  expect screen.contains(" C D A?")
+  expect screen.contains("» Where were you at 9:30?")
+  expect screen.contains("> Crane: 9:30, in the Hall with Dacre.")
+}
+
+test "a large terminal has space for names on the plan" {
+  expect screen_after("ltjjt", (120, 40)).contains(" Crane Dacre")
+}
+
+test "the plan shows a room that was empty, beside whoever claims it" {
+  expect screen_after("lkkkts1").contains("┃ E? empty  ")
+}
 
 // What's written in a room of the plan below its label, at a time.
 fn roster_in(room: Room, slot: Slot, night: Inquiry, size: (Int, Int)) -> Text {
@@ -129,6 +149,42 @@ test "at every level, the smallest screen shows just what the searches have said
   }
 }
 
+test "finds stay in view with the cursor on anybody, and after quitting" {
+  run_as_written()
+  write_constable_13()
+  expect not screen_on_resuming("").contains("Killer:")
+  expect screen_on_resuming("s1").contains("Killer: Library before\n")
+  expect screen_on_resuming("s5").contains("Killer: Library before, Hall after\n")
+  for row in 0..=cast.guests.size {
+    expect screen_on_resuming("j".repeat(row)).contains("Killer: Library before, Hall after\n")
+  }
+}
+
+test "finds stay in view beside a pin, a prompt, a notice and the dawn" {
+  keys = each(" ", "s", "t", "a", "jt[", "j{"papbpcpdpepfpvj".repeat(6)}")
+  expect screen_after("s6s3{keys}").contains("Killer: Billiard before, Dining after\n")
+}
+
+test "the finds hide no line of an interview" {
+  screen = screen_after("s3jtltltlt")
+  expect screen.contains("Killer: Billiard before") and not screen.contains("] more")
+  expect screen.contains("quite alone.”")
+}
+
+test "the briefing gives the scene, the times and the law of liars" {
+  screen = screen_after("?")
+  expect screen.contains("door of the Study") and screen.contains("9:00 and 10:00")
+  expect screen.contains("claims to have been alone")
+  expect screen.contains("Finds of the weapon") and screen.contains("count too")
+}
+
+test "the briefing explains each mark, on the smallest screen" {
+  screen = screen_after("?")
+  expect screen.contains("Lib …: in the Library, and overheard something next door.")
+  expect screen.contains("A? or [AB]?: they say that they were here.  ∅: it was empty.")
+  expect screen.contains("!: clashes with another note.") and screen.contains("Any key")
+}
+
 const baize_line = "  ░: a baize door. People pass through, but nothing is overheard through it."
 
 test "the whole briefing fits the smallest screen, whatever the scene and the times" (
@@ -183,4 +239,9 @@ test "m opens the page of grudges from either page of the briefing" {
   var desk = desk_with(sample_with([]), :constable)
   desk.type_keys(each("?m", "? m"))
   expect desk.mode is :weighing_grudges(_)
+}
+
+test "q at the briefing goes to the menu, as the briefing says" {
+  expect screen_after("?").contains("Any key to the interviews  q menu")
+  expect screen_after("?q").contains("> New: Constable")
 }

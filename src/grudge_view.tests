@@ -1,7 +1,33 @@
+import io
+import random
+import system { FakeDisk }
+import ./dealer { CaseId }
 import ./level { Level }
 import ./mystery { OpenDoor }
-import ./player { Playable, desk_after, desk_with, grid_in, screen_of }
-import ./sample { sample_with }
+import ./player {
+  Playable, Terminal, desk_after, desk_with, game_at, game_in, last_screen, screen_of,
+  screen_on_resuming,
+}
+import ./sample { draw_new_case, sample_with }
+import ./saves { Shelf }
+
+with Fs, Disk, FileInfo, FileControl = FakeDisk.new()
+
+// The page of grudges as it's drawn: a word for each guest, with a letter for each grudge. An open
+// cell is `.`, one that's struck out is `x`, and pencil is `Y` or `N`.
+fn grid_in(screen: Str) -> Text {
+  rows = screen.lines()[3..9].map(row => {
+    cells = row.cut_text("  ").1 else ""
+    cells
+      .replace("·", ".")
+      .replace("✗", "x")
+      .replace("yes", "Y")
+      .replace("no", "N")
+      .replace(" ", "")
+  })
+
+  rows.join(" ")
+}
 
 const all_open = "...... ...... ...... ...... ...... ......"
 
@@ -119,4 +145,72 @@ test "pencil still works after six" {
   var desk = desk_with(sample_with([]), :constable)
   desk.type_keys("{"papbpcpdpepfpvj".repeat(6)}m ")
   expect desk.night.is_morning() and grid_in(screen_of(desk)).count("Y") == 1
+}
+
+test "every piece of evidence can be reread whole on the smallest screen, even after six" (
+  seed: Int,
+) {
+  set_time_limit(120s)
+  var rng = random.new(seed)
+  var desk = desk_with(draw_new_case(edit rng, :constable), :constable)
+  desk.type_keys("s1s2s3s4s5s6s7s8s9j{"papbpcpdpepfj".repeat(6)}")
+  var unseen = desk.night.evidence().map(piece => dialogue.piece_summary(piece))
+  expect desk.night.is_morning() and unseen.size > 20
+
+  var terminal = Terminal.new(game_at(desk)), screens = List<Text>()
+  for keys in ["m", "]", "]", "]", "]", "]]]]", "[", "[[[[[["] {
+    screen = terminal.send(keys)
+    unseen.retain(words => not screen.contains(words))
+    screens.push(screen)
+  }
+
+  expect unseen == [] and screens[7] == screens[0]
+  expect screens[0].contains("] more") and not screens[0].contains("[ back")
+  expect not screens[5].contains("] more") and screens[6].contains("] more")
+}
+
+test "a new case has every cell open, and asking about Lord Vane gives only quarrels" (id: CaseId) {
+  set_time_limit(120s)
+  run_as_written()
+  page = last_screen(game_in(id), "m")
+  expect grid_in(page).count(".") == 36 and page.contains("12:00 am")
+
+  asked = last_screen(game_in(id), "mmpvm")
+  expect asked.contains("12:10 am")
+  expect (grid_in(asked).count(".") == 36) != asked.contains("Ashby overheard")
+  expect last_screen(game_in(id), "").contains("How I stood with Vane")
+  io.remove_tree("saves")
+}
+
+test "at Constable, the gossip about Crane settles her grudge, which the replay bears out" {
+  run_as_written()
+  id = CaseId { level: :constable, number: each(1..6) }
+  page = last_screen(game_in(id), "\x1bpcjpcjjpcjpcjpcm")
+  rows = grid_in(page).words().map(row => Text(row))
+  column = rows[2].find('.') else panic("one is open")
+  expect page.contains("12:50 am") and rows[2].count(".") == 1
+  expect rows.count(row => row[column] == '.') == 1
+
+  again = last_screen(game_in(id), "pc")
+  night = Shelf.load("saves").open(id)
+  expect again.contains("12:50 am") and dialogue.script(night, 5) == dialogue.script(night, 0)
+
+  grudge = Grudge.all[column]
+  expect last_screen(game_in(id), "ab1y m").contains("Dr Crane        the {grudge.label}")
+}
+
+test "gossip, struck cells and pencil marks come back after quitting" {
+  run_as_written()
+  id = CaseId { level: :inspector, number: each(1..4) }
+  left = last_screen(game_in(id), "\x1bpbmk l  hj")
+  expect grid_in(left).ends_with("YN....") and grid_in(left).contains("x")
+  expect left.contains("12:10 am") and left.contains("Ashby says of Blythe")
+  expect screen_on_resuming("m") == left
+  expect screen_on_resuming("ab\x1b") == screen_on_resuming("")
+}
+
+test "a case that has only been pencilled is saved, and resumes past the briefing" {
+  run_as_written()
+  left = last_screen(game_in(CaseId { level: :inspector, number: 1 }), "m ")
+  expect grid_in(left).starts_with("Y") and screen_on_resuming("m") == left
 }

@@ -1,4 +1,8 @@
-import ./player { text_drawn }
+import system { FakeDisk }
+import ./player { screen_on_resuming, smallest_screen, text_drawn }
+import ./save_files { constable, write_save }
+
+with Fs, Disk, FileInfo, FileControl = FakeDisk.new()
 
 // The plan with nothing in its rooms, as its characters.
 data Drawing { rows: List<List<Char>>, width: Int, height: Int }
@@ -60,4 +64,28 @@ test "at any size, the plan has a gap in just those walls through which guests c
       for b in Room.all { expect drawing.way_between(a, b).has(' ') == a.adjoins(b) }
     }
   }
+}
+
+// What the plan has between the Orangery and the Kitchen, from the top of that wall to its foot.
+fn kitchen_wall(screen: Str) -> Text {
+  rows = screen.lines().map(line => line.char_list())
+  foot = rows.find_where(row => row.has('┻')) else panic("no plan is shown")
+  top = rows.find_last_where(row => row.has('╋')) else panic("no plan is shown")
+  column = rows[foot].find_last_where(char => char == '┻') else panic("the foot has a joint")
+  rows[top + 1..foot].map(row => "{row[column]}").join("")
+}
+
+test "the plan and the replay show how Blythe got past the locked Dining Room to the Kitchen" {
+  run_as_written()
+  size = each(smallest_screen, (128, 36))
+  write_save(constable(19), 3864850686, :up_to_quick_from, [
+    `{"ask_time":["blythe",6]}`,
+    `{"ask_time":["blythe",7]}`,
+  ])
+  opened = screen_on_resuming("jllll", size)
+  expect opened.contains("12:10 am") and opened.contains("Stu ?") and opened.contains("Kit F")
+  expect kitchen_wall(opened).replace("┃", "") == "░"
+
+  replay = screen_on_resuming("aa1y ", size)
+  expect replay.contains("WHAT REALLY HAPPENED") and kitchen_wall(replay).replace("┃", "") == "░"
 }

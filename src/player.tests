@@ -131,19 +131,3 @@ pub fn text_at(row: Str, column: Size, width: Size) -> Text {
   chars = row.pad_end(column + width).char_list()[column..column + width]
   chars.map(char => "{char}").join("").trim_end()
 }
-
-// The page of grudges as it's drawn: a word for each guest, with a letter for each grudge. An open
-// cell is `.`, one that's struck out is `x`, and pencil is `Y` or `N`.
-pub fn grid_in(screen: Str) -> Text {
-  rows = screen.lines()[3..9].map(row => {
-    cells = row.cut_text("  ").1 else ""
-    cells
-      .replace("·", ".")
-      .replace("✗", "x")
-      .replace("yes", "Y")
-      .replace("no", "N")
-      .replace(" ", "")
-  })
-
-  rows.join(" ")
-}

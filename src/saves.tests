@@ -3,7 +3,7 @@ import system { FakeDisk }
 import tasks
 import ./evidence/house { Room }
 import ./level { Level }
-import ./sample { draw_move, old_clock }
+import ./sample { draw_move }
 
 with Fs, Disk, FileInfo, FileControl = FakeDisk.new()
 
