@@ -86,3 +86,45 @@ test "it says so if there's no terminal" {
   Terminal.attached = false
   expect main() == 1 and Log.lines.any(line => line.contains("can't use the terminal"))
 }
+
+test "q quits from a terminal that's too small, and the other keys there make no move" {
+  run_as_written()
+  Env.arguments = ["--case", "1"]
+  Stdin.after(1s, "  t")
+  Terminal.after(2s, 79, 24)
+  Stdin.after(3s, "jts1")
+  Terminal.after(4s, 80, 24)
+  Terminal.after(5s, 79, 24)
+  Stdin.after(6s, "q")
+  expect main() == 0 and Stdout.out.contains("80 by 24")
+  expect saved_moves() == [[:ask_time(:ashby, 4)]]
+}
+
+test "without XDG_STATE_HOME, cases are saved under HOME" {
+  run_as_written()
+  Env.vars = Map.of_pairs([("HOME", "/home/player")])
+  Env.arguments = ["--case", "1"]
+  Stdin.after(1s, "  t\x03")
+  expect main() == 130 and not Stdout.out.contains("Resume #1")
+  expect io.list_names("/home/player/.local/state/manor") == ["constable-1.json"]
+
+  Env.arguments = []
+  Stdin.after(1s, "q")
+  expect main() == 0 and Stdout.out.contains("Resume #1")
+}
+
+test "with neither variable set, it says that there's nowhere to save cases" {
+  run_as_written()
+  Env.vars = Map()
+  expect main() == 1 and Log.lines.any(line => line.contains("there's nowhere to save cases"))
+}
+
+test "a case number or a level that doesn't exist is refused" {
+  run_as_written()
+  (option, value, complaint) = each(
+    ("--case", "0", "--case must be at least 1"),
+    ("--level", "sergeant", "constable, inspector, superintendent"),
+  )
+  Env.arguments = [option, value]
+  expect main() == 2 and Log.lines.any(line => line.contains(complaint))
+}
