@@ -127,7 +127,7 @@ fn can_get_stuck(night: Inquiry, edit seen: Set<List<Size>>) -> Bool {
     if can_get_stuck(next, edit seen) { return true }
   }
 
-  is_last and book.suspects().size > 1
+  is_last and book.suspects(:everything).size > 1
 }
 
 // An earlier version may have dealt any of the evenings that a number tries.

@@ -32,7 +32,7 @@ pub fn deal(id: CaseId) -> Mystery {
   claim solve(result, id.level) is some(solved)
     and solved.case == result
     and not solved.is_morning()
-    and suspects_by_notes(solved) == [result.killer]
+    and solved.notebook.suspects(:notes_alone) == [result.killer]
     and solved.notebook.points_to(result.killer)
   claim is_proved_in_any_order(result, gossip_minutes(id.level))
   claim takes_a_catch(result)
@@ -80,13 +80,6 @@ pub fn find_case(id: CaseId, is_wanted: fn(Mystery) -> Bool) -> Mystery? {
     if is_wanted(case) { return case }
     if is_fair(case, id.level) { return none }
   }
-}
-
-// Who's left without the help of the weapon, or of claims that are borne out. Cases are vetted by
-// this, so each can be solved without them, and an evening that an earlier version passed over is
-// still passed over, as saves need.
-fn suspects_by_notes(night: Inquiry) -> List<Guest> {
-  night.notebook.without_finds().without_claims().suspects()
 }
 
 fn is_fair(case: Mystery, level: Level) -> Bool {
@@ -243,7 +236,7 @@ fn is_proved_in_any_order(case: Mystery, spare_minutes: Size) -> Bool {
     following = after_each_catch(current)
     if following.is_empty()
         and not current.is_caught_twice()
-        and suspects_by_notes(current).size > 1 {
+        and current.notebook.suspects(:notes_alone).size > 1 {
       return false
     }
 
@@ -304,7 +297,7 @@ pub fn has_dead_end(case: Mystery) -> Bool {
       }
     }
 
-    if is_last and book.suspects().size > 1 { return true }
+    if is_last and book.suspects(:everything).size > 1 { return true }
   }
 
   false
@@ -327,7 +320,7 @@ pub fn solve(case: Mystery, level: Level) -> Inquiry? {
   claim if result is some(solved) {
     solved.case == case
       and not solved.is_morning()
-      and suspects_by_notes(solved) == [case.killer]
+      and solved.notebook.suspects(:notes_alone) == [case.killer]
       and solved.notebook.points_to(case.killer)
   }
 
@@ -352,14 +345,16 @@ pub fn solve(case: Mystery, level: Level) -> Inquiry? {
     if not try_move(edit inquiry, move) { return none }
   }
 
-  if inquiry.notebook.without_finds().suspects().size < level.doubts { return none }
+  if inquiry.notebook.suspects(:all_but_weapon).size < level.doubts { return none }
 
   while detective.next_lead(inquiry.notebook, inquiry.history) is some(move) {
     if not try_move(edit inquiry, move) { return none }
   }
 
-  if inquiry.is_morning() or suspects_by_notes(inquiry) != [case.killer] { return none }
-  proof knowing_more_keeps_solution(inquiry)
+  if inquiry.is_morning() or inquiry.notebook.suspects(:notes_alone) != [case.killer] {
+    return none
+  }
+
   inquiry
 }
 
@@ -390,12 +385,6 @@ pub fn close(case: Mystery, level: Level) -> Finale? {
   ending = Finale { night, accused, grudge }
   if ending.night.is_morning() or ending.verdict() != :proved { return none }
   ending
-}
-
-proof fn knowing_more_keeps_solution(night: Inquiry) {
-  require night.notebook.without_finds().without_claims().points_to(night.case.killer)
-
-  claim night.notebook.points_to(night.case.killer)
 }
 
 // Returns false if it's already morning.

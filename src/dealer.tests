@@ -175,7 +175,7 @@ test "questions and searches leave two suspects, where the weapon or a ✓ once 
   }
 
   for room in Room.all { _ = night.play(:search(room)) }
-  expect night.notebook.suspects().size >= 2
+  expect night.notebook.suspects(:everything).size >= 2
   expect Finale { night, accused: night.case.killer }.verdict() == :lucky
 }
 
@@ -184,7 +184,7 @@ test "a level's fewest suspects are counted with each ✓" {
   (level, number, fewest) = each((Level.inspector, 94, 3), (Level.superintendent, 22, 4))
   var night = Inquiry.new(deal(CaseId { level, number }))
   for move in detective.groundwork(night.notebook) { _ = night.play(move) }
-  expect night.notebook.without_finds().suspects().size >= fewest
+  expect night.notebook.suspects(:all_but_weapon).size >= fewest
 }
 
 // The clock doesn't leave time for quite everything, so each game leaves out something else.
@@ -202,7 +202,7 @@ test "a dealt case isn't proved by any night of questions and searches" (id: Cas
     _ = night.play(move) catch :too_late { break }
   }
 
-  expect night.notebook.suspects().size >= 2
+  expect night.notebook.suspects(:everything).size >= 2
   expect Finale { night, accused: night.case.killer }.verdict() == :lucky
 }
 

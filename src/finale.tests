@@ -90,7 +90,7 @@ test "breaking the killer's second story is proof too" {
     _ = night.play(move)
   }
 
-  expect night.notebook.suspects().size > 1
+  expect night.notebook.suspects(:everything).size > 1
   expect Finale { night, accused: :frost }.verdict() == :proved
 }
 

@@ -144,7 +144,9 @@ pub fn Inquiry.story(self, guest: Guest, slot: Slot) -> List<Fact> {
 }
 
 // Whether the killer has been caught in a second story, or is the only suspect left.
-pub fn Inquiry.is_proved(self) -> Bool { @is_caught_twice() or @notebook.suspects().size == 1 }
+pub fn Inquiry.is_proved(self) -> Bool {
+  @is_caught_twice() or @notebook.suspects(:everything).size == 1
+}
 
 pub fn Inquiry.is_caught_twice(self) -> Bool {
   @times_caught(@case.killer, @case.evening.death) > 1

@@ -65,7 +65,7 @@ table dealt_before_dossiers(level: Level) -> List<u32> {
 }
 
 // The fingerprints of what numbers 1 to 30 dealt before a ✓ counted.
-table dealt_before_ticks(level: Level) -> List<u32> {
+table dealt_before_claims_counted(level: Level) -> List<u32> {
   :constable      => [
     3358446238, 1750993427, 2564778307, 2602760640, 3542900552, 1345795064, 3595270354,
     1720703079, 362583075, 4144767414, 2045693406, 2795088463, 942781451, 764953742, 147791387,
@@ -92,7 +92,7 @@ test "the evenings that the first thirty numbers dealt in earlier versions are s
   (fingerprints, has_grudges) = each(
     (dealt_before_the_weapon(level), false),
     (dealt_before_dossiers(level), false),
-    (dealt_before_ticks(level), true),
+    (dealt_before_claims_counted(level), true),
   )
   for at, wanted in fingerprints {
     saved = Saved { id: CaseId { level, number: at + 1 }, fingerprint: wanted, moves: [] }

@@ -224,7 +224,8 @@ test "in any game, the ticks and the times of death follow from each ✓, and fr
 
     desk = Desk.new(CaseId { level: :constable, number: 1 }, night)
     (lines, book) = (lines_of(desk), as_read(desk))
-    expect guests.filter(guest => not lines[Int(guest) + 1].starts_with("✓")) == book.suspects()
+    expect guests.filter(guest => not lines[Int(guest) + 1].starts_with("✓"))
+      == book.suspects(:everything)
     expect book.is_suspect(night.case.killer)
     for slot in 0..slot_count {
       expect lines[0].contains("{slot_time(slot)} †") == book.could_have_died_at(slot)

@@ -40,10 +40,10 @@ pub fn check_on_confession(history: [Exchange]) -> Move? {
   if secret.is_shared { none } else { :search(room) }
 }
 
-// The guest whom the notebook proves guilty: the one suspect left, or one who has lied twice. He
-// does without claims that are borne out, as a player may.
+// The guest whom he'd accuse: the one suspect left, or one who has lied twice. He does without
+// claims that are borne out, as a player may.
 pub fn culprit(book: Notebook) -> Guest? {
-  if book.without_claims().suspects() is [only] { return only }
+  if book.suspects(:all_but_claims) is [only] { return only }
   guests.first_where(
     guest => book.notes.count(note => note.is_withdrawn and note.speaker == some(guest)) > 1
   )

@@ -151,18 +151,45 @@ pub fn Notebook.is_suspect(self, guest: Guest) -> Bool {
   false
 }
 
-pub fn Notebook.suspects(self) -> List<Guest> {
-  claim every guest: Guest { result.has(guest) == @could_have_done_it(guest) }
-
-  guests.filter(guest => @is_suspect(guest))
+// Whether the weapon and the claims that are borne out count, when asking who's left. The trusted
+// notes always do.
+//
+// The player's notebook and the verdict count everything. The other rows are only for vetting a
+// case, and old saves depend on each: a check that counted otherwise could pass an evening that it
+// used to refuse, and a number would then stop short of the evening that's in a save.
+pub table Counting | has_weapon: Bool | has_claims: Bool {
+  everything       | true             | true
+  all_but_weapon   | false            | true
+  all_but_claims   | true             | false
+  notes_alone      | false            | false
 }
 
-// The notebook as it would be if the weapon had never been found.
-pub fn Notebook.without_finds(self) -> Notebook { Notebook { ..self, finds: [] } }
+pub fn Notebook.suspects(self, counting: Counting) -> List<Guest> {
+  claim every guest: Guest {
+    result.has(guest) == @cut_down_to(counting).could_have_done_it(guest)
+  }
 
-// The notebook as it would be if nobody had claimed to be alone, so that no claim is borne out.
-pub fn Notebook.without_claims(self) -> Notebook {
-  Notebook { ..self, notes: @notes.filter(note => note.is_trusted()) }
+  claim if counting == :everything {
+    every guest: Guest { result.has(guest) == @could_have_done_it(guest) }
+  }
+
+  // Counting less clears nobody else.
+  claim every guest: Guest {
+    if @could_have_done_it(guest) { result.has(guest) }
+  }
+
+  counted = @cut_down_to(counting)
+  guests.filter(guest => counted.is_suspect(guest))
+}
+
+// A copy with only what counts. Its notes may have other positions, so it's only fit for
+// deductions.
+fn Notebook.cut_down_to(self, counting: Counting) -> Notebook {
+  Notebook {
+    scene: @scene,
+    notes: if counting.has_claims { @notes } else { @notes.filter(note => note.is_trusted()) },
+    finds: if counting.has_weapon { @finds } else { [] },
+  }
 }
 
 // Whether the note at this position stands, and so does another that can't be true along with it.

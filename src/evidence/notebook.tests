@@ -7,10 +7,10 @@ fn fresh_notebook() -> Notebook {
 test "an alibi has to cover every time at which he could have died" {
   var book = fresh_notebook()
   _ = book.write(:ashby, :company(3, :hall, [:ashby, :blythe, :crane]))
-  expect book.suspects() == guests
+  expect book.suspects(:everything) == guests
 
   _ = book.write(:ashby, :company(4, :hall, [:ashby, :blythe]))
-  expect book.suspects() == [:crane, :dacre, :ellis, :frost]
+  expect book.suspects(:everything) == [:crane, :dacre, :ellis, :frost]
 }
 
 test "seeing him alive, or hearing him die, narrows the time" {
@@ -48,26 +48,26 @@ test "notes can rule out a time together that none rules out alone" {
   var book = fresh_notebook()
   _ = book.write(:ashby, :company(3, :hall, [:ashby, :blythe, :crane, :dacre]))
   _ = book.write(:ellis, :company(4, :hall, [:ashby, :blythe, :crane, :dacre, :ellis]))
-  expect book.suspects() == [:ellis, :frost]
+  expect book.suspects(:everything) == [:ellis, :frost]
 
   // With the other rooms empty, Ellis and Frost were both in the Study, so Ellis has an alibi.
   for room in Room.all {
     if room != :study and room != :hall { _ = book.write(none, :company(3, room, [])) }
   }
 
-  expect book.suspects() == [:frost]
+  expect book.suspects(:everything) == [:frost]
 }
 
 test "a find clears whoever was elsewhere, or missing from the room, at each time that's left" {
   var book = fresh_notebook()
   book.finds.push(Find { room: :library, trail: :gone })
   _ = book.write(:ashby, :company(2, :library, [:ashby, :blythe]))
-  expect book.suspects() == guests
+  expect book.suspects(:everything) == guests
 
   _ = book.write(:crane, :company(3, :hall, [:crane, :dacre]))
   _ = book.write(:ellis, :company(3, :kitchen, [:ellis]))
-  expect book.suspects() == [:ashby, :blythe, :ellis, :frost]
-  expect book.without_finds().suspects() == guests
+  expect book.suspects(:everything) == [:ashby, :blythe, :ellis, :frost]
+  expect book.suspects(:all_but_weapon) == guests
 }
 
 test "a find says nothing of the other half hour" {
@@ -86,7 +86,8 @@ test "two finds have to fit the same time of death" {
     Find { room: :hall, trail: :left_here },
   ]
   for find in finds { expect Notebook { ..book, finds: [find] }.is_suspect(:ashby) }
-  expect Notebook { ..book, finds }.suspects() == [:blythe, :crane, :dacre, :ellis, :frost]
+  expect Notebook { ..book, finds }.suspects(:everything)
+    == [:blythe, :crane, :dacre, :ellis, :frost]
 }
 
 test "a find rules out no time of death" {
@@ -104,7 +105,7 @@ test "a standing claim that's borne out keeps everybody else out of its room" {
   // A trace from another time doesn't bear it out, and nor does another guest's claim to the room.
   _ = book.write(none, :trace(5, :hall, :crane))
   _ = book.write(:ashby, :company(4, :hall, [:ashby]))
-  expect book.suspects() == guests
+  expect book.suspects(:everything) == guests
 
   from_hall = Earshot { slot: 4, listener: :crane, from: :hall, source: :dining }
   book.notes.push(
@@ -113,7 +114,7 @@ test "a standing claim that's borne out keeps everybody else out of its room" {
       Note { speaker: :crane, fact: :voices(from_hall, [:dacre, :ellis]) },
     )
   )
-  expect book.suspects() == [:crane] and book.without_claims().is_suspect(:ashby)
+  expect book.suspects(:everything) == [:crane] and book.suspects(:all_but_claims).has(:ashby)
 
   book.notes[claimed].is_withdrawn = true
   expect book.is_suspect(:ashby)
