@@ -4,11 +4,12 @@ import cores
 import /src/dealer { CaseId }
 import /src/evidence/cast { guests }
 import /src/level { Level }
+import /src/vetting/quarrels { is_heard_quarrelling }
 
 // How many guests are overheard in a case, and whether the killer is one of them.
 fn tally(id: CaseId) -> (Int, Bool) {
   case = dealer.deal(id)
-  overheard = guests.filter(guest => dealer.is_heard_quarrelling(guest, case))
+  overheard = guests.filter(guest => is_heard_quarrelling(guest, case))
   (overheard.size, overheard.has(case.killer))
 }
 

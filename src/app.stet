@@ -6,6 +6,7 @@ import ./desk { Desk }
 import ./finale { Finale }
 import ./level { Level }
 import ./saves { Saved, Shelf }
+import ./vetting/dead_ends { has_dead_end }
 
 // The menu holds its selected row.
 pub type Screen = menu(Size) | desk(Desk) | finale(Finale)
@@ -29,7 +30,7 @@ pub fn App.menu(self) -> List<MenuItem> {
 
 pub fn App.open(edit self, id: CaseId) {
   var desk = Desk.new(id, @shelf.open(id))
-  if dealer.has_dead_end(desk.night.case) {
+  if has_dead_end(desk.night.case) {
     desk.notice = "Warning: catching liars in the wrong order can make this old case unprovable."
     desk.mode = :browsing  // The briefing would cover it.
   }

@@ -1,7 +1,12 @@
-import ./evidence/cast { Person, victim }
-import ./evidence/house { Slot }
+import ./evidence/cast { Guest, Person, guests, victim }
+import ./evidence/detective
+import ./evidence/facts { Fact }
+import ./evidence/house { Room, Slot }
+import ./evidence/motives
+import ./evidence/moves { Move }
 import ./finale { Finale }
-import ./sample { sample_case }
+import ./inquiry { Inquiry }
+import ./testimony
 
 // A plain model of the player's reasoning, which doesn't use `clash` or the notebook's deductions.
 fn is_placed_away(fact: Fact, person: Person, slot: Slot, scene: Room) -> Bool {
@@ -69,15 +74,6 @@ test "a dealt case leaves only the killer without an alibi, and takes a confessi
 test "any number deals a case, and always the same one" (id: CaseId) {
   set_time_limit(120s)
   expect deal(id) == deal(id)
-}
-
-test "the detective solves the sample" { expect solve(sample_case(), :constable) is not none }
-
-test "a case is refused if an innocent guest can't be cleared" {
-  // Ellis's lie can't be caught now, so he never says where to find his alibi.
-  var case = sample_case()
-  case.lies[2].cover = :dining
-  expect solve(case, :constable) is none
 }
 
 // Confronts a guest, and searches the room that any confession names.
@@ -234,11 +230,6 @@ test "a dealt case is closed by six, whatever the order of the catches and whoev
       expect verdict == if subject == night.case.killer { :proved } else { :wrong }
     }
   }
-}
-
-test "an evening is passed over if it leaves no time for the grudge" {
-  expect is_solvable(sample_case(), :constable, gossip_minutes(:constable))
-  expect not is_solvable(sample_case(), :constable, 150)
 }
 
 test "the gossip and the papers are the same whatever the evening, and whoever the killer is" (

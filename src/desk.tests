@@ -4,6 +4,7 @@ import ./dealer
 import ./evidence/facts
 import ./player { Playable, desk_after, desk_with, game_at, game_in, screen_of }
 import ./sample { draw_move, sample_with }
+import ./vetting/rehearsal
 
 with Fs, Disk, FileInfo, FileControl = FakeDisk.new()
 
@@ -81,7 +82,7 @@ test "a case can be closed with the keys alone" (id: CaseId) {
   set_time_limit(120s)
   var app = game_in(id)
   app.press(:escape)
-  closed = dealer.close(app.open_desk().night.case, id.level) else panic("it was vetted")
+  closed = rehearsal.close(app.open_desk().night.case, id.level) else panic("it was vetted")
   solved = closed.night
   for past in solved.history {
     match past.move {

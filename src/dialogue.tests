@@ -6,6 +6,7 @@ import ./evidence/motives { Piece }
 import ./level { Level }
 import ./sample { draw_move, draw_new_case, night_after, sample_case, sample_with }
 import ./simulation
+import ./vetting/rehearsal
 
 // The words of the last of these moves in the sample case.
 fn last_words(moves: [Move], case: Mystery = sample_case()) -> List<Line> {
@@ -314,7 +315,7 @@ test "the longest note fits on a line of the notebook" {
 
 test "every exchange of a solved case has words" (id: CaseId) {
   set_time_limit(120s)
-  night = dealer.solve(dealer.deal(id), id.level) else panic("it was vetted")
+  night = rehearsal.solve(dealer.deal(id), id.level) else panic("it was vetted")
   for position in 0..night.history.size { expect script(night, position).size >= 2 }
 }
 

@@ -1,5 +1,4 @@
 import random
-import ./dealer
 import ./evidence/motives { Piece }
 import ./evidence/moves { Move }
 import ./level { Level }
@@ -8,10 +7,11 @@ import ./mystery
 import ./sample { sample_case, sample_with }
 import ./simulation
 import ./testimony
+import ./vetting/rehearsal
 
 test "the verdict tells a proof from a guess" {
   fresh = Inquiry.new(sample_case())
-  solved = dealer.solve(sample_case(), :constable) else panic("the sample is solvable")
+  solved = rehearsal.solve(sample_case(), :constable) else panic("the sample is solvable")
   expect Finale { night: solved, accused: :frost }.verdict() == :proved
   expect Finale { night: fresh, accused: :frost }.verdict() == :lucky
   expect Finale { night: solved, accused: :ellis }.verdict() == :wrong

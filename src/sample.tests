@@ -16,6 +16,7 @@ import ./level { Level }
 import ./mystery { Lie, Mystery, OpenDoor }
 import ./simulation
 import ./testimony
+import ./vetting/rehearsal
 
 pub fn sample_case() -> Mystery {
   // The columns are Ashby, Blythe, Crane, Dacre, Ellis, Frost and Vane.
@@ -64,7 +65,7 @@ pub fn draw_new_case(edit rng: Rng, level: Level) -> Mystery {
 // The first of a number's evenings that the detective can solve, after these moves. The dealer may
 // pass it over, but a save can still hold it.
 pub fn night_after(id: CaseId, moves: [Move]) -> Inquiry {
-  case = dealer.find_case(id, tried => dealer.solve(tried, id.level) is not none)
+  case = dealer.find_case(id, tried => rehearsal.solve(tried, id.level) is not none)
   var night = Inquiry.new(case else panic("he can solve the one that's dealt"))
   for move in moves { _ = night.play(move) }
   night

@@ -4,6 +4,7 @@ import tasks
 import ./evidence/house { Room }
 import ./level { Level }
 import ./sample { draw_move }
+import ./vetting/rehearsal
 
 with Fs, Disk, FileInfo, FileControl = FakeDisk.new()
 
@@ -20,7 +21,7 @@ test "a case comes back as it was left" (id: CaseId, moves_made: u8) {
   run_as_written()
   var shelf = Shelf.new("saves")
   var night = shelf.open(id)
-  solved = dealer.solve(night.case, id.level) else panic("it was vetted")
+  solved = rehearsal.solve(night.case, id.level) else panic("it was vetted")
   for past in solved.history.first_items(moves_made) { _ = night.play(past.move) }
 
   shelf.put(Saved.of(id, night))

@@ -1,18 +1,15 @@
-// The warning that a case can be left unprovable.
 import system { FakeDisk }
-import ./app { App }
-import ./dealer { CaseId }
-import ./evidence/cast { Guest, guests }
-import ./evidence/facts
-import ./evidence/house { Room, slot_count }
-import ./evidence/moves { Move }
-import ./evidence/notebook { Note, Notebook }
-import ./finale { Verdict }
-import ./inquiry { Inquiry }
-import ./mystery { Mystery }
-import ./player { Playable, game_in, last_screen, screen_of, screen_on_resuming, start_game }
-import ./save_files { constable, write_save }
-import ./saves { Saved }
+import ../app { App }
+import ../dealer { CaseId }
+import ../evidence/cast { Guest, guests }
+import ../evidence/facts
+import ../evidence/house { Room, slot_count }
+import ../evidence/moves { Move }
+import ../finale { Verdict }
+import ../inquiry { Inquiry }
+import ../player { Playable, game_in, last_screen, screen_of, screen_on_resuming, start_game }
+import ../save_files { constable, write_save }
+import ../saves { Saved }
 
 with Fs, Disk, FileInfo, FileControl = FakeDisk.new()
 
