@@ -1,6 +1,5 @@
-// Deals cases that are fair, by simulating evenings until one can't be proved without catching a
-// lie, and can be by the detective and by a player who catches its liars in any other order.
-// Each of them must have time left to settle the killer's grudge.
+// Deals a number's case, by simulating evenings until one passes the checks in vetting/. The same
+// search finds the evening that a save began with.
 import random
 import ./dossier
 import ./level { Level }
@@ -31,10 +30,29 @@ pub fn deal(id: CaseId) -> Mystery {
     and not ending.night.is_morning()
     and ending.verdict() == :proved
 
+  :dealt(case) = try_evenings(id, _ => false) else panic("none was wanted")
+  case
+}
+
+// The case that `is_wanted` picks, among those that a deal tries.
+pub fn find_case(id: CaseId, is_wanted: fn(Mystery) -> Bool) -> Mystery? {
+  :wanted(case) = try_evenings(id, is_wanted) else return none
+  case
+}
+
+type Stop = wanted(Mystery) | dealt(Mystery)
+
+// Tries a number's evenings in turn, until one is wanted or is fair. An earlier version may have
+// dealt one that's now passed over, and dealt it with no dossier, so each is offered both ways.
+fn try_evenings(id: CaseId, is_wanted: fn(Mystery) -> Bool) -> Stop {
   var rng = random.stream(id.number, Int(id.level))
   loop {
-    case = with_dossier(simulation.simulate_case(edit rng, id.level), id)
-    if is_fair(case, id.level) { return case }
+    plain = simulation.simulate_case(edit rng, id.level)
+    if is_wanted(plain) { return :wanted(plain) }
+
+    case = with_dossier(plain, id)
+    if is_wanted(case) { return :wanted(case) }
+    if is_fair(case, id.level) { return :dealt(case) }
   }
 }
 
@@ -45,20 +63,8 @@ fn with_dossier(take case: Mystery, id: CaseId) -> Mystery {
   Mystery { ..case, dossier: pieces }
 }
 
-// The case that `is_wanted` picks, among those that a deal tries. An earlier version may have dealt
-// an evening that's now passed over, and dealt it with no dossier, so each is offered both ways.
-pub fn find_case(id: CaseId, is_wanted: fn(Mystery) -> Bool) -> Mystery? {
-  var rng = random.stream(id.number, Int(id.level))
-  loop {
-    plain = simulation.simulate_case(edit rng, id.level)
-    if is_wanted(plain) { return plain }
-
-    case = with_dossier(plain, id)
-    if is_wanted(case) { return case }
-    if is_fair(case, id.level) { return none }
-  }
-}
-
+// This may only get stricter. If an earlier evening came to pass, its number would stop there, and
+// never reach the one that's in a save.
 fn is_fair(case: Mystery, level: Level) -> Bool {
   keeps_a_second_suspect(case)
     and keeps_quarrels_even(case, level)
