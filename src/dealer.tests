@@ -100,7 +100,8 @@ test "a case can still be proved after the second of two liars who claim one roo
     CaseId { level: :superintendent, number: 55 },
     CaseId { level: :inspector, number: 1122 },
   )
-  case = find_case(id, tried => is_solvable(tried, id.level)) else panic("a dealt case is solvable")
+  case = find_case(id, tried => is_solvable(tried, id.level, spare_minutes: 0))
+    else panic("a dealt case is solvable")
   var night = Inquiry.new(each(case, deal(id)))
   for move in detective.groundwork(night.notebook) { _ = night.play(move) }
   while telling_challenges(night).last() is some(move) { confront(edit night, move) }
@@ -145,7 +146,7 @@ test "any case that could be dealt is proved by morning, in any order of play" (
   for level in Level.all {
     for _ in 0..8 {
       case = draw_case(edit rng, level)
-      if not is_solvable(case, level) { continue }
+      if not is_solvable(case, level, spare_minutes: 0) { continue }
 
       for _ in 0..4 {
         night = play_in_any_order(edit rng, case)

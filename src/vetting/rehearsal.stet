@@ -13,7 +13,7 @@ import ../mystery { Mystery }
 // could stop at an evening that it used to pass over, and never reach the one that's in a save.
 const never_quick: Size? = none
 
-pub fn is_solvable(case: Mystery, level: Level, spare_minutes: Size = 0) -> Bool {
+pub fn is_solvable(case: Mystery, level: Level, spare_minutes: Size) -> Bool {
   solve(case, level) is not none and is_proved_in_any_order(case, spare_minutes)
 }
 
@@ -46,37 +46,23 @@ pub fn solve(case: Mystery, level: Level) -> Inquiry? {
         == (plan.get(night.history.size) else detective.next_lead(night.notebook, night.history))
   }
 
-  var inquiry = Inquiry.new(case, never_quick)
-  opening = detective.groundwork(inquiry.notebook)
-  for done, move in opening {
-    invariant inquiry.history.size == done
+  var night = try after_groundwork(case)
+  if night.notebook.suspects(:all_but_weapon).size < level.doubts { return none }
 
-    if not try_move(edit inquiry, move) { return none }
+  while detective.next_lead(night.notebook, night.history) is some(move) {
+    if not try_move(edit night, move) { return none }
   }
 
-  if inquiry.notebook.suspects(:all_but_weapon).size < level.doubts { return none }
-
-  while detective.next_lead(inquiry.notebook, inquiry.history) is some(move) {
-    if not try_move(edit inquiry, move) { return none }
-  }
-
-  if inquiry.is_morning() or inquiry.notebook.suspects(:notes_alone) != [case.killer] {
-    return none
-  }
-
-  inquiry
+  if night.is_morning() or night.notebook.suspects(:notes_alone) != [case.killer] { return none }
+  night
 }
 
 // A lie that's caught is withdrawn, and may have been all that clashed with another. So the order
 // of the challenges matters, and the detective's is only one of those that a player may choose.
 // In each, more than `spare_minutes` must be left once the killer is proved.
 pub fn is_proved_in_any_order(case: Mystery, spare_minutes: Size) -> Bool {
-  var night = Inquiry.new(case, never_quick), seen = Set<List<Size>>()
-  for move in detective.groundwork(night.notebook) {
-    if not try_move(edit night, move) { return false }
-  }
-
-  var nights: List<Inquiry> = [night]
+  start = after_groundwork(case) else return false
+  var nights: List<Inquiry> = [start], seen = Set<List<Size>>()
   while nights.pop() is some(current) {
     // Where a night can lead depends on who has been caught, and not on how it got there.
     if not seen.add(case.lies.map(lie => current.times_caught(lie.guest, lie.slot))) { continue }
@@ -126,11 +112,7 @@ pub fn close(case: Mystery, level: Level) -> Finale? {
     ending.night.case == case and not ending.night.is_morning() and ending.verdict() == :proved
   }
 
-  var night = Inquiry.new(case, never_quick)
-  for move in detective.groundwork(night.notebook) {
-    if not try_move(edit night, move) { return none }
-  }
-
+  var night = try after_groundwork(case)
   while detective.culprit(night.notebook) is none {
     if not try_move(edit night, try detective.next_lead(night.notebook, night.history)) {
       return none
@@ -148,9 +130,25 @@ pub fn close(case: Mystery, level: Level) -> Finale? {
   ending
 }
 
+// How every rehearsal begins: with the detective's questions and searches. Returns none if morning
+// comes first.
+fn after_groundwork(case: Mystery) -> Inquiry? {
+  claim if result is some(begun) { begun.case == case }
+
+  var night = Inquiry.new(case, never_quick)
+  plan = detective.groundwork(night.notebook)
+  for done, move in plan {
+    invariant night.history.size == done
+
+    if not try_move(edit night, move) { return none }
+  }
+
+  night
+}
+
 // Returns false if it's already morning.
-fn try_move(edit inquiry: Inquiry, move: Move) -> Bool {
-  _ = inquiry.play(move) catch refusal {
+fn try_move(edit night: Inquiry, move: Move) -> Bool {
+  _ = night.play(move) catch refusal {
     match refusal {
       :too_late => return false
       :no_such_note => panic("the detective only pairs notes that he has")
