@@ -1,11 +1,9 @@
-// What moves cost.
 import random
 import system { FakeDisk }
 import ./dealer { CaseId }
 import ./desk { Desk }
 import ./dialogue
 import ./evidence/cast { Guest }
-import ./evidence/moves { Outcome }
 import ./inquiry { Inquiry }
 import ./level { Level }
 import ./player { Playable, game_at, screen_on_resuming }
@@ -14,6 +12,26 @@ import ./save_files { write_constable_1 }
 import ./saves { Shelf }
 
 with Fs, Disk, FileInfo, FileControl = FakeDisk.new()
+
+fn minutes_at_first(move: Move, outcome: Outcome) -> Size {
+  price_of(
+    Exchange { move, outcome },
+    adds_notes: false,
+    earlier: [],
+    going_back: :quick_from(0),
+  ).minutes
+}
+
+test minutes_at_first {
+  :ask_time(:ashby, 0), :learned([])              => 5
+  :ask_about(:ashby, :vane), :learned([])         => 10
+  :search(:hall), :learned([])                    => 15
+  :challenge(1, 2), :stood_firm                   => 10
+  :challenge(1, 2), :already_withdrawn            => 10
+  :challenge(1, 2), :confessed(:drink, :hall, []) => 10
+  :challenge(1, 2), :fell_silent                  => 10
+  :challenge(1, 2), :no_clash                     => 20
+}
 
 const ashby_confronted: List<Text> = [
   `{"ask_time":["ashby",3]}`,

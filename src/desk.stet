@@ -1,5 +1,6 @@
 // A case on the player's desk: the cursor in the notebook, and what each key does.
 import extra/tui { Key }
+import ./clock
 import ./dealer { CaseId }
 import ./dialogue
 import ./evidence/cast { Guest, Person, guests }
@@ -262,12 +263,17 @@ fn Desk.confront(edit self, key: Key, a: Size, b: Size) {
 
   @pinned = none
 
-  // The target's note goes first. If both are theirs, a pair keeps the order that it was first put
-  // in, so that putting it again is a repeat.
+  // A challenge is put to the speaker of its first note.
   notes = @night.notebook.notes
-  is_reversed = notes[a].speaker != some(target)
-    or (notes[b].speaker == some(target) and @night.has_played(:challenge(b, a)))
-  @play(if is_reversed { :challenge(b, a) } else { :challenge(a, b) })
+  move: Move = if notes[a].speaker == notes[b].speaker {
+    clock.challenge_as_first_put(a, b, @night.history)
+  } else if notes[a].speaker == some(target) {
+    :challenge(a, b)
+  } else {
+    :challenge(b, a)
+  }
+
+  @play(move)
 }
 
 // Makes a move, and turns to the page that shows what came of it.

@@ -1,12 +1,12 @@
 // Draws a case in progress: the floor plan, the interview and the notebook.
 import extra/tui { Frame, Run }
+import ./clock { night_minutes }
 import ./desk { Desk }
 import ./dialogue
 import ./evidence/cast { Person, guests, victim }
 import ./evidence/house { Room, slot_time }
 import ./evidence/motives { Grudge }
 import ./grudge_view
-import ./inquiry { night_minutes }
 import ./interview
 import ./paint { run }
 import ./plan { Token }

@@ -1,4 +1,5 @@
-// The night's work: the player's moves, what comes of them, and the clock.
+// The night's work: the player's moves, and what comes of them.
+import ./clock { GoingBack, night_minutes }
 import ./evidence/cast { Guest, Person }
 import ./evidence/facts { Fact, Find, clash, holds }
 import ./evidence/house { Room, Slot, slot_count }
@@ -8,22 +9,7 @@ import ./evidence/notebook { Note, Notebook }
 import ./mystery { Mystery }
 import ./testimony
 
-// From midnight until six.
-pub const night_minutes = 360
-
 pub type Refusal = too_late | no_such_note
-
-// What a move takes the first time.
-pub table minutes_for(move: Move, outcome: Outcome) -> Size {
-  :ask_time(_, _)  | _         => 5
-  :ask_about(_, _) | _         => 10
-  :search(_)       | _         => 15
-  :challenge(_, _) | :no_clash => 20
-  :challenge(_, _) | _         => 10
-}
-
-// A later search of a room, if it adds a clue.
-const going_back_minutes = 5
 
 // The player's own guess that a guest has a grudge, or hasn't.
 pub data PencilMark { guest: Guest, grudge: Grudge, is_in: Bool }
@@ -35,9 +21,7 @@ pub type Inquiry {
   pub readonly caught: List<(Guest, Slot)> = [],
   pub readonly history: List<Exchange> = [],
   pub readonly minutes: Size = 0,
-  // The position in the history from which going back to a room is quick, or none if it never is.
-  // Earlier moves are on the old clock, where going back for a clue takes the full 15 minutes.
-  pub readonly quick_from: Size?,
+  pub readonly going_back: GoingBack,
   // Pencil isn't a move, so it takes no time and can go on after six. Nothing follows from it.
   pub pencil: List<PencilMark> = [],
 }
@@ -107,9 +91,9 @@ pub spec fn is_there_for_the_asking(note: Note, case: Mystery) -> Bool {
   }
 }
 
-pub fn Inquiry.new(take case: Mystery, quick_from: Size? = 0) -> Inquiry {
+pub fn Inquiry.new(take case: Mystery, going_back: GoingBack = :quick_from(0)) -> Inquiry {
   report = Note { speaker: none, fact: testimony.surgeon_report(case) }
-  Inquiry { notebook: Notebook { scene: case.scene(), notes: [report] }, case, quick_from }
+  Inquiry { notebook: Notebook { scene: case.scene(), notes: [report] }, case, going_back }
 }
 
 // No moves can lead the notebook to clear the killer.
@@ -153,10 +137,6 @@ pub fn Inquiry.is_caught_twice(self) -> Bool {
 }
 
 pub fn Inquiry.has_played(self, move: Move) -> Bool { @history.any(past => past.move == move) }
-
-fn Inquiry.is_quick_return(self, move: Move) -> Bool {
-  move is :search(_) and @has_played(move) and @quick_from is some(first) and first <= @history.size
-}
 
 // All that has been learned of the grudges.
 pub fn Inquiry.evidence(self) -> List<Piece> {
@@ -236,14 +216,27 @@ spec fn Inquiry.is_all_found(self, room: Room, told: [Size], book: Notebook) -> 
 
 // On the old clock, a move takes its full time unless it's been made before with the same result.
 spec fn Inquiry.old_clock_minutes(self, move: Move, outcome: Outcome) -> Int {
-  if @history.has(Exchange { move, outcome }) { 0 } else { minutes_for(move, outcome) }
+  if @history.has(Exchange { move, outcome }) { return 0 }
+  match move {
+    :ask_time(_, _) => 5
+    :ask_about(_, _) => 10
+    :search(_) => 15
+    :challenge(_, _) => if outcome == :no_clash { 20 } else { 10 }
+  }
+}
+
+// Whether a move goes back to a room that has been searched, once the old clock is behind.
+spec fn Inquiry.is_quick_return(self, move: Move) -> Bool {
+  move is :search(_)
+    and @has_played(move)
+    and @going_back is :quick_from(first)
+    and first <= @history.size
 }
 
 // A move that's begun before morning is always finished. A repeat with nothing new takes no time.
 pub fn Inquiry.play(edit self, move: Move) -> Outcome {
   claim succeeds == (not (old self).is_morning() and (old self).has_notes_for(move))
   claim if fails { identical(self, old self) }
-  claim @case == old @case
 
   // A save is made from the history, so it has to hold every move.
   claim if succeeds {
@@ -337,12 +330,8 @@ pub fn Inquiry.play(edit self, move: Move) -> Outcome {
   }
 
   exchange = Exchange { move, outcome }
-  if @is_quick_return(move) {
-    if @notebook.notes.size > notes_before { @minutes += going_back_minutes }
-  } else if not @history.has(exchange) {
-    @minutes += minutes_for(move, outcome)
-  }
-
+  adds_notes = @notebook.notes.size > notes_before
+  @minutes += clock.price_of(exchange, adds_notes, @history, @going_back).minutes
   @history.push(exchange)
   outcome
 }

@@ -134,17 +134,6 @@ test "in any game, a question gets its old answer, at no cost, until that guest 
   }
 }
 
-test minutes_for {
-  :ask_time(:ashby, 0), :learned([])              => 5
-  :ask_about(:ashby, :vane), :learned([])         => 10
-  :search(:hall), :learned([])                    => 15
-  :challenge(1, 2), :stood_firm                   => 10
-  :challenge(1, 2), :already_withdrawn            => 10
-  :challenge(1, 2), :confessed(:drink, :hall, []) => 10
-  :challenge(1, 2), :fell_silent                  => 10
-  :challenge(1, 2), :no_clash                     => 20
-}
-
 test "gossip comes from asking that guest about that guest, and a paper from searching its room" {
   gossip: Piece = :gossip(:ashby, :blythe, [:will, :swindle])
   paper: Piece = :paper(:hall, :letters, [:crane, :frost])
@@ -304,7 +293,7 @@ test "in any game, a search takes 15 minutes, 5 or none, and no move takes longe
   set_time_limit(120s)
   var rng = random.new(seed), searched = Set<Room>()
   var night = Inquiry.new(draw_new_case(edit rng, level))
-  var vetted = Inquiry.new(night.case, quick_from: none)
+  var vetted = Inquiry.new(night.case, going_back: :always_slow)
   for _ in 0..80 {
     if night.is_morning() { break }
     (move, before) = (draw_move(edit rng, night), copy night)

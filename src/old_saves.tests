@@ -215,7 +215,7 @@ test "any night that was begun on the old clock comes back at the time that it w
   seed: Int,
 ) {
   set_time_limit(120s)
-  var rng = random.new(seed), begun = Inquiry.new(dealer.deal(id), quick_from: none)
+  var rng = random.new(seed), begun = Inquiry.new(dealer.deal(id), going_back: :always_slow)
   for _ in 0..rng.below(120) {
     _ = begun.play(draw_move(edit rng, begun)) catch :too_late { break }
   }

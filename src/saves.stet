@@ -15,8 +15,8 @@ pub data Saved {
   fingerprint: u32,
   moves: List<Move>,
   pencil: List<PencilMark> = [],
-  // How many of the moves were made before going back to a room was quick. It's none in a save from
-  // that time, when they all were.
+  // How many of the moves were made on the old clock, where going back to a room was slow. A save
+  // from that time doesn't say, since they all were.
   quick_from: Size? = none,
 }
 
@@ -30,7 +30,10 @@ pub fn Saved.of(id: CaseId, night: Inquiry) -> Saved {
     fingerprint: fingerprint(night.case),
     moves: night.history.map(past => past.move),
     pencil: night.pencil,
-    quick_from: night.quick_from,
+    quick_from: match night.going_back {
+      :always_slow => none
+      :quick_from(first) => first
+    },
   }
 }
 
@@ -44,10 +47,10 @@ pub table Problem | message: Str {
 pub fn Saved.restore(self) -> Inquiry {
   case = dealer.find_case(@id, tried => fingerprint(tried) == @fingerprint)
     else fail Problem.other_version
-  quick_from = @quick_from else @moves.size
-  if quick_from > @moves.size { fail Problem.unreadable }
+  slow_moves = @quick_from else @moves.size
+  if slow_moves > @moves.size { fail Problem.unreadable }
 
-  var night = Inquiry.new(case, quick_from)
+  var night = Inquiry.new(case, :quick_from(slow_moves))
   night.pencil = @pencil
   for move in @moves {
     _ = night.play(move) catch _ { fail Problem.impossible_move }

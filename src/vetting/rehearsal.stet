@@ -1,5 +1,6 @@
 // Has the detective play a case with real moves, to see that it can be solved and closed by
 // morning.
+import ../clock { Price, night_minutes }
 import ../dossier
 import ../evidence/detective
 import ../evidence/motives
@@ -9,10 +10,6 @@ import ../inquiry { Inquiry }
 import ../level { Level }
 import ../mystery { Mystery }
 
-// Cases are vetted on the old clock, which a player's is never ahead of. On the quick one, a number
-// could stop at an evening that it used to pass over, and never reach the one that's in a save.
-const never_quick: Size? = none
-
 pub fn is_solvable(case: Mystery, level: Level, spare_minutes: Size) -> Bool {
   solve(case, level) is not none and is_proved_in_any_order(case, spare_minutes)
 }
@@ -20,7 +17,7 @@ pub fn is_solvable(case: Mystery, level: Level, spare_minutes: Size) -> Bool {
 // The time that it takes to settle anybody's grudge. The killer's may take less, but choosing cases
 // by that would make an easy grudge a sign of guilt.
 pub fn gossip_minutes(level: Level) -> Size {
-  dossier.questions_needed(level) * inquiry.minutes_for(:ask_about(:ashby, :blythe), :learned([]))
+  dossier.questions_needed(level) * Price.person_question.minutes
 }
 
 // Plays the detective's whole method, without stopping early, so that a player doesn't need his
@@ -75,7 +72,7 @@ pub fn is_proved_in_any_order(case: Mystery, spare_minutes: Size) -> Bool {
       return false
     }
 
-    is_late = following.any(next => next.minutes >= inquiry.night_minutes - spare_minutes)
+    is_late = following.any(next => next.minutes >= night_minutes - spare_minutes)
     if is_late and detective.culprit(current.notebook) is none { return false }
 
     nights += following
@@ -135,7 +132,10 @@ pub fn close(case: Mystery, level: Level) -> Finale? {
 fn after_groundwork(case: Mystery) -> Inquiry? {
   claim if result is some(begun) { begun.case == case }
 
-  var night = Inquiry.new(case, never_quick)
+  // Cases are vetted on the old clock, which a player's is never ahead of. On the quick one, a
+  // number could stop at an evening that it used to pass over, and never reach the one that's in a
+  // save.
+  var night = Inquiry.new(case, going_back: :always_slow)
   plan = detective.groundwork(night.notebook)
   for done, move in plan {
     invariant night.history.size == done
