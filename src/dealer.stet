@@ -28,7 +28,7 @@ pub fn deal(id: CaseId) -> Mystery {
   claim close(result, id.level) is some(ending)
     and ending.night.case == result
     and not ending.night.is_morning()
-    and ending.verdict() == :proved
+    and ending.verdict() == :closed
 
   :dealt(case) = try_evenings(id, _ => false) else panic("none was wanted")
   case

@@ -150,7 +150,7 @@ test "any case that could be dealt is proved by morning, in any order of play" (
 
       for _ in 0..4 {
         night = play_in_any_order(edit rng, case)
-        expect Finale { night, accused: case.killer }.verdict() == :proved
+        expect Finale { night, accused: case.killer }.verdict() == :closed
       }
     }
   }
@@ -228,7 +228,7 @@ test "a dealt case is closed by six, whatever the order of the catches and whoev
       grudge = motives.settled_grudge(subject, night.evidence())
       expect not night.is_morning() and grudge == night.case.grudge(subject)
       verdict = Finale { night, accused: subject, grudge }.verdict()
-      expect verdict == if subject == night.case.killer { :proved } else { :wrong }
+      expect verdict == if subject == night.case.killer { :closed } else { :wrong }
     }
   }
 }

@@ -106,7 +106,7 @@ test "a case can be closed with the keys alone" (id: CaseId) {
   expect app.open_desk().night.history == solved.history
   grudge = closed.grudge else panic("he names one")
   app.type_keys("a{closed.accused.initial()}{grudge.number()}y")
-  expect app.screen is :finale(ending) and ending.verdict() == :proved
+  expect app.screen is :finale(ending) and ending.verdict() == :closed
   expect app.screen is :finale(ending) and ending.night.case == solved.case
   expect app.shelf.cases.is_empty()
 }

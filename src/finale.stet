@@ -12,7 +12,7 @@ import ./mystery { Mystery }
 import ./voices
 
 pub table Verdict | headline: Str {
-  proved          | "CASE CLOSED"
+  closed          | "CASE CLOSED"
   wrong_grudge    | "CAUGHT, BUT WHY?"
   lucky_grudge    | "CAUGHT, BUT WHY?"
   lucky           | "RIGHT, BUT NOT PROVED"
@@ -42,12 +42,12 @@ pub fn Finale.verdict(self) -> Verdict {
 
   // Whether it's proved can be told from the notebook alone. Any other right answer is lucky.
   spec is_caught = is_proof_against(@accused, @night.notebook)
-  claim (result is :proved | :wrong_grudge | :lucky_grudge) == is_caught
+  claim (result is :closed | :wrong_grudge | :lucky_grudge) == is_caught
 
   // It takes the only grudge that the evidence leaves to close a case, if it has any to find.
   spec has_grudges = @night.case.dossier is not none
   spec is_explained = @grudge is some(named) and is_settled_on(@accused, named, @night.evidence())
-  claim (result == :proved) == (is_caught and (is_explained or not has_grudges))
+  claim (result == :closed) == (is_caught and (is_explained or not has_grudges))
 
   // A grudge is called wrong exactly when it is, so no case is closed on a wrong one.
   claim (result == :wrong_grudge)
@@ -55,10 +55,10 @@ pub fn Finale.verdict(self) -> Verdict {
 
   if @accused != @night.case.killer { return :wrong }
   if not @night.is_proved() { return :lucky }
-  if not @night.case.has_grudges_to_find() { return :proved }
+  if not @night.case.has_grudges_to_find() { return :closed }
   if @grudge != some(@night.case.grudge(@accused)) { return :wrong_grudge }
   if motives.settled_grudge(@accused, @night.evidence()) == @grudge {
-    :proved
+    :closed
   } else {
     :lucky_grudge
   }
@@ -100,7 +100,7 @@ pub fn Finale.epilogue(self) -> List<Line> {
   })
 
   scene: Text = match @verdict() {
-    :proved => "You take the guests through the evening, half hour by half hour, until one of them has nowhere left to stand. {killer} asks for a cigarette, and tells you everything."
+    :closed => "You take the guests through the evening, half hour by half hour, until one of them has nowhere left to stand. {killer} asks for a cigarette, and tells you everything."
     :wrong_grudge => "{killer} has nowhere left to stand, but laughs aloud when you say why. Your grudge was wrong, and the defence will make the most of it."
     :lucky_grudge => {
       left = dialogue.one_of_grudges(motives.grudges_left(@accused, @night.evidence()))

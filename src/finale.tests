@@ -12,7 +12,7 @@ import ./vetting/rehearsal
 test "the verdict tells a proof from a guess" {
   fresh = Inquiry.new(sample_case())
   solved = rehearsal.solve(sample_case(), :constable) else panic("the sample is solvable")
-  expect Finale { night: solved, accused: :frost }.verdict() == :proved
+  expect Finale { night: solved, accused: :frost }.verdict() == :closed
   expect Finale { night: fresh, accused: :frost }.verdict() == :lucky
   expect Finale { night: solved, accused: :ellis }.verdict() == :wrong
 }
@@ -91,7 +91,7 @@ test "breaking the killer's second story is proof too" {
   }
 
   expect night.notebook.suspects(:everything).size > 1
-  expect Finale { night, accused: :frost }.verdict() == :proved
+  expect Finale { night, accused: :frost }.verdict() == :closed
 }
 
 // The sample with this guest in Frost's place, as the killer, and the letters as their grudge.

@@ -342,7 +342,7 @@ fn Inquiry.has_notes_for(self, move: Move) -> Bool {
 
 fn Inquiry.write_down(edit self, speaker: Guest?, told: [Fact]) -> List<Size> {
   proved require every fact in told {
-    holds(fact, @case.evening) or not Note { speaker, fact }.is_trusted()
+    holds(fact, @case.evening) or not Note { speaker, fact }.is_trusted_by_itself()
   }
 
   proved require if speaker is some(guest) {

@@ -10,7 +10,7 @@ import ./evidence/moves { Secret }
 pub data Lie { guest: Guest, slot: Slot, cover: Room, secret: Secret }
 
 // Whoever is in the room `from` can hear what goes on in the room `source`.
-pub data OpenDoor { slot: Slot, from: Room, source: Room } where from.adjoins(source)
+pub data OpenDoor { slot: Slot, from: Room, source: Room } where from.is_in_earshot_of(source)
 
 pub data Mystery {
   evening: Evening,

@@ -16,7 +16,7 @@ pub fn draw(edit frame: Frame, contents: fn(Room, Int, Int) -> List<List<Run>>) 
   if width < 4 or height < 2 { return }
 
   draw_walls(edit frame, width, height)
-  for door in house.doors {
+  for door in house.ordinary_doors {
     draw_door(edit frame, door, run(" ", paint.wall), width, height)
   }
 

@@ -61,7 +61,9 @@ test "at any size, whichever room is locked, the plan joins all the others" {
 test "at any size, the plan has a gap in just those walls through which guests can overhear" {
   for drawing in every_size() {
     for a in Room.all {
-      for b in Room.all { expect drawing.way_between(a, b).has(' ') == a.adjoins(b) }
+      for b in Room.all {
+        expect drawing.way_between(a, b).has(' ') == a.is_in_earshot_of(b)
+      }
     }
   }
 }

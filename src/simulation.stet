@@ -140,7 +140,9 @@ fn wander(edit rng: Rng, person: Person, from: Room, places: [Room?], closed: [R
     party = places.count(place => place == some(room))
     if closed.has(room) or party >= largest_party { return 0.0 }
 
-    nearness = if room == from { 4.0 } else if room.adjoins(from) { 3.0 } else { 1.0 }
+    // The next room is one that's in earshot, so the baize door doesn't bring a room nearer. It was
+    // added to the plan later, and counting it here would change the evenings that saves hold.
+    nearness = if room == from { 4.0 } else if room.is_in_earshot_of(from) { 3.0 } else { 1.0 }
     habit = if person.haunts.has(room) { 3.0 } else { 1.0 }
     company = if party > 0 { 4.0 } else { 1.0 }
     nearness * habit * company
@@ -160,7 +162,7 @@ fn leave_doors_open(edit rng: Rng, evening: Evening) -> List<OpenDoor> {
   var open_doors = List<OpenDoor>()
   for slot in 0..slot_count {
     for from in Room.all {
-      source = pick(edit rng, Room.all.filter(room => room.adjoins(from)))
+      source = pick(edit rng, Room.all.filter(room => room.is_in_earshot_of(from)))
       chance = if source == evening.room_of(victim, slot) { 0.8 } else { 0.25 }
       if rng.chance(chance) { open_doors.push(OpenDoor { slot, from, source }) }
     }

@@ -33,5 +33,5 @@ test "no party outgrows the notebook, and sound only passes through doors" (
     expect Room.all.all(room => case.evening.occupants(slot, room).size <= largest_party)
   }
 
-  expect case.open_doors.all(door => door.from.adjoins(door.source))
+  expect case.open_doors.all(door => door.from.is_in_earshot_of(door.source))
 }

@@ -14,7 +14,7 @@ spec fn was_witnessed(fact: Fact, case: Mystery, guest: Guest, slot: Slot) -> Bo
     :company(at, room, _) => at == slot and room == case.evening.room_of(guest, slot)
     :voices(heard, _) | :cry(heard) => heard.slot == slot
       and heard.listener == guest
-      and case.evening.room_of(guest, slot).adjoins(heard.source)
+      and case.evening.room_of(guest, slot).is_in_earshot_of(heard.source)
       and any door in case.open_doors {
         is_beside(door, case, guest, slot) and door.source == heard.source
       }

@@ -26,7 +26,7 @@ pub fn next_lead(book: Notebook, history: [Exchange]) -> Move? {
   if check_on_confession(history) is some(search) { return search }
 
   for position, note in book.notes {
-    if note.is_trusted() { continue }
+    if note.is_trusted_by_itself() { continue }
     if history.any(past => past.move is :challenge(doubted, _) and doubted == position) { continue }
     if book.clashes_with(note).first() is some(other) { return :challenge(position, other) }
   }

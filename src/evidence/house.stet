@@ -14,8 +14,8 @@ pub table Room | label: Str | title: Str {
   kitchen      | "Kitchen"  | "Kitchen"
 }
 
-// The doors through which a guest may overhear.
-pub const doors: List<(Room, Room)> = [
+// Every door but the baize one. A guest may overhear through these.
+pub const ordinary_doors: List<(Room, Room)> = [
   (:library, :study),
   (:study, :billiard),
   (:library, :drawing),
@@ -32,9 +32,8 @@ pub const doors: List<(Room, Room)> = [
 // People pass through this one, so no locked room cuts another off, but sound doesn't.
 pub const baize_door: (Room, Room) = (:orangery, :kitchen)
 
-// Whether the rooms share one of the `doors`.
-pub fn Room.adjoins(self, other: Room) -> Bool {
-  doors.has((self, other)) or doors.has((other, self))
+pub fn Room.is_in_earshot_of(self, other: Room) -> Bool {
+  ordinary_doors.has((self, other)) or ordinary_doors.has((other, self))
 }
 
 // The number on the plan, which is also the room's key.
@@ -50,9 +49,9 @@ pub fn slot_time(slot: Slot) -> Text { "{8 + slot / 2}:{(slot % 2 * 30).zero_pad
 expect slot_time(0) == "8:00" and slot_time(7) == "11:30"
 
 test "a door joins rooms that share a wall, and every room has one" {
-  for (first, second) in doors {
+  for (first, second) in ordinary_doors {
     expect Int(second) - Int(first) == 3 or (Int(second) - Int(first) == 1 and Int(second) % 3 > 0)
   }
 
-  expect Room.all.all(room => Room.all.any(other => room.adjoins(other)))
+  expect Room.all.all(room => Room.all.any(other => room.is_in_earshot_of(other)))
 }

@@ -11,8 +11,9 @@ import ./house { Room, Slot, slot_count }
 // A note with no speaker is physical evidence. A withdrawn note is a lie that has been caught.
 pub data Note { speaker: Guest?, fact: Fact, is_withdrawn: Bool = false }
 
-// A liar always claims to have been alone, so anything else can be believed.
-pub fn Note.is_trusted(self) -> Bool {
+// A liar always claims to have been alone, so any other note is a trusted one, which needs nothing
+// to back it. A claim to have been alone never is, though it's believed once it's borne out.
+pub fn Note.is_trusted_by_itself(self) -> Bool {
   claim result != (@speaker is some(guest) and @fact is :company(_, _, [only]) and only == guest)
 
   not (@speaker is some(guest) and is_claim_of_solitude(@fact, guest))
@@ -27,13 +28,15 @@ pub data Notebook { scene: Room, notes: List<Note>, finds: List<Find> = [] }
 pub fn Notebook.is_borne_out(self, note: Note) -> Bool {
   :company(slot, room, [guest]) = note.fact else return false
   not note.is_withdrawn
-    and @notes.any(other => other.is_trusted() and other.fact.room_of(guest, slot) == room)
+    and @notes.any(
+      other => other.is_trusted_by_itself() and other.fact.room_of(guest, slot) == room
+    )
 }
 
 // Whether the evening could have gone this way, for all the notes that are trusted or borne out.
 pub spec fn Notebook.fits(self, evening: Evening) -> Bool {
   died_in(@scene, evening) and every note in @notes {
-    if note.is_trusted() or @is_borne_out(note) { holds(note.fact, evening) }
+    if note.is_trusted_by_itself() or @is_borne_out(note) { holds(note.fact, evening) }
   }
 }
 
@@ -97,7 +100,7 @@ pub fn Notebook.write(edit self, speaker: Guest?, fact: Fact) -> Size {
 
 // Whether all of these could be true, for all the notes that are trusted or borne out.
 fn Notebook.leaves_open(self, supposed: [Fact]) -> Bool {
-  believed = @notes.filter(note => note.is_trusted() or @is_borne_out(note))
+  believed = @notes.filter(note => note.is_trusted_by_itself() or @is_borne_out(note))
   can_all_hold(believed.map(note => note.fact) + supposed)
 }
 
@@ -187,7 +190,11 @@ pub fn Notebook.suspects(self, counting: Counting) -> List<Guest> {
 fn Notebook.cut_down_to(self, counting: Counting) -> Notebook {
   Notebook {
     scene: @scene,
-    notes: if counting.has_claims { @notes } else { @notes.filter(note => note.is_trusted()) },
+    notes: if counting.has_claims {
+      @notes
+    } else {
+      @notes.filter(note => note.is_trusted_by_itself())
+    },
     finds: if counting.has_weapon { @finds } else { [] },
   }
 }
@@ -224,7 +231,7 @@ pub fn Notebook.known_room(self, person: Person, slot: Slot) -> Room? {
   }
 
   for note in @notes {
-    if note.is_trusted() and note.fact.room_of(person, slot) is some(room) { return room }
+    if note.is_trusted_by_itself() and note.fact.room_of(person, slot) is some(room) { return room }
   }
 
   none

@@ -47,7 +47,7 @@ test "that save is closed if Dacre is caught first, and not if Frost is" {
   run_as_written()
   write_superintendent_651()
   (first, second, verdict) = each(
-    (Guest(:dacre), Guest(:frost), Verdict.proved),
+    (Guest(:dacre), Guest(:frost), Verdict.closed),
     (Guest(:frost), Guest(:dacre), Verdict.lucky),
   )
   var app = game_in(superintendent_651)
@@ -111,7 +111,7 @@ fn can_get_stuck(night: Inquiry, edit seen: Set<List<Size>>) -> Bool {
   (book, sources) = within_reach(night)
   var is_last = true
   for (doubted, question) in sources {
-    if doubted.is_trusted() { continue }
+    if doubted.is_trusted_by_itself() { continue }
     (other, move) =
       sources.first_where(((note, _)) => facts.clash(doubted.fact, note.fact)) else continue
     var next = copy night

@@ -85,7 +85,7 @@ pub fn is_proved_in_any_order(case: Mystery, spare_minutes: Size) -> Bool {
 fn after_each_catch(night: Inquiry) -> List<Inquiry> {
   var nights = List<Inquiry>()
   for position, note in night.notebook.notes {
-    if note.is_trusted() { continue }
+    if note.is_trusted_by_itself() { continue }
     other = night.notebook.clashes_with(note).first() else continue
     var next = copy night
     if not try_move(edit next, :challenge(position, other)) or next.caught == night.caught {
@@ -106,7 +106,7 @@ fn after_each_catch(night: Inquiry) -> List<Inquiry> {
 // make his accusation. Returns none unless that closes the case before six.
 pub fn close(case: Mystery, level: Level) -> Finale? {
   claim if result is some(ending) {
-    ending.night.case == case and not ending.night.is_morning() and ending.verdict() == :proved
+    ending.night.case == case and not ending.night.is_morning() and ending.verdict() == :closed
   }
 
   var night = try after_groundwork(case)
@@ -123,7 +123,7 @@ pub fn close(case: Mystery, level: Level) -> Finale? {
 
   grudge = motives.settled_grudge(accused, night.evidence())
   ending = Finale { night, accused, grudge }
-  if ending.night.is_morning() or ending.verdict() != :proved { return none }
+  if ending.night.is_morning() or ending.verdict() != :closed { return none }
   ending
 }
 
