@@ -38,9 +38,12 @@ pub fn has_dead_end(case: Mystery) -> Bool {
   false
 }
 
-// Swaps a lie for the guest's next story, and the clue that tests it.
+// Withdraws a lie as a real catch does, and adds the guest's next story and the clue that tests it.
 fn all_after_catch(take book: Notebook, case: Mystery, lie: Lie, times_caught: Size) -> Notebook {
-  book.notes.retain(note => note.speaker != some(lie.guest) or note.fact.slot() != lie.slot)
+  for edit note in book.notes {
+    if note.speaker == some(lie.guest) and note.fact.slot() == lie.slot { note.is_withdrawn = true }
+  }
+
   for fact in testimony.story(case, lie.guest, lie.slot, times_caught) {
     _ = book.write(lie.guest, fact)
   }
