@@ -18,8 +18,8 @@ pub data App {
   // Chooses the numbers of new cases.
   dice: Rng,
   screen: Screen = :menu(0),
-  // Shown on any screen, until the next key.
-  warning: Text = "",
+  // Says why a case can't be opened or saved. It covers the top row of any screen.
+  banner: Text = "",
   has_quit: Bool = false,
 }
 
@@ -28,14 +28,13 @@ pub fn App.menu(self) -> List<MenuItem> {
     + Level.all.map(level => MenuItem.new_case(level))
 }
 
-pub fn App.open(edit self, id: CaseId) {
-  var desk = Desk.new(id, @shelf.open(id))
-  if has_dead_end(desk.night.case) {
-    desk.notice = "Warning: catching liars in the wrong order can make this old case unprovable."
-    desk.mode = :browsing  // The briefing would cover it.
-  }
+const dead_end_warning =
+  "Warning: catching liars in the wrong order can make this old case unprovable."
 
-  @screen = :desk(desk)
+pub fn App.open(edit self, id: CaseId) {
+  night = @shelf.open(id)
+  notice = if has_dead_end(night.case) { dead_end_warning } else { "" }
+  @screen = :desk(Desk.new(id, night, notice))
 }
 
 pub fn App.press(edit self, key: Key) {
@@ -43,7 +42,7 @@ pub fn App.press(edit self, key: Key) {
   claim after Shelf.put(_, _) returned _ { Shelf.flush called }
   claim after Shelf.remove(_, _) returned _ { Shelf.flush called }
 
-  @warning = ""
+  @banner = ""
 
   // At the verdict any key begins the replay, since there's no coming back to it from the menu.
   is_at_verdict = @screen is :finale(ending) and ending.slot is none
@@ -73,8 +72,8 @@ pub fn App.press(edit self, key: Key) {
 
 // Play goes on if this fails, and it can be tried again.
 pub fn App.save(edit self) {
-  @warning = ""
-  @shelf.flush() catch e { @warning = "Not saved: {e}" }
+  @banner = ""
+  @shelf.flush() catch e { @banner = "Not saved: {e}" }
 }
 
 fn App.press_in_menu(edit self, key: Key, row: Size) {
@@ -88,7 +87,7 @@ fn App.press_in_menu(edit self, key: Key, row: Size) {
         :new_case(level) => @unused_id(level)
       }
 
-      @open(id) catch problem { @warning = "That case can't be opened: {problem.message}." }
+      @open(id) catch problem { @banner = "That case can't be opened: {problem.message}." }
     }
     else => {}
   }

@@ -34,7 +34,7 @@ test "Resume says so if another game has finished the case, and deals nothing" {
   var game = start_game()
   play_elsewhere("aa1y")
   game.press(:enter)
-  expect game.warning.contains("finished") and game.screen is :menu(0)
+  expect game.banner.contains("finished") and game.screen is :menu(0)
   expect not game.menu().has(:resume(first_case)) and not game.shelf.needs_flush()
   expect io.list_names("saves").is_empty()
 }
@@ -46,7 +46,7 @@ test "a save that's damaged while the game is at the menu is reported, and left 
   io.save("saves/constable-1.json", "damaged")
   game.press(:enter)
   game.shelf.flush()
-  expect game.warning.contains("can't be read") and game.menu().has(:resume(first_case))
+  expect game.banner.contains("can't be read") and game.menu().has(:resume(first_case))
   expect io.read_text("saves/constable-1.json") == "damaged"
 }
 
@@ -106,7 +106,7 @@ test "however games take turns, each writes its moves as they're made, and opens
       is_listed = game.menu()[0] == :resume(first_case)
       if is_listed { game.press(:enter) } else { game.open(first_case) }
       if is_listed and latest is none {
-        expect game.warning.contains("finished") and not game.menu().has(:resume(first_case))
+        expect game.banner.contains("finished") and not game.menu().has(:resume(first_case))
         expect game.screen is :menu(0)
       } else {
         expect moves_open_in(game) == (latest else [])
@@ -122,7 +122,7 @@ test "however games take turns, each writes its moves as they're made, and opens
       game.type_keys("s{rng.between(1, 9)}")
       unwritten[at] = Record { moves: moves_open_in(game) }
       should_write = true
-      expect game.warning.starts_with("Not saved") == is_full
+      expect game.banner.starts_with("Not saved") == is_full
     }
 
     // A save can be removed from a full disk.

@@ -41,15 +41,17 @@ pub data Desk {
   mode: Mode = :browsing,
   // The interview's top row, or none to show the latest exchange.
   scroll: Size? = none,
+  // Shown on the status row, until the desk is given a key.
   notice: Text = "",
   // Setting this ends the case. It has a grudge if the case has grudges to find.
   accusation: (Guest, Grudge?)? = none,
 }
 
-pub fn Desk.new(id: CaseId, take night: Inquiry) -> Desk {
+// A case that hasn't been begun opens at its briefing, unless that would cover a notice.
+pub fn Desk.new(id: CaseId, take night: Inquiry, notice: Str = "") -> Desk {
   is_fresh = night.history.is_empty() and night.pencil.is_empty()
-  mode: Mode = if is_fresh { :reading_help } else { :browsing }
-  Desk { id, guest: guests[0], slot: night.case.earliest, mode, night }
+  mode: Mode = if is_fresh and notice.is_empty() { :reading_help } else { :browsing }
+  Desk { id, guest: guests[0], slot: night.case.earliest, mode, notice, night }
 }
 
 // The notes in a cell of the timeline: any that the hints mark, then where they were, what they

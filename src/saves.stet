@@ -80,6 +80,8 @@ pub type Shelf {
   pub readonly cases: List<Saved> = [],
   // The names of files that couldn't be read. They're never written over.
   pub readonly unreadable: List<Text> = [],
+  // The cases whose files are out of date. `flush` writes those that are listed, and removes the
+  // rest.
   unflushed: List<CaseId> = [],
 }
 
@@ -112,19 +114,23 @@ pub fn Shelf.open(edit self, id: CaseId) -> Inquiry {
   if latest is some(saved) { return saved.restore() }
   if @listed(id) is none { return Inquiry.new(dealer.deal(id)) }
 
-  @cases.retain(saved => saved.id != id)
+  @unlist(id)
   fail Problem.finished
 }
 
+// Puts a case at the top of the list, in place of any earlier save of it.
 pub fn Shelf.put(edit self, take saved: Saved) {
-  @remove(saved.id)
+  @unlist(saved.id)
+  @unflushed.push_unique(saved.id)
   @cases.insert(0, saved)
 }
 
 pub fn Shelf.remove(edit self, id: CaseId) {
-  @cases.retain(saved => saved.id != id)
+  @unlist(id)
   @unflushed.push_unique(id)
 }
+
+fn Shelf.unlist(edit self, id: CaseId) { @cases.retain(saved => saved.id != id) }
 
 pub fn Shelf.needs_flush(self) -> Bool { not @unflushed.is_empty() }
 

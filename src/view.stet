@@ -46,8 +46,8 @@ fn draw(edit frame: Frame, app: App) {
     :finale(ending) => finale_view.draw(edit frame, ending)
   }
 
-  if not app.warning.is_empty() {
-    paint.band(edit frame, 0, [run(" {app.warning}", paint.bold(paint.blood))])
+  if not app.banner.is_empty() {
+    paint.band(edit frame, 0, [run(" {app.banner}", paint.bold(paint.blood))])
   }
 }
 
