@@ -15,18 +15,23 @@ pub data GrudgePage { guest: Guest, grudge: Grudge = :will, top: Size = 0 }
 
 pub const no_grudges = "This case was saved by an earlier version, and has no grudges to find."
 
+// A case with no grudges to find has only the first page.
+pub type BriefingPage = murder | grudges
+
 // What the next key will answer.
-pub type Mode =
-  | browsing
-  | reading_help
-  | reading_grudge_help
-  | weighing_grudges(GrudgePage)
+pub type Prompt =
   | choosing_person(Guest)
   | choosing_room
   | choosing_target(Size, Size)
   | choosing_accused
   | choosing_grudge(Guest)
   | confirming(Guest, Grudge?)
+
+pub type Mode =
+  | browsing
+  | reading_briefing(BriefingPage)
+  | weighing_grudges(GrudgePage)
+  | answering(Prompt)
 
 pub data Desk {
   id: CaseId,
@@ -50,7 +55,7 @@ pub data Desk {
 // A case that hasn't been begun opens at its briefing, unless that would cover a notice.
 pub fn Desk.new(id: CaseId, take night: Inquiry, notice: Str = "") -> Desk {
   is_fresh = night.history.is_empty() and night.pencil.is_empty()
-  mode: Mode = if is_fresh and notice.is_empty() { :reading_help } else { :browsing }
+  mode: Mode = if is_fresh and notice.is_empty() { :reading_briefing(:murder) } else { :browsing }
   Desk { id, guest: guests[0], slot: night.case.earliest, mode, notice, night }
 }
 
@@ -109,26 +114,34 @@ pub fn Desk.press(edit self, key: Key) {
   // Any key that doesn't answer a prompt cancels it.
   match replace(edit @mode, :browsing) {
     :browsing => @browse(key)
-    :reading_help | :reading_grudge_help if key == :char('m') => @open_grudges()
-    :reading_help => if @night.case.has_grudges_to_find() and key != :escape {
-      @mode = :reading_grudge_help
-    }
-    :reading_grudge_help => {}
+    :reading_briefing(page) => @read_briefing(key, page)
     :weighing_grudges(page) => @weigh_grudges(key, page)
+    :answering(prompt) => @answer(key, prompt)
+  }
+}
+
+fn Desk.read_briefing(edit self, key: Key, page: BriefingPage) {
+  if key == :char('m') {
+    @open_grudges()
+  } else if page == :murder and @night.case.has_grudges_to_find() and key != :escape {
+    @mode = :reading_briefing(:grudges)
+  }
+}
+
+fn Desk.answer(edit self, key: Key, prompt: Prompt) {
+  match prompt {
     :choosing_person(guest) => if person_for(key) is some(person) {
       @play(:ask_about(guest, person))
     }
     :choosing_room => if room_for(key) is some(room) { @play(:search(room)) }
     :choosing_target(a, b) => @confront(key, a, b)
     :choosing_accused => if guest_for(key) is some(guest) {
-      @mode = if @night.case.has_grudges_to_find() {
-        :choosing_grudge(guest)
-      } else {
-        :confirming(guest, none)
-      }
+      has_grudges = @night.case.has_grudges_to_find()
+      @mode =
+        :answering(if has_grudges { :choosing_grudge(guest) } else { :confirming(guest, none) })
     }
     :choosing_grudge(guest) => if grudge_for(key) is some(grudge) {
-      @mode = :confirming(guest, grudge)
+      @mode = :answering(:confirming(guest, grudge))
     }
     :confirming(guest, grudge) => if key == :char('y') { @accusation = (guest, grudge) }
   }
@@ -159,13 +172,13 @@ fn Desk.browse(edit self, key: Key) {
     :right | :char('l') => @step(0, 1)
     :tab => @choice = if @choice + 1 < @cell(@guest, @slot).size { @choice + 1 } else { 0 }
     :enter | :char('t') => if @witness() is some(guest) { @play(:ask_time(guest, @slot)) }
-    :char('p') => if @witness() is some(guest) { @mode = :choosing_person(guest) }
-    :char('s') => @mode = :choosing_room
+    :char('p') => if @witness() is some(guest) { @mode = :answering(:choosing_person(guest)) }
+    :char('s') => @mode = :answering(:choosing_room)
     :char(' ') => @pair()
-    :char('a') => @mode = :choosing_accused
+    :char('a') => @mode = :answering(:choosing_accused)
     :char('m') => @open_grudges()
     :escape => @pinned = none
-    :char('?') => @mode = :reading_help
+    :char('?') => @mode = :reading_briefing(:murder)
     else => {}
   }
 }
@@ -196,7 +209,7 @@ fn Desk.weigh_grudges(edit self, key: Key, page: GrudgePage) {
     :left | :char('h') => :weighing_grudges(page.stepped(0, -1))
     :right | :char('l') => :weighing_grudges(page.stepped(0, 1))
     :char('m') | :escape => :browsing
-    :char('a') => :choosing_accused
+    :char('a') => :answering(:choosing_accused)
     else => :weighing_grudges(page)
   }
 }
@@ -248,7 +261,7 @@ fn Desk.pair(edit self) {
   } else if @speakers(first, second).is_empty() {
     @notice = "Those are both clues, so there's nobody to confront."
   } else {
-    @mode = :choosing_target(first, second)
+    @mode = :answering(:choosing_target(first, second))
   }
 }
 

@@ -1,7 +1,8 @@
 // Draws a case in progress: the floor plan, the interview and the notebook.
 import extra/tui { Frame, Run }
+import ./briefing_view
 import ./clock { night_minutes }
-import ./desk { Desk }
+import ./desk { Desk, Prompt }
 import ./dialogue
 import ./evidence/cast { Person, guests, victim }
 import ./evidence/house { Room, slot_time }
@@ -26,19 +27,29 @@ pub fn page_height(rows: Int) -> Int { rows - 3 }
 
 pub fn draw(edit frame: Frame, desk: Desk) {
   paint.band(edit frame, 0, header(desk))
-  if desk.mode == :reading_help { return draw_help(edit frame, desk) }
-  if desk.mode == :reading_grudge_help { return draw_grudge_help(edit frame, desk) }
+  match desk.mode {
+    :reading_briefing(page) => briefing_view.draw(edit frame, desk, page)
+    :browsing => {
+      draw_panes(edit frame, desk)
+      draw_footer(edit frame, desk, browsing_keys(desk))
+    }
+    :answering(prompt) => {
+      draw_panes(edit frame, desk)
+      draw_footer(edit frame, desk, prompt_row(desk, prompt))
+    }
+    :weighing_grudges(page) => {
+      paint.pane(edit frame, (0, 1), (frame.columns, page_height(frame.rows)), (edit pane) => {
+        grudge_view.draw(edit pane, desk, page)
+      })
 
-  if desk.mode is :weighing_grudges(page) {
-    paint.pane(edit frame, (0, 1), (frame.columns, page_height(frame.rows)), (edit pane) => {
-      grudge_view.draw(edit pane, desk, page)
-    })
-  } else {
-    draw_panes(edit frame, desk)
+      draw_footer(edit frame, desk, grudge_page_keys())
+    }
   }
+}
 
+fn draw_footer(edit frame: Frame, desk: Desk, keys: [Run]) {
   frame.put_row(0, frame.rows - 2, status(desk))
-  frame.put_row(0, frame.rows - 1, key_row(desk))
+  frame.put_row(0, frame.rows - 1, keys)
 }
 
 fn draw_panes(edit frame: Frame, desk: Desk) {
@@ -86,7 +97,7 @@ fn draw_plan(edit frame: Frame, desk: Desk) {
     label = [
       run(
         "{room.number()} ",
-        if desk.mode == :choosing_room { paint.bold(paint.gold) } else { paint.faint },
+        if desk.mode == :answering(:choosing_room) { paint.bold(paint.gold) } else { paint.faint },
       ),
       run(room.label, if room == desk.night.notebook.scene { paint.blood } else { paint.faint }),
       run(if desk.night.has_played(:search(room)) { "✓" } else { "" }, paint.good),
@@ -134,25 +145,32 @@ fn status(desk: Desk) -> List<Run> {
   [run("◆ ", paint.gold), run(dialogue.summary(desk.night.notebook.notes[pinned]), paint.gold)]
 }
 
-fn key_row(desk: Desk) -> List<Run> {
-  match desk.mode {
-    :browsing | :reading_help | :reading_grudge_help if desk.pinned is not none =>
-      paint.keys([("Arrows", "find what clashes with this"), ("Space", "pair"), ("Esc", "unpin")])
-    :browsing | :reading_help | :reading_grudge_help => paint.keys([
-      ("Enter", "ask"),
-      ("p", "person"),
-      ("s", "search"),
+fn browsing_keys(desk: Desk) -> List<Run> {
+  if desk.pinned is not none {
+    return paint.keys([
+      ("Arrows", "find what clashes with this"),
       ("Space", "pair"),
+      ("Esc", "unpin"),
     ])
-      + (if desk.night.case.has_grudges_to_find() { paint.keys([("m", "grudges")]) } else { [] })
-      + paint.keys([("a", "accuse"), ("?", "help"), ("q", "menu")])
-    :weighing_grudges(_) => paint.keys([
-      ("Arrows", "choose"),
-      ("Space", "pencil in, out, rub out"),
-      ("a", "accuse"),
-      ("m", "close"),
-      ("q", "menu"),
-    ])
+  }
+
+  paint.keys([("Enter", "ask"), ("p", "person"), ("s", "search"), ("Space", "pair")])
+    + (if desk.night.case.has_grudges_to_find() { paint.keys([("m", "grudges")]) } else { [] })
+    + paint.keys([("a", "accuse"), ("?", "help"), ("q", "menu")])
+}
+
+fn grudge_page_keys() -> List<Run> {
+  paint.keys([
+    ("Arrows", "choose"),
+    ("Space", "pencil in, out, rub out"),
+    ("a", "accuse"),
+    ("m", "close"),
+    ("q", "menu"),
+  ])
+}
+
+fn prompt_row(desk: Desk, prompt: Prompt) -> List<Run> {
+  match prompt {
     :choosing_person(guest) => choices("Ask about", Person.all.filter(person => person != guest))
     :choosing_room => [run(" Search which room?", paint.bold(paint.gold))]
       + paint.keys([("1-9", "as on the plan"), ("Esc", "cancel")])
@@ -182,104 +200,4 @@ fn choices(prompt: Str, people: [Person]) -> List<Run> {
   }
 
   runs + paint.keys([("Esc", "")])
-}
-
-const help_keys: List<(Text, Text)> = [
-  ("Arrows", "choose a guest and a time. Tab steps through a cell's notes"),
-  ("Enter", "ask that guest about that time (5 minutes)"),
-  ("p", "ask that guest about a person (10 minutes)"),
-  ("s", "search a room (15 minutes, 5 on going back for a new clue)"),
-  ("Space", "pin a note, then pair it to confront (10 minutes, 20 if wrong)"),
-  ("[ ]", "turn the interview back and forward"),
-  ("a", "accuse a guest. You only get one chance"),
-  ("q", "leave for the menu. Every move is saved"),
-]
-
-fn draw_help(edit frame: Frame, desk: Desk) {
-  case = desk.night.case
-  left = (frame.columns - 76) / 2
-  var row = paint.paragraph(edit frame, left, 1, [
-    run("At midnight they broke down the door of the {case.scene().title}, and found "),
-    run(victim.title, paint.person(victim)),
-    run(
-      " dead. The surgeon says that he died there between {slot_time(case.earliest)} and {slot_time(case.latest)}, alone with one of his six guests. They all leave at six."
-    ),
-  ])
-  row = paint.paragraph(edit frame, left, row + 1, [
-    run("The killer will lie, and so will others with something to hide. But "),
-    run("a liar always claims to have been alone,", paint.bold(paint.gold)),
-    run(
-      " and all else is true. Finds of the weapon count too: they show where the killer was, the half hour before or after. Catch the liars out, and find the one guest who is left without an alibi."
-    ),
-  ])
-  draw_keys(edit frame, left, row, help_keys)
-  _ = paint.paragraph(edit frame, left, row + help_keys.size, [
-    run("Lib BC: in the Library with Blythe and Crane.  Lib ?: alone, they say.\n", paint.faint),
-    run("Lib ✓: alone, and borne out.  (Lib): put there by others.  Lib -: empty.\n", paint.faint),
-    run("Lib …: in the Library, and overheard something next door.\n", paint.faint),
-    run(
-      "+: more notes.  †: the death.{if desk.id.level.has_hints { "  !: clashes with another note." } else { "" }}\n",
-      paint.faint,
-    ),
-    run("On the plan, A? or [AB]?: they say that they were here.  ∅: it was empty.\n", paint.faint),
-    run("░: a baize door. People pass through, but nothing is overheard through it.", paint.faint),
-  ])
-
-  keys = if case.has_grudges_to_find() {
-    paint.keys([("Any key", "next page"), ("Esc", "to the interviews"), ("q", "menu")])
-  } else {
-    last_page_keys()
-  }
-
-  frame.put_row(left - 1, frame.rows - 1, keys)
-}
-
-fn last_page_keys() -> List<Run> {
-  paint.keys([("Any key", "to the interviews"), ("q", "menu")])
-}
-
-fn draw_keys(edit frame: Frame, left: Int, top: Int, keys: [(Text, Text)]) {
-  for offset, (key, action) in keys {
-    frame.put_row(left, top + offset, [run(key.pad_end(8), paint.bold(paint.gold)), run(action)])
-  }
-}
-
-const grudge_keys: List<(Text, Text)> = [
-  ("m", "open or close the page of grudges, and reread the evidence"),
-  ("Space", "there, pencil a cell in, out, or rub it out. It counts for nothing"),
-  ("a", "accuse: an initial, a grudge's number, then y"),
-]
-
-fn draw_grudge_help(edit frame: Frame, desk: Desk) {
-  left = (frame.columns - 76) / 2
-  var row = paint.paragraph(edit frame, left, 1, [
-    run("You must also find out why. ", paint.bold(paint.gold)),
-    run(
-      "There are six grudges: the will, the mine, the letters, the brother, the house and the memoirs. Each guest has one, and no two share. Nobody will admit or deny theirs."
-    ),
-  ])
-  row = paint.paragraph(edit frame, left, row + 1, [
-    run("This evidence is all true, even from the killer, and clears nobody:\n"),
-    run("Gossip.", paint.bold(paint.gold)),
-    run(" Ask one guest about another, to hear two to four possible grudges.\n"),
-    run("Papers.", paint.bold(paint.gold)),
-    run(" Some searches find one, which ties a grudge to two or three guests.\n"),
-    run("Quarrels.", paint.bold(paint.gold)),
-    run(" Being told of one with Vane, overheard, settles a guest's grudge."),
-  ])
-  advice = if desk.id.level.has_hints {
-    "The gossip about a guest is enough to settle their grudge. Papers alone never are. The page strikes out all that your evidence, taken together, rules out."
-  } else {
-    "Neither the gossip about a guest nor the papers can settle a grudge alone. Combine them, or use quarrels and the others' grudges. The page strikes out only what each piece says by itself."
-  }
-
-  row = paint.paragraph(edit frame, left, row + 1, [run(advice)])
-  row = paint.paragraph(edit frame, left, row + 1, [
-    run(
-      "To close the case, prove who did it, and name the only grudge that your evidence leaves them. "
-    ),
-    run("A lucky guess won't do, so keep some of the night for it.", paint.bold(paint.gold)),
-  ])
-  draw_keys(edit frame, left, row + 1, grudge_keys)
-  frame.put_row(left - 1, frame.rows - 1, last_page_keys())
 }
