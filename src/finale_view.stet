@@ -4,11 +4,11 @@ import ./desk
 import ./evidence/cast { Guest, Person, guests, person_count, victim }
 import ./evidence/house { Slot, slot_count, slot_time }
 import ./finale { Finale }
+import ./grid { Row, name_width }
 import ./interview { styled }
 import ./mystery { Mystery }
 import ./paint { run }
 import ./plan { Token }
-import ./timeline { name_width }
 import ./voices
 
 pub fn draw(edit frame: Frame, ending: Finale) {
@@ -88,21 +88,17 @@ fn draw_plan(edit frame: Frame, case: Mystery, slot: Slot) {
 
 // Everybody's real movements so far.
 fn draw_timeline(edit frame: Frame, case: Mystery, now: Slot) {
-  width = (frame.columns - name_width) / slot_count
-  var heading = paint.fit([run("THE TRUTH", paint.bold(paint.gold))], name_width)
-  for slot in 0..slot_count {
-    style = if slot == now { paint.bold(paint.gold) } else { paint.faint }
-    heading += paint.fit([run(slot_time(slot), style)], width)
-  }
+  times = List.filled_by(slot_count, slot => {
+    [run(slot_time(slot), if slot == now { paint.bold(paint.gold) } else { paint.faint })].list()
+  })
 
-  paint.band(edit frame, 0, heading)
-  for row, person in Person.all {
-    var runs =
-      paint.fit([run("{person.initial()} ", paint.person(person)), run(person.title)], name_width)
-    for slot in 0..=now { runs += paint.fit(cell(case, person, slot), width) }
-    frame.put_row(0, row + 1, runs)
-  }
+  rows = Person.all.map(person => Row {
+    name: grid.name_of(person),
+    cells: List.filled_by(now + 1, slot => cell(case, person, slot)),
+  })
 
+  headings = Row { name: grid.title("THE TRUTH"), cells: times }
+  grid.draw(edit frame, 0, grid.even_width(frame, slot_count), headings, rows)
   frame.put(
     name_width,
     person_count + 1,
@@ -112,13 +108,13 @@ fn draw_timeline(edit frame: Frame, case: Mystery, now: Slot) {
 }
 
 fn cell(case: Mystery, person: Person, slot: Slot) -> List<Run> {
-  room = timeline.short(case.evening.room_of(person, slot))
+  room = case.evening.room_of(person, slot).short_label()
   if is_dead(case, person, slot) { return [run("{room} †", paint.blood)] }
   if Guest.of(person) is some(guest) and case.lie_at(guest, slot) is some(lie) {
     style = paint.bold(if guest == case.killer { paint.blood } else { paint.gold })
     return [
       run(room, style),
-      run("≠{timeline.short(lie.cover)}", Style { ..paint.faint, italic: true }),
+      run("≠{lie.cover.short_label()}", Style { ..paint.faint, italic: true }),
     ]
   }
 

@@ -4,8 +4,8 @@ import ./desk { Desk, GrudgePage }
 import ./dialogue
 import ./evidence/cast { Guest, guests }
 import ./evidence/motives { Grudge, Piece }
+import ./grid { Row }
 import ./paint { run }
-import ./timeline { name_width }
 
 const cell_width = 10
 
@@ -26,30 +26,29 @@ pub fn scrolled(desk: Desk, page: GrudgePage, rows: Int, direction: Int) -> Grud
 
 pub fn draw(edit frame: Frame, desk: Desk, page: GrudgePage) {
   frame.put(0, 0, "Each guest has one grudge, and no two share.", paint.faint)
-  var heading = paint.fit([run("GRUDGES", paint.bold(paint.gold))], name_width)
-  for grudge in Grudge.all {
-    style = if grudge == page.grudge { paint.bold(paint.gold) } else { paint.plain }
-    heading += paint.fit([run("{grudge.number()} {grudge.label}", style)], cell_width)
+  headings = Row {
+    name: grid.title("GRUDGES"),
+    cells: Grudge.all.map(grudge => heading(grudge, page)),
   }
 
-  paint.band(edit frame, 1, heading)
-  for row, guest in guests { frame.put_row(0, row + 2, grid_row(desk, guest, page)) }
+  grid.draw(edit frame, 1, cell_width, headings, guests.map(guest => row_of(desk, guest, page)))
 
   legend = "·: open.  ✗: struck out by evidence.  yes, no: in pencil."
-  frame.put(name_width, guests.size + 2, legend, paint.faint)
+  frame.put(grid.name_width, guests.size + 2, legend, paint.faint)
   draw_evidence(edit frame, desk, page)
 }
 
-fn grid_row(desk: Desk, guest: Guest, page: GrudgePage) -> List<Run> {
-  name: List<Run> = [run("{guest.initial()} ", paint.person(guest)), run(guest.title)]
-  var runs = paint.fit(name, name_width)
-  for grudge in Grudge.all {
-    is_cursor = guest == page.guest and grudge == page.grudge
-    cell_runs = paint.fit([run("  "), cell(desk, guest, grudge)], cell_width)
-    runs += if is_cursor { cell_runs.map(piece => timeline.highlighted(piece)) } else { cell_runs }
-  }
+fn heading(grudge: Grudge, page: GrudgePage) -> List<Run> {
+  style = if grudge == page.grudge { paint.bold(paint.gold) } else { paint.plain }
+  [run("{grudge.number()} {grudge.label}", style)]
+}
 
-  runs
+fn row_of(desk: Desk, guest: Guest, page: GrudgePage) -> Row {
+  Row {
+    name: grid.name_of(guest),
+    cells: Grudge.all.map(grudge => [run("  "), cell(desk, guest, grudge)].list()),
+    cursor: if guest == page.guest { Int(page.grudge) } else { none },
+  }
 }
 
 fn cell(desk: Desk, guest: Guest, grudge: Grudge) -> Run {

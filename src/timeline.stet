@@ -4,52 +4,43 @@ import extra/tui { Frame, Run, Style }
 import ./desk { Desk }
 import ./dialogue
 import ./evidence/cast { Guest, Person, guests }
-import ./evidence/house { Room, Slot, slot_count, slot_time }
+import ./evidence/house { Slot, slot_count, slot_time }
 import ./evidence/notebook { Note }
+import ./grid { Row }
 import ./paint { run }
 
-pub const name_width = 16
 const grid_rows = 8
 const detail_rows = 3
 
 pub const height = grid_rows + detail_rows
 
 pub fn draw(edit frame: Frame, desk: Desk) {
-  width = (frame.columns - name_width) / slot_count
-  paint.band(edit frame, 0, heading(desk, width))
-  for row in 0..=guests.size {
-    guest = guests.get(row)
-    var runs = paint.fit(row_name(desk, guest), name_width)
-    for slot in 0..slot_count {
-      is_cursor = guest == desk.guest and slot == desk.slot
-      cell_runs = paint.fit(cell(desk, guest, slot), width)
-      runs += if is_cursor { cell_runs.map(piece => highlighted(piece)) } else { cell_runs }
-    }
-
-    frame.put_row(0, row + 1, runs)
-  }
-
+  times = List.filled_by(slot_count, slot => heading(desk, slot))
+  headings = Row { name: grid.title("NOTEBOOK"), cells: times }
+  rows = List.filled_by(guests.size + 1, at => row_of(desk, guests.get(at)))
+  grid.draw(edit frame, 0, grid.even_width(frame, slot_count), headings, rows)
   draw_details(edit frame, desk)
 }
 
-pub fn highlighted(piece: Run) -> Run { run(piece.text, Style { ..paint.gold, reverse: true }) }
-
 // A dagger marks each time at which he could have died. Only the hints narrow that down.
-fn heading(desk: Desk, width: Size) -> List<Run> {
-  var runs = paint.fit([run("NOTEBOOK", paint.bold(paint.gold))], name_width)
-  for slot in 0..slot_count {
-    is_fatal = if desk.id.level.has_hints {
-      desk.night.notebook.could_have_died_at(slot)
-    } else {
-      desk.night.case.earliest <= slot <= desk.night.case.latest
-    }
-
-    time =
-      run(slot_time(slot), if slot == desk.slot { paint.bold(paint.gold) } else { paint.plain })
-    runs += paint.fit([time, run(if is_fatal { " †" } else { "" }, paint.blood)], width)
+fn heading(desk: Desk, slot: Slot) -> List<Run> {
+  is_fatal = if desk.id.level.has_hints {
+    desk.night.notebook.could_have_died_at(slot)
+  } else {
+    desk.night.case.earliest <= slot <= desk.night.case.latest
   }
 
-  runs
+  style = if slot == desk.slot { paint.bold(paint.gold) } else { paint.plain }
+  [run(slot_time(slot), style), run(if is_fatal { " †" } else { "" }, paint.blood)]
+}
+
+// The last row has no guest, and holds the clues.
+fn row_of(desk: Desk, guest: Guest?) -> Row {
+  Row {
+    name: row_name(desk, guest),
+    cells: List.filled_by(slot_count, slot => cell(desk, guest, slot)),
+    cursor: if guest == desk.guest { desk.slot } else { none },
+  }
 }
 
 fn row_name(desk: Desk, row: Guest?) -> List<Run> {
@@ -58,7 +49,7 @@ fn row_name(desk: Desk, row: Guest?) -> List<Run> {
     return [run("✓ ", paint.good), run(guest.title, Style { ..paint.faint, strike: true })]
   }
 
-  [run("{guest.initial()} ", paint.person(guest)), run(guest.title)]
+  grid.name_of(guest)
 }
 
 fn cell(desk: Desk, row: Guest?, slot: Slot) -> List<Run> {
@@ -69,7 +60,7 @@ fn cell(desk: Desk, row: Guest?, slot: Slot) -> List<Run> {
     if not notes.is_empty() { return [run("silent", paint.blood)] }
     guest = row else return [run("·", paint.faint)]
     room = desk.night.notebook.known_room(guest, slot) else return [run("·", paint.faint)]
-    return [run("({short(room)})", paint.faint)]
+    return [run("({room.short_label()})", paint.faint)]
   }
 
   var runs = shorthand(desk, notes[0])
@@ -85,8 +76,6 @@ fn cell(desk: Desk, row: Guest?, slot: Slot) -> List<Run> {
   runs
 }
 
-pub fn short(room: Room) -> Str { room.label.first_bytes(3) }
-
 // A room, and the initials of whoever else was in it.
 fn shorthand(desk: Desk, note: Note) -> List<Run> {
   (room, marks) = match note.fact {
@@ -101,7 +90,7 @@ fn shorthand(desk: Desk, note: Note) -> List<Run> {
     :body(place, _, _) => (place, [run("†", paint.blood)].list())
   }
 
-  [run("{short(room)} ")] + marks
+  [run("{room.short_label()} ")] + marks
 }
 
 fn initials(people: [Person]) -> List<Run> {

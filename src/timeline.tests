@@ -1,6 +1,7 @@
 import random
 import ./dealer { CaseId }
 import ./evidence/facts
+import ./evidence/house { Room }
 import ./evidence/moves { Move }
 import ./evidence/notebook { Notebook }
 import ./inquiry { Inquiry }
@@ -52,7 +53,7 @@ fn dealt_desk(level: Level, number: Int, moves: [Move]) -> Desk {
 // What a cell reads on the narrowest screen.
 fn cell_text(lines: [Text], guest: Guest?, slot: Slot) -> Text {
   row = if guest is some(speaker) { Int(speaker) } else { guests.size }
-  text_at(lines[row + 1], name_width + 8 * slot, 8)
+  text_at(lines[row + 1], grid.name_width + 8 * slot, 8)
 }
 
 fn selected_words(desk: Desk) -> Text {

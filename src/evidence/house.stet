@@ -36,6 +36,8 @@ pub fn Room.is_in_earshot_of(self, other: Room) -> Bool {
   ordinary_doors.has((self, other)) or ordinary_doors.has((other, self))
 }
 
+pub fn Room.short_label(self) -> Str { @label.first_bytes(3) }
+
 // The number on the plan, which is also the room's key.
 pub fn Room.number(self) -> Int { Int(self) + 1 }
 
