@@ -4,7 +4,7 @@ import ./evidence/cast { victim }
 import ./evidence/facts { Earshot }
 import ./evidence/motives { Piece }
 import ./level { Level }
-import ./sample { draw_move, draw_new_case, night_after, sample_case, sample_with }
+import ./sample { draw_move, draw_new_case, first_solvable_night, sample_case, sample_with }
 import ./simulation
 import ./vetting/rehearsal
 
@@ -53,9 +53,9 @@ test "the weapon marks the killer's path" {
   expect "{last_words([:search(:dining)])}".contains("The weighted cue, badly wiped")
 }
 
-// What the last of these moves says about a subject, in a dealt case.
+// What the last of these moves says about a subject, in a number's first solvable evening.
 fn words_about(subject: Str, id: CaseId, moves: [Move]) -> List<Line> {
-  script(night_after(id, moves), moves.size - 1).filter(line => "{line}".contains(subject))
+  script(first_solvable_night(id, moves), moves.size - 1).filter(line => "{line}".contains(subject))
 }
 
 test "a weapon that was put back is one find" {

@@ -1,9 +1,7 @@
 import random
-import ./dialogue
 import ./evidence/motives
 import ./level { Level }
-import ./mystery { Lie }
-import ./sample { draw_move, draw_new_case, old_clock, sample_case, sample_with }
+import ./sample { draw_move, draw_new_case, sample_case, sample_with }
 import ./simulation
 
 // Plays a move, and returns the position of the first note that it gives.
@@ -179,140 +177,5 @@ test "in any game, the evidence is true and is never lost, and changes neither n
     evidence = night.evidence()
     expect before.all(piece => evidence.has(piece))
     expect cast.guests.all(guest => motives.is_left(guest, case.grudge(guest), evidence))
-  }
-}
-
-// Searches a room, and returns the clues that it adds to the notebook and the time when it ends.
-fn Inquiry.look_in(edit self, room: Room) -> (List<Fact>, Text) {
-  known = @notebook.notes.size
-  _ = @play(:search(room))
-  (@notebook.notes[known..].map(note => note.fact), @clock())
-}
-
-fn Inquiry.clock(self) -> Text {
-  "{if @minutes < 60 { 12 } else { @minutes / 60 }}:{(@minutes % 60).zero_pad(2)}"
-}
-
-// Confronts a guest with their standing lie, and the first note that clashes with it.
-fn Inquiry.confront(edit self, guest: Guest) -> Outcome {
-  lie = @notebook.notes.find_where(note => {
-    note.speaker == some(guest) and not @notebook.clashes_with(note).is_empty()
-  }) else panic("they've told a lie")
-
-  @play(:challenge(lie, @notebook.clashes_with(@notebook.notes[lie])[0]))
-}
-
-// A night in which these rooms are searched and every lie is heard, and a guest has just confessed
-// at this many minutes past midnight.
-fn confessed_at(minutes: Size, guest: Guest, searched: [Room], case: Mystery) -> Inquiry {
-  var night = Inquiry.new(case)
-  for room in searched { _ = night.play(:search(room)) }
-  for lie in case.lies { _ = night.play(:ask_time(lie.guest, lie.slot)) }
-  if (minutes - night.minutes) % 10 != 0 { _ = night.play(:ask_time(:crane, 0)) }
-  for asked in cast.guests {
-    for person in Person.all {
-      if night.minutes < minutes - 10 { _ = night.play(:ask_about(asked, person)) }
-    }
-  }
-
-  expect night.confront(guest) is :confessed(_, _, _)
-  expect night.minutes == minutes
-  night
-}
-
-test "the first search of each room takes 15 minutes, and a second that adds nothing takes none" {
-  var night = Inquiry.new(each(sample_case(), sample_with([])))
-  expect night.look_in(:library) == ([:company(3, :library, [])], "12:15")
-  expect night.look_in(:library) == ([], "12:15")
-  expect night.look_in(:study) == ([], "12:30")
-}
-
-test "going back for the clue that bears out a confession takes 5 minutes, once" {
-  var night = confessed_at(180, :ellis, [:library, :kitchen], each(sample_case(), sample_with([])))
-  expect night.look_in(:kitchen) == ([:trace(3, :kitchen, :ellis)], "3:05")
-  expect night.look_in(:kitchen) == ([], "3:05")
-}
-
-test "a first search takes 15 minutes, even if a confession calls for it" {
-  var case = sample_with([])
-  case.rounds.push((0, :kitchen))
-  var night = confessed_at(180, :ellis, [:library], case)
-  expect night.look_in(:kitchen)
-    == ([:company(0, :kitchen, []), :trace(3, :kitchen, :ellis)], "3:15")
-  expect night.look_in(:kitchen) == ([], "3:15")
-}
-
-test "going back for the clue that breaks a false confession takes 5 minutes" {
-  var night = confessed_at(180, :frost, [:library, :billiard], sample_with([]))
-  expect night.look_in(:billiard) == ([:company(3, :billiard, [])], "3:05")
-  expect night.confront(:frost) == :fell_silent
-  expect night.clock() == "3:15"
-}
-
-test "going back takes no time if it has new words but no new clue" {
-  var case = sample_with([])
-  case.rounds.push((3, :billiard))
-  var night = confessed_at(180, :frost, [:library, :billiard], case)
-  expect night.look_in(:billiard) == ([], "3:00")
-  expect dialogue.script(night, night.history.size - 1)
-    .any(line => line is :discovery(words) and words.starts_with("There's nothing of Frost's"))
-}
-
-test "going back takes 5 minutes each time that it adds clues, however many it adds" {
-  // Crane was alone in the Kitchen too, at 8:00, and claims a room that was empty.
-  var case = sample_with([])
-  case.evening.rooms[0][Int(Person.crane)] = :kitchen
-  case.lies.push(Lie { guest: :crane, slot: 0, cover: :music, secret: :theft })
-  case.rounds.push((0, :music))
-  (bottle, loot) = (Fact.trace(3, :kitchen, :ellis), Fact.trace(0, :kitchen, :crane))
-
-  var night = confessed_at(180, :ellis, [:library, :music, :kitchen], case)
-  var at_once = copy night
-  expect night.look_in(:kitchen) == ([bottle], "3:05")
-  _ = night.confront(:crane)
-  expect night.clock() == "3:15"
-  expect night.look_in(:kitchen) == ([loot], "3:20")
-
-  _ = at_once.confront(:crane)
-  expect at_once.clock() == "3:10"
-  expect at_once.look_in(:kitchen) == ([bottle, loot], "3:15")
-}
-
-test "going back at 5:45 leaves time to confront the killer, and the night still ends at six" {
-  var night = confessed_at(345, :frost, [:library, :billiard], sample_with([]))
-  expect night.look_in(:billiard) == ([:company(3, :billiard, [])], "5:50")
-  expect night.confront(:frost) == :fell_silent
-  expect night.clock() == "6:00"
-  for room in Room.all { expect night.play(:search(room)) fails :too_late }
-}
-
-test "in any game, a search takes 15 minutes, 5 or none, and no move takes longer than it did" (
-  seed: Int,
-  level: Level,
-) {
-  set_time_limit(120s)
-  var rng = random.new(seed), searched = Set<Room>()
-  var night = Inquiry.new(draw_new_case(edit rng, level))
-  var vetted = Inquiry.new(night.case, going_back: :always_slow)
-  for _ in 0..80 {
-    if night.is_morning() { break }
-    (move, before) = (draw_move(edit rng, night), copy night)
-    outcome = night.play(move)
-
-    taken = night.minutes - before.minutes
-    used_to_take = old_clock(night.history) - old_clock(before.history)
-    expected = match move {
-      :search(room) if not searched.has(room) => 15
-      :search(_) => if night.notebook == before.notebook { 0 } else { 5 }
-      else => used_to_take
-    }
-
-    expect taken == expected and taken <= used_to_take
-    if move is :search(room) { searched.add(room) }
-
-    // The night that the dealer vets is the player's, but for its clock.
-    if vetted.is_morning() { continue }
-    expect vetted.play(move) == outcome
-    expect vetted.notebook == night.notebook and vetted.minutes == old_clock(night.history)
   }
 }

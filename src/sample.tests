@@ -64,7 +64,7 @@ pub fn draw_new_case(edit rng: Rng, level: Level) -> Mystery {
 
 // The first of a number's evenings that the detective can solve, after these moves. The dealer may
 // pass it over, but a save can still hold it.
-pub fn night_after(id: CaseId, moves: [Move]) -> Inquiry {
+pub fn first_solvable_night(id: CaseId, moves: [Move]) -> Inquiry {
   case = dealer.find_case(id, tried => rehearsal.solve(tried, id.level) is not none)
   var night = Inquiry.new(case else panic("he can solve the one that's dealt"))
   for move in moves { _ = night.play(move) }

@@ -7,7 +7,7 @@ import ./evidence/notebook { Notebook }
 import ./inquiry { Inquiry }
 import ./level { Level }
 import ./player { Playable, desk_after, text_at, text_drawn }
-import ./sample { draw_move, night_after }
+import ./sample { draw_move, first_solvable_night }
 import ./simulation
 
 fn lines_of(desk: Desk) -> List<Text> {
@@ -45,9 +45,9 @@ test "a caught lie stays in the notebook, and a search can bear out the new stor
   expect lines_of(desk)[5].contains("Kit ✓")
 }
 
-fn dealt_desk(level: Level, number: Int, moves: [Move]) -> Desk {
+fn first_solvable_desk(level: Level, number: Int, moves: [Move]) -> Desk {
   id = CaseId { level, number }
-  Desk.new(id, night_after(id, moves))
+  Desk.new(id, first_solvable_night(id, moves))
 }
 
 // What a cell reads on the narrowest screen.
@@ -63,7 +63,7 @@ fn selected_words(desk: Desk) -> Text {
 const two_empty_rooms: List<Move> = [:ask_time(:dacre, 2), :search(:dining), :search(:orangery)]
 
 test "the clue that's shown with a ! is the one to pair" {
-  var desk = dealt_desk(:constable, 3, two_empty_rooms)
+  var desk = first_solvable_desk(:constable, 3, two_empty_rooms)
   expect desk.night.minutes == 35 and cell_text(lines_of(desk), none, 2) == "Ora -!"
 
   desk.go_to(none, 2)
@@ -75,7 +75,7 @@ test "the clue that's shown with a ! is the one to pair" {
 }
 
 test "Tab goes on from the clue that clashes to the others" {
-  var desk = dealt_desk(:constable, 3, two_empty_rooms)
+  var desk = first_solvable_desk(:constable, 3, two_empty_rooms)
   desk.go_to(none, 2)
   for words in ["Orangery was empty", "Dining Room was empty", "Surgeon", "Orangery was empty"] {
     expect selected_words(desk).contains(words)
@@ -84,7 +84,7 @@ test "Tab goes on from the clue that clashes to the others" {
 }
 
 test "a guest's cell shows what they overheard, if that's what clashes" {
-  var desk = dealt_desk(:constable, 83, [:ask_time(:ellis, 5), :ask_time(:frost, 5)])
+  var desk = first_solvable_desk(:constable, 83, [:ask_time(:ellis, 5), :ask_time(:frost, 5)])
   expect cell_text(lines_of(desk), :ellis, 5) == "Lib …!"
   expect cell_text(lines_of(desk), :frost, 5) == "Dra ?!"
 
@@ -93,7 +93,7 @@ test "a guest's cell shows what they overheard, if that's what clashes" {
 }
 
 test "an Inspector's search of a shared hiding place takes the usual time, and reorders nothing" {
-  desk = dealt_desk(:inspector, 59, [
+  desk = first_solvable_desk(:inspector, 59, [
     :ask_time(:blythe, 2),
     :ask_time(:crane, 3),
     :search(:music),
