@@ -157,14 +157,14 @@ pub fn Notebook.is_suspect(self, guest: Guest) -> Bool {
 // Whether the weapon and the claims that are borne out count, when asking who's left. The trusted
 // notes always do.
 //
-// The player's notebook and the verdict count everything. The other rows are only for vetting a
-// case, and old saves depend on each: a check that counted otherwise could pass an evening that it
-// used to refuse, and a number would then stop short of the evening that's in a save.
+// All the rows but the first are only for vetting a case, and old saves depend on each. A check
+// that counted otherwise could pass an evening that it used to refuse, and a number would then stop
+// short of the evening that's in a save.
 pub table Counting | has_weapon: Bool | has_claims: Bool {
-  everything       | true             | true
-  all_but_weapon   | false            | true
-  all_but_claims   | true             | false
-  notes_alone      | false            | false
+  everything       | true             | true   // the player's notebook, the verdict and dead ends
+  all_but_weapon   | false            | true   // a level's fewest suspects
+  all_but_claims   | true             | false  // when the detective turns to the grudge
+  notes_alone      | false            | false  // whether a case can be solved
 }
 
 pub fn Notebook.suspects(self, counting: Counting) -> List<Guest> {
