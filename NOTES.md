@@ -31,7 +31,7 @@ None.
 - A search never calls a hiding place empty, or a room bare. It says that there's nothing of the false confessor's in the place, and gives whatever another guest has confessed to hiding there, and whose it is.
 - The weapon is gone from the room that the killer was in the half hour before the murder, and turns up in the one after. If that's the same room, there's one find: the weapon is back in its place.
 - A find means just what its words say, and puts nobody on the plan. The notebook draws nothing from a room with no sign of the weapon, or from the scene's door having been locked, so a right accusation that rests on those counts as lucky.
-- Asking everybody about the surgeon's times and searching every room leaves at least two suspects at Constable, three at Inspector and four at Superintendent, if the weapon isn't counted.
+- In a newly dealt case, asking everybody about the surgeon's times and searching every room leaves at least two suspects at Constable, three at Inspector and four at Superintendent, if the weapon isn't counted.
 
 ### The grudges
 - Asked about themselves, guests don't gossip.
